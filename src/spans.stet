@@ -52,6 +52,11 @@ fn Span.day_start(self) -> Int { @day_number() * seconds_per_day - @offset * 60 
 
 pub fn Span.day_end(self) -> Int { @day_start() + seconds_per_day }
 
+// Says whether `next` starts just as this span ends, on the same day by the same clock.
+pub fn Span.runs_into(self, next: Span) -> Bool {
+  @end == next.start and @offset == next.offset and @day_number() == next.day_number()
+}
+
 // Writes a span that lies within one day, as in "09:00-09:30:15" or "23:00-24:00".
 pub fn Span.clock_text(self) -> Text {
   "{time_text(@start - @day_start())}-{time_text(@end - @day_start())}"
