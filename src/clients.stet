@@ -1,0 +1,70 @@
+// The designer's clients, and how to recognize them in a path or a window's title.
+import unicode
+import ./names
+
+// A name that a client goes by, which is its folder's or an alias.
+data Name { client: Text, key: Text, words: List<Text> }
+
+pub type Clients { names: List<Name> }
+
+pub data BadName { message: Text }
+
+// A folder may be given by its whole path. Each alias is another name, and the client it means.
+pub fn Clients.new(folders: [Text], aliases: [(Text, Text)] = []) -> Clients {
+  var clients = Clients { names: [] }
+  for folder in folders {
+    name = names.last_name(folder)
+    if clients.find(name) is none { clients.add(name, name) }
+  }
+
+  for (alias, meant) in aliases {
+    client = clients.find(meant)
+      else fail BadName { message: "\"{meant}\" has an alias, but isn't one of the clients" }
+    if clients.find(alias) is some(other) and other != client {
+      fail BadName { message: "\"{alias}\" can't mean both {other} and {client}" }
+    }
+
+    clients.add(alias, client)
+  }
+
+  clients
+}
+
+fn Clients.add(edit self, name: Str, client: Str) {
+  words = names.words(name)
+  if words.is_empty() {
+    fail BadName { message: "the name \"{name}\" has no letter or digit" }
+  }
+
+  @names.push(Name { client, key: unicode.name_key(name), words })
+}
+
+// Returns the client that has this name, whatever its case.
+pub fn Clients.find(self, name: Str) -> Text? {
+  key = unicode.name_key(name)
+  @names.first_where(known => known.key == key)?.client
+}
+
+// Returns the clients whose folders a file is in, at any depth.
+pub fn Clients.holding(self, path: Str) -> List<Text> {
+  Set.of(names.folders(path).filter_map(folder => @find(folder))).keys()
+}
+
+// Returns the clients that a title names in whole words. A name that's only part of a longer one
+// doesn't count, so "Acme Labs" doesn't also name Acme.
+pub fn Clients.named_in(self, title: Str) -> List<Text> {
+  words = names.words(title)
+  var found = List<Text>(), named_until = 0
+  for at in 0..words.size {
+    here = @names.filter(name => names.begins_with(words[at..], name.words))
+    longest = here.map(name => name.words.size).max() else continue
+    if at + longest <= named_until { continue }
+
+    named_until = at + longest
+    for name in here {
+      if name.words.size == longest { found.push_unique(name.client) }
+    }
+  }
+
+  found
+}
