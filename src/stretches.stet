@@ -1,0 +1,17 @@
+// A stretch is some time in one window, with a verdict on whose time it is and why.
+import ./activity { Window }
+import ./spans { Span }
+
+pub data Stretch { span: Span, window: Window, verdict: Verdict }
+
+pub type Verdict = assigned(client: Text, Evidence) | doubtful(Doubt) | apart(Aside)
+
+pub type Evidence =
+  | named  // The window's title names the client.
+
+pub type Doubt = silent | contested(clients: List<Text>) | no_clue
+
+// Why time is billed to nobody.
+pub type Aside = | shared_minute
+
+pub fn Stretch.is_assigned(self) -> Bool { @verdict is :assigned(_, _) }
