@@ -1,0 +1,11 @@
+// Helpers for tests that draft one Tuesday, for the clients Acme and Birch.
+import ./activity
+import ./clients { Clients }
+import ./sheet { Day, Settings }
+
+// Each line is a line of the log, without its date.
+pub fn tuesday(lines: [Str]) -> Day {
+  log = "time,event,app,detail\n" + lines.map(line => "2027-01-05 {line}").join("\n")
+  settings = Settings { clients: Clients(["Acme", "Birch"]), step: 900 }
+  sheet.draft(activity.parse(log), settings).days[0]
+}

@@ -1,0 +1,62 @@
+// Puts the steps together, from the designer's activity to a draft timesheet.
+import time
+import ./activity { Activity }
+import ./attention
+import ./clients { Clients }
+import ./ledger { Ledger }
+import ./owners
+import ./rounding { Share, Step }
+import ./stretches { Stretch }
+
+pub data Settings { clients: Clients, step: Step }
+
+pub data Sheet { days: List<Day>, windows_while_idle: Size, ends_while_active: Bool }
+
+pub type Day {
+  pub readonly date: time.Date,
+  pub readonly stretches: List<Stretch>,
+  pub readonly shares: List<Share>,
+}
+  // Rounding never makes a day longer than the time that was worked for clients.
+  claim @shares.sum(share => share.billed) <= @stretches.sum(assigned_seconds)
+
+spec fn assigned_seconds(stretch: Stretch) -> Int {
+  if stretch.verdict is :assigned(_, _) { stretch.span.end - stretch.span.start } else { 0 }
+}
+
+pub fn draft(log: Activity, settings: Settings) -> Sheet {
+  followed = attention.follow(log.signals)
+  var entered = Ledger()
+  for sitting in attention.sittings(followed.visits) {
+    for stretch in owners.judge(sitting, settings.clients) { entered.add(stretch) }
+  }
+
+  Sheet {
+    days: days_in(entered, settings.step),
+    windows_while_idle: followed.windows_while_idle,
+    ends_while_active: followed.ends_while_active,
+  }
+}
+
+fn days_in(entered: Ledger, step: Step) -> List<Day> {
+  entered.stretches.group_by(stretch => stretch.span.date()).map((date, found) => {
+    Day { date, stretches: found, shares: rounding.round_day(time_by_client(found), step) }
+  })
+}
+
+// Lists the clients in the order that they first appear.
+fn time_by_client(found: [Stretch]) -> List<(Text, Size)> {
+  claim result.sum(pair => pair.1) == found.sum(assigned_seconds)
+
+  var totals = List<(Text, Size)>()
+  for stretch in found {
+    :assigned(client, _) = stretch.verdict else continue
+    if totals.find_where(pair => pair.0 == client) is some(at) {
+      totals[at].1 += stretch.span.seconds()
+    } else {
+      totals.push((client, stretch.span.seconds()))
+    }
+  }
+
+  totals
+}
