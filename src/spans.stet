@@ -58,9 +58,11 @@ pub fn Span.runs_into(self, next: Span) -> Bool {
 }
 
 // Writes a span that lies within one day, as in "09:00-09:30:15" or "23:00-24:00".
-pub fn Span.clock_text(self) -> Text {
-  "{time_text(@start - @day_start())}-{time_text(@end - @day_start())}"
-}
+pub fn Span.clock_text(self) -> Text { "{@start_text()}-{@end_text()}" }
+
+pub fn Span.start_text(self) -> Text { time_text(@start - @day_start()) }
+
+pub fn Span.end_text(self) -> Text { time_text(@end - @day_start()) }
 
 fn time_text(since_midnight: Int) -> Text {
   minute = "{(since_midnight / 3600).zero_pad(2)}:{(since_midnight / 60 % 60).zero_pad(2)}"
