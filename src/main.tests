@@ -1,0 +1,93 @@
+// These tests run the real main on a simulated machine.
+import server/scenarios { CommandResult, run_command, write_file }
+
+// Runs a scene with the file `log`, which has these lines of one Tuesday.
+fn with_log(lines: [Str], scene: fn()) {
+  log = "time,event,app,detail\n" + lines.map(line => "2027-01-05 {line}\n").join("")
+  scenarios.run(main, autostart: false, () => {
+    write_file("log", log)
+    scene()
+  })
+}
+
+const morning: [Str] = [
+  "09:00,window,Figma,Acme logo",
+  "09:50,window,Finder,Acme",
+  "09:50:20,window,Figma,Acme logo",
+  "09:58:30,window,Zoom,Jo Park",
+  "10:20,window,Numbers,Acme and Birch",
+  "10:30,idle,,",
+  "12:00,active,,",
+  "12:00:05,idle,,",
+]
+
+test "the draft has bills, entries with their evidence, and doubts" with scenarios {
+  expected = """
+    Tuesday 2027-01-05
+      Acme   1h 00m to bill     58m 30s worked
+      Birch     15m to bill         21m worked
+      Total  1h 15m to bill  1h 19m 30s worked
+
+      09:00-09:58:30  Acme  58m 30s
+        09:00-09:58:30  58m 10s  Figma: Acme logo [the title names the client]
+                            20s  1 brief window
+
+      09:59-10:20  Birch  21m
+        09:59-10:20  21m  Zoom: Jo Park [the title names the client]
+
+      Set apart  30s
+        09:58:30-09:59  30s  Zoom: Jo Park [another client has this minute]
+
+    All days
+      Acme   1h 00m to bill     58m 30s worked
+      Birch     15m to bill         21m worked
+      Total  1h 15m to bill  1h 19m 30s worked
+
+    Doubtful, and not billed  10m 05s
+
+      2027-01-05 10:20-10:30  10m  it points to Acme and Birch
+        10:20-10:30  10m  Numbers: Acme and Birch
+
+      5s in 1 brief stretch, which --full lists
+
+    """
+
+  with_log(morning, () => {
+    expect run_command("log Acme Birch --alias 'Jo Park=Birch'")
+      == CommandResult { stdout: expected }
+  })
+}
+
+test "--full lists everything, and --round sets the step" with scenarios {
+  with_log(morning, () => {
+    printed = run_command("log Acme Birch --full --round 6").stdout
+    expect printed.contains("Finder: Acme") and printed.contains("2027-01-05 12:00-12:00:05")
+    expect printed.contains("Acme   54m to bill")
+  })
+}
+
+test "time that can't be counted is explained" with scenarios {
+  with_log(["09:00,idle,,", "09:05,window,Figma,Acme", "10:00,active,,"], () => {
+    expect run_command("log Acme").stdout.lines().filter(line => line != "") == [
+      "The log shows no time at the computer.",
+      `Note: 1 window came forward while you were idle. Only "active" ends an idle period.`,
+      `Note: the log doesn't end with "idle", so the time in its last window isn't counted.`,
+    ]
+  })
+}
+
+test "a title can't control the terminal" with scenarios {
+  with_log(["09:00,window,Safari,\"Acme\u{1b}[2J\nTotal\"", "09:10,idle,,"], () => {
+    expect run_command("log Acme").stdout.contains("Acme\u{fffd}[2J\u{fffd}Total")
+  })
+}
+
+test "a mistake prints no timesheet" with scenarios {
+  with_log(["09:00,lunch,,"], () => {
+    message = "timesheet: log, line 2: expected window, save, idle or active\n"
+    expect run_command("log Acme") == CommandResult { exit_code: 1, stderr: message }
+    for arguments in ["log", "missing Acme", "log Acme --round 0", "log Acme --alias Jo=Birch"] {
+      expect run_command(arguments) is CommandResult { exit_code: 2, stdout: "", .. }
+    }
+  })
+}

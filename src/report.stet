@@ -1,0 +1,149 @@
+// Writes the draft timesheet for a terminal.
+import printf
+import unicode
+import ./blocks { Block }
+import ./rounding { Share }
+import ./sheet { Day, Sheet }
+import ./spans { length_text }
+import ./stretches { Aside, Doubt, Evidence, Stretch }
+
+const weekdays = ["Monday", "Tuesday", "Wednesday", "Thursday", "Friday", "Saturday", "Sunday"]
+
+// Windows and doubts of under `shortest` seconds are added up instead of listed.
+pub fn text(draft: Sheet, shortest: Int) -> Text {
+  var sections = draft.days.flat_map(day => day_sections(day, shortest))
+  if draft.days.is_empty() {
+    sections.push(line("The log shows no time at the computer."))
+  } else {
+    sections.push(line("All days") + shares_table(draft.days.flat_map(day => day.shares)))
+  }
+
+  sections += doubt_sections(draft, shortest)
+  sections += warnings(draft).map(warning => line("Note: {warning}"))
+  sections.join("\n")
+}
+
+fn day_sections(day: Day, shortest: Int) -> List<Text> {
+  heading = line("{weekdays[day.date.weekday() - 1]} {day.date}")
+  var sections: List<Text> = [heading + shares_table(day.shares)]
+  for entry in blocks.gather(day.stretches) {
+    :assigned(client, _) = entry.stretches[0].verdict else continue
+    title = line("  {entry.extent_text()}  {client}  {length_text(entry.seconds())}")
+    sections.push(title + windows_table(entry.stretches, shortest))
+  }
+
+  apart = day.stretches.filter(stretch => stretch.verdict is :apart(_))
+  if not apart.is_empty() {
+    title = line("  Set apart  {length_text(apart.sum(stretch => stretch.span.seconds()))}")
+    sections.push(title + windows_table(apart, shortest))
+  }
+
+  sections
+}
+
+fn shares_table(shares: [Share]) -> Text {
+  var rows = shares.group_by(share => share.client).map((client, own) => shares_row(client, own))
+  rows.push(shares_row("Total", shares))
+  indented("  ", unicode.format_table(rows, [:left, :right, :right]))
+}
+
+fn shares_row(label: Str, shares: [Share]) -> List<Text> {
+  (billed, worked) = (shares.sum(share => share.billed), shares.sum(share => share.worked))
+  [label, "{length_text(billed)} to bill", "{length_text(worked)} worked"]
+}
+
+fn doubt_sections(draft: Sheet, shortest: Int) -> List<Text> {
+  found = doubts(draft)
+  if found.is_empty() { return [] }
+
+  total = found.sum(((_, block)) => block.seconds())
+  var sections: List<Text> = [line("Doubtful, and not billed  {length_text(total)}")]
+  var brief = List<Int>()
+  for (doubt, block) in found {
+    if block.seconds() < shortest {
+      brief.push(block.seconds())
+    } else {
+      title = line("  {block.times_text()}  {length_text(block.seconds())}  {doubt_text(doubt)}")
+      sections.push(title + windows_table(block.stretches, shortest))
+    }
+  }
+
+  if not brief.is_empty() {
+    count = brief.size.with_noun("brief stretch", "brief stretches")
+    sections.push(line("  {length_text(brief.sum())} in {count}, which --full lists"))
+  }
+
+  sections
+}
+
+fn doubts(draft: Sheet) -> List<(Doubt, Block)> {
+  draft.days.flat_map(day => blocks.gather(day.stretches)).filter_map(block => {
+    if block.stretches[0].verdict is :doubtful(doubt) { some((doubt, block)) } else { none }
+  })
+}
+
+// Gives each window one row for each reason, however often she came back to it.
+fn windows_table(found: [Stretch], shortest: Int) -> Text {
+  var rows = List<List<Text>>(), brief = List<Int>()
+  windows = found.group_by(description)
+  for described, visits in windows {
+    block = Block { stretches: visits }
+    if block.seconds() < shortest and windows.size > 1 {
+      brief.push(block.seconds())
+    } else {
+      rows.push([block.extent_text(), length_text(block.seconds()), described])
+    }
+  }
+
+  if not brief.is_empty() {
+    rows.push(["", length_text(brief.sum()), brief.size.with_noun("brief window", "brief windows")])
+  }
+
+  indented("    ", unicode.format_table(rows, [:left, :right]))
+}
+
+fn description(stretch: Stretch) -> Text {
+  window = stretch.window
+  name = if window.title.is_empty() { window.app } else { "{window.app}: {window.title}" }
+  match stretch.verdict {
+    :assigned(_, evidence) => "{name} [{evidence_text(evidence)}]"
+    :apart(aside) => "{name} [{aside_text(aside)}]"
+    :doubtful(_) => name
+  }
+}
+
+fn evidence_text(evidence: Evidence) -> Text {
+  match evidence {
+    :named => "the title names the client"
+  }
+}
+
+fn doubt_text(doubt: Doubt) -> Text {
+  match doubt {
+    :silent => "the log is silent, so you may have been away"
+    :contested(clients) => "it points to {clients.join(" and ")}"
+    :no_clue => "nothing points to one client"
+  }
+}
+
+table aside_text(aside: Aside) -> Str { :shared_minute => "another client has this minute" }
+
+fn warnings(draft: Sheet) -> List<Text> {
+  var found = List<Text>()
+  if draft.windows_while_idle > 0 {
+    windows = draft.windows_while_idle.with_noun("window", "windows")
+    found.push("{windows} came forward while you were idle. Only \"active\" ends an idle period.")
+  }
+
+  if draft.ends_while_active {
+    found.push("the log doesn't end with \"idle\", so the time in its last window isn't counted.")
+  }
+
+  found
+}
+
+// A web page chooses its own title, so nothing from the log may reach the terminal as a control
+// character. `format_table` does the same for its cells.
+fn line(content: Str) -> Text { "{printf.replace_control_chars(content)}\n" }
+
+fn indented(margin: Str, rows: Str) -> Text { rows.lines().map(row => "{margin}{row}\n").join("") }
