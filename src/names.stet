@@ -1,7 +1,10 @@
 // Takes apart the titles and paths in a log. They may come from any system, and are never opened.
 import unicode
 
-pub const separators = ascii_set("/\\")
+const separators = ascii_set("/\\")
+
+// What apps put between the parts of a title, as in "logo.ai* @ 200% (RGB) - Illustrator".
+const title_marks: [Str] = [" - ", " – ", " — ", " | ", " @ ", " (", "[", "]", "*"]
 
 // Returns the runs of letters and digits, in lower case, so "Acme_Co" and "acme co" are the same.
 pub fn words(text: Str) -> List<Text> {
@@ -41,6 +44,39 @@ pub fn folders(path: Str) -> List<Str> {
   found
 }
 
+// Returns a file's name in a form that ignores case.
+pub fn file_key(path: Str) -> Text { unicode.name_key(last_name(path)) }
+
+pub fn stem(file_name: Str) -> Str { file_name.cut_last('.').0 }
+
+// Says whether two paths may lead to the same folder, if either leaves out the outer folders.
+pub fn folders_agree(first: Str, second: Str) -> Bool {
+  (left, right) = (folders(first).reversed(), folders(second).reversed())
+  every at in 0..min(left.size, right.size) {
+    left[at] == "~" or right[at] == "~" or unicode.name_key(left[at]) == unicode.name_key(right[at])
+  }
+}
+
+// Returns each piece of a title that may be a document's name or path. Those are the parts between
+// its marks, and all that comes before each mark, since a name may have marks of its own.
+pub fn documents(title: Str) -> List<Str> {
+  var found = List<Str>(), start = 0
+  for (at, _) in unicode.char_indices(title) {
+    if at < start { continue }
+    mark = title_marks.first_where(each => title[at..].starts_with(each)) else continue
+    found.extend([title[..at], title[start..at]])
+    start = at + mark.size
+  }
+
+  found.extend([title, title[start..]])
+  found.dedup()
+  found.filter(document => not document.is_blank())
+}
+
+expect documents("a - b.ai* @ 50%")
+  == ["a", "a - b.ai", "b.ai", "a - b.ai*", "a - b.ai* @ 50%", "50%"]
+
+expect stem("logo.v2.ai") == "logo.v2" and stem("logo") == "logo"
 expect words("Re: ACME_Cafe\u{301} logo@2x") == ["re", "acme", "café", "logo", "2x"]
 expect last_name("~/Clients/Acme/") == "Acme"
 expect folders(`C:\Clients\Acme/logo.ai`) == ["C:", "Clients", "Acme"]

@@ -1,0 +1,74 @@
+// Tells the files that the designer saved herself from those that were saved in the background.
+import unicode
+import ./activity { Save }
+import ./attention { Visit }
+import ./names
+import ./spans { Span }
+
+const export_formats: [Str] = [
+  "png", "jpg", "jpeg", "gif", "webp", "avif", "tif", "tiff", "ico", "svg", "eps", "pdf",
+]
+
+const export_dialogs: [Str] = [
+  "export",
+  "export as",
+  "export for screens",
+  "save for web",
+  "save for web legacy",
+]
+
+// `all` is in order of time.
+pub fn during(all: [Save], span: Span) -> [Save] {
+  rest = all[all.partition_point(save => save.at < span.start)..]
+  rest[..rest.partition_point(save => save.at < span.end)]
+}
+
+// Returns the saves that say something about a visit. All others are background saves.
+pub fn in_front(visit: Visit, all: [Save]) -> List<Save> {
+  // Nothing counts that was saved by another app, or while she was away or in another window.
+  claim every save in result {
+    visit.span.start <= save.at < visit.span.end
+      and not visit.is_silent
+      and save.app == visit.window.app
+  }
+
+  if visit.is_silent { return [] }
+  during(all, visit.span).filter(save => {
+    visit.span.has(save.at) and save.app == visit.window.app and fits(visit.window.title, save.path)
+  })
+}
+
+// Says whether the window with this title could have been the one that saved a file.
+pub fn fits(title: Str, path: Str) -> Bool { shows(title, path) or is_export(title, path) }
+
+pub fn shows(title: Str, path: Str) -> Bool {
+  name = names.file_key(path)
+  stem = names.stem(name)
+
+  // Some apps leave the extension out, but "logo - old.ai" doesn't show logo.ai.
+  hides_extension = not unicode.name_key(title).contains(name[stem.size..])
+  names.documents(title).any(document => {
+    shown = names.file_key(document)
+    (shown == name or (hides_extension and shown == stem)) and names.folders_agree(document, path)
+  })
+}
+
+// An export is a picture that's named after the document in front, or comes from an export dialog.
+fn is_export(title: Str, path: Str) -> Bool {
+  name = names.file_key(path)
+  (stem, some(extension)) = name.cut_last('.') else return false
+  if not export_formats.has(extension) { return false }
+
+  export_dialogs.has(names.words(title).join(" "))
+    or names.begins_with(names.words(stem), names.words(document_stem(title)))
+}
+
+// A title's document is its first part that has an extension, or else its first part.
+fn document_stem(title: Str) -> Text {
+  shown = names.documents(title).map(names.file_key)
+  names.stem(shown.first_where(has_extension) else shown.first() else "")
+}
+
+fn has_extension(name: Str) -> Bool {
+  name.cut_last('.').1 is some(extension) and extension.bytes.all(byte => byte.is_letter())
+}

@@ -1,0 +1,35 @@
+import ./activity { Window }
+
+fn counts(title: Str, path: Str, app: Str = "Illustrator", at: Int = 30) -> Bool {
+  visit = Visit { span: Span { start: 0, end: 60 }, window: Window { app: "Illustrator", title } }
+  not in_front(visit, [Save { at, app, path }]).is_empty()
+}
+
+test "a save counts if the title shows its file" {
+  title = each(
+    "Logo.ai* @ 200% (RGB/Preview)",
+    "logo — Edited",
+    "Illustrator - [logo.ai]",
+    "~/Clients/Acme/logo.ai",
+  )
+
+  expect counts(title, "/Users/mia/Clients/Acme/logo.ai")
+  expect counts("logo - round 2 (blue).ai @ 50%", "Acme/logo - round 2 (blue).ai")
+}
+
+test "a save by another app, or at another time, is in the background" {
+  expect not counts("logo.ai", "Acme/logo.ai", app: "Dropbox")
+  expect not counts("logo.ai", "Acme/logo.ai", at: each(-1, 60))
+}
+
+test "so is a save of another document by the app in front" {
+  title = each("old logo.ai", "logo - old.ai", "logo.psd", "Acme/work/logo.ai", "Export", "")
+  expect not counts(title, "Birch/work/logo.ai")
+}
+
+test "an export is named after the document, or comes from an export dialog" {
+  expect counts("heron.ai @ 50%", "Desktop/heron-dark@2x.PNG")
+  expect counts("Export for Screens…", "Desktop/Artboard 1.svg")
+  expect not counts(each("heron.ai", "export-bank.ai"), "Birch/leaf.png")
+  expect not counts("heron.ai @ 66.7% (RGB/Preview)", "Birch/preview.png")
+}
