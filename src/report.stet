@@ -92,6 +92,9 @@ fn windows_table(found: [Stretch], shortest: Int) -> Text {
       brief.push(block.seconds())
     } else {
       rows.push([block.extent_text(), length_text(block.seconds()), described])
+      for path in Set.of(visits.flat_map(visit => visit.saved)) {
+        rows.push(["", "", "  saved {path}"])
+      }
     }
   }
 
@@ -115,6 +118,7 @@ fn description(stretch: Stretch) -> Text {
 fn evidence_text(evidence: Evidence) -> Text {
   match evidence {
     :named => "the title names the client"
+    :saved => "saved in the client's folder"
   }
 }
 

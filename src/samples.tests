@@ -2,10 +2,15 @@
 import ./activity
 import ./clients { Clients }
 import ./sheet { Day, Settings }
+import ./stretches { Verdict }
 
 // Each line is a line of the log, without its date.
 pub fn tuesday(lines: [Str]) -> Day {
   log = "time,event,app,detail\n" + lines.map(line => "2027-01-05 {line}").join("\n")
   settings = Settings { clients: Clients(["Acme", "Birch"]), step: 900 }
   sheet.draft(activity.parse(log), settings).days[0]
+}
+
+pub fn verdicts(lines: [Str]) -> List<Verdict> {
+  tuesday(lines).stretches.map(stretch => stretch.verdict)
 }

@@ -28,7 +28,7 @@ pub fn draft(log: Activity, settings: Settings) -> Sheet {
   followed = attention.follow(log.signals)
   var entered = Ledger()
   for sitting in attention.sittings(followed.visits) {
-    for stretch in owners.judge(sitting, settings.clients) { entered.add(stretch) }
+    for stretch in owners.judge(sitting, log.saves, settings.clients) { entered.add(stretch) }
   }
 
   Sheet {

@@ -2,12 +2,18 @@
 import ./activity { Window }
 import ./spans { Span }
 
-pub data Stretch { span: Span, window: Window, verdict: Verdict }
+pub data Stretch {
+  span: Span,
+  window: Window,
+  verdict: Verdict,
+  saved: List<Text> = [],  // The paths that she saved or exported from this window.
+}
 
 pub type Verdict = assigned(client: Text, Evidence) | doubtful(Doubt) | apart(Aside)
 
 pub type Evidence =
   | named  // The window's title names the client.
+  | saved  // She saved or exported from the window into the client's folder.
 
 pub type Doubt = silent | contested(clients: List<Text>) | no_clue
 

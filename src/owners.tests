@@ -1,0 +1,39 @@
+import ./samples { verdicts }
+
+test "a save or an export into a client's folder gives the window to that client" {
+  path = each("Acme/logo.ai", "Acme/out/logo@2x.png")
+  expect verdicts([
+    "09:00,window,Illustrator,logo.ai",
+    "09:20,save,Illustrator,{path}",
+    "09:30,idle,,",
+  ]) == [:assigned("Acme", :saved)]
+}
+
+test "background saves neither take a window nor add time" {
+  expect verdicts([
+    "09:00,window,Illustrator,acme.ai",
+    "09:10,save,Illustrator,Birch/leaf.ai",
+    "09:20,window,Safari,leaf.ai",
+    "09:25,save,Illustrator,Birch/leaf.ai",
+    "09:30,idle,,",
+    "09:40,save,Safari,Birch/leaf.ai",
+  ]) is [:assigned("Acme", :named), :doubtful(_)]
+}
+
+test "a title and a save that disagree are doubtful" {
+  expect verdicts([
+    "09:00,window,Illustrator,acme.ai",
+    "09:20,save,Illustrator,Birch/acme.ai",
+    "09:30,idle,,",
+  ]) == [:doubtful(:contested(["Acme", "Birch"]))]
+}
+
+test "an autosave of another client's file of the same name can't take the window" {
+  expect verdicts([
+    "09:00,window,Illustrator,logo.ai",
+    "09:10,save,Illustrator,Birch/logo.ai",
+    "09:20,window,Illustrator,Acme/logo.ai",
+    "09:25,save,Illustrator,Acme/logo.ai",
+    "09:30,idle,,",
+  ]) == [:doubtful(:contested(["Birch", "Acme"])), :assigned("Acme", :saved)]
+}
