@@ -2,10 +2,11 @@
 import ./activity { Save }
 import ./attention { Visit }
 import ./clients { Clients }
+import ./keywords
 import ./names
 import ./saves
 import ./spans { Span }
-import ./stretches { Stretch, Verdict }
+import ./stretches { Evidence, Stretch, Verdict }
 
 // The paths that were saved in one sitting, by app and file name.
 type Namesakes = Map<(Text, Text), Set<Text>>
@@ -20,21 +21,34 @@ pub fn judge(sitting: [Visit], all_saves: [Save], known: Clients) -> List<Stretc
     _ = namesakes.get_or_insert((save.app, names.file_key(save.path)), Set()).add(save.path)
   }
 
-  sitting.map(visit => {
+  var found = sitting.map(visit => {
     saved = Set.of(saves.in_front(visit, all_saves).map(save => save.path)).keys()
     verdict = verdict_on(visit, saved, namesakes, known)
     Stretch { span: visit.span, window: visit.window, verdict, saved }
   })
+
+  follow_files(edit found)
+  found
 }
 
 fn verdict_on(visit: Visit, saved: [Text], namesakes: Namesakes, known: Clients) -> Verdict {
   if visit.is_silent { return :doubtful(:silent) }
 
   holders = saved.flat_map(path => possible_holders(visit, path, namesakes, known))
-  owners = Set.of(known.named_in(visit.window.title) + holders).keys()
+  evidence: Evidence = if holders.is_empty() { :named } else { :saved }
+  verdict_for(known.named_in(visit.window.title) + holders, evidence)
+}
+
+fn verdict_for(candidates: [Text], evidence: Evidence) -> Verdict {
+  // A window that points to two clients goes to neither.
+  claim if result is :assigned(owner, _) {
+    not candidates.is_empty() and every candidate in candidates { candidate == owner }
+  }
+
+  owners = Set.of(candidates).keys()
   match owners {
     [] => :doubtful(:no_clue)
-    [owner] => :assigned(owner, if holders.is_empty() { :named } else { :saved })
+    [owner] => :assigned(owner, evidence)
     else => :doubtful(:contested(owners))
   }
 }
@@ -47,4 +61,33 @@ fn possible_holders(visit: Visit, path: Str, namesakes: Namesakes, known: Client
     else panic("a visit's saves are among its sitting's")
   fitting = paths.keys().filter(each => saves.fits(visit.window.title, each))
   fitting.flat_map(each => known.holding(each))
+}
+
+// How a title may show a file. A stem could be any word, so it counts only in the app that saved.
+type FileMention = name(Text) | stem(Text, app: Text)
+
+// She doesn't save each time that she looks at a file, and she checks her exports in other apps.
+// Names like logo.ai aren't followed, since the next client's may be called that too.
+fn follow_files(edit sitting: List<Stretch>) {
+  var files = Map<FileMention, List<Text>>()
+  for stretch in sitting {
+    for path in stretch.saved {
+      if keywords.of_file(path).is_empty() { continue }
+      name = names.file_key(path)
+      for owner in stretch.possible_owners() {
+        files.get_or_insert(:name(name), []).push_unique(owner)
+        files.get_or_insert(:stem(names.stem(name), stretch.window.app), []).push_unique(owner)
+      }
+    }
+  }
+
+  for edit stretch in sitting {
+    if not stretch.is_unclear() { continue }
+    var owners = List<Text>()
+    for name in names.documents(stretch.window.title).map(names.file_key) {
+      owners.extend(files.get(:name(name)) else files.get(:stem(name, stretch.window.app)) else [])
+    }
+
+    stretch.verdict = verdict_for(owners, :same_file)
+  }
 }

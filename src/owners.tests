@@ -37,3 +37,35 @@ test "an autosave of another client's file of the same name can't take the windo
     "09:30,idle,,",
   ]) == [:doubtful(:contested(["Birch", "Acme"])), :assigned("Acme", :saved)]
 }
+
+test "a client's file is followed through the sitting, and so is its export" {
+  expect verdicts([
+    "09:00,window,Sketch,heron — Edited",
+    "09:05,window,Mail,Birch",
+    "09:10,window,Sketch,heron",
+    "09:15,save,Sketch,Acme/heron.sketch",
+    "09:16,save,Sketch,Desktop/heron@2x.png",
+    "09:20,window,Preview,heron@2x.png",
+    "09:25,window,Mail,Birch",
+    "09:30,window,Safari,Heron - Wikipedia",
+    "09:35,idle,,",
+  ])
+    is [
+      :assigned("Acme", :same_file),
+      :assigned("Birch", _),
+      :assigned("Acme", :saved),
+      :assigned("Acme", :same_file),
+      :assigned("Birch", _),
+      :doubtful(_),
+    ]
+}
+
+test "a name that any client's file could have isn't followed" {
+  expect verdicts([
+    "09:00,window,Illustrator,logo-final.ai",
+    "09:15,save,Illustrator,Acme/logo-final.ai",
+    "09:20,window,Mail,Birch",
+    "09:25,window,Illustrator,logo-final.ai",
+    "09:35,idle,,",
+  ]) is [_, _, :doubtful(_)]
+}

@@ -119,6 +119,7 @@ fn evidence_text(evidence: Evidence) -> Text {
   match evidence {
     :named => "the title names the client"
     :saved => "saved in the client's folder"
+    :same_file => "shows a file that you saved for the client"
   }
 }
 

@@ -12,12 +12,21 @@ pub data Stretch {
 pub type Verdict = assigned(client: Text, Evidence) | doubtful(Doubt) | apart(Aside)
 
 pub type Evidence =
-  | named  // The window's title names the client.
-  | saved  // She saved or exported from the window into the client's folder.
+  | named      // The window's title names the client.
+  | saved      // She saved or exported from the window into the client's folder.
+  | same_file  // It shows a file that she saved for the client in the same sitting.
 
 pub type Doubt = silent | contested(clients: List<Text>) | no_clue
 
 // Why time is billed to nobody.
 pub type Aside = | shared_minute
 
-pub fn Stretch.is_assigned(self) -> Bool { @verdict is :assigned(_, _) }
+pub fn Stretch.is_unclear(self) -> Bool { @verdict is :doubtful(:no_clue) }
+
+pub fn Stretch.possible_owners(self) -> List<Text> {
+  match @verdict {
+    :assigned(client, _) => [client]
+    :doubtful(:contested(clients)) => clients
+    :doubtful(_) | :apart(_) => []
+  }
+}
