@@ -14,12 +14,17 @@ data Options {
   log: cli.File,                // a CSV with the columns time, event, app and detail
   folders: List<Text>,          // each client's folder, by its name or its path
   aliases: List<(Text, Text)>,  // another name that a client goes by
+  personal: List<Text>,         // an app, or words in a title, that mean it isn't work
   round: StepMinutes = 15,      // bill in steps of this many minutes
   full: Bool,                   // also list windows and doubts of under a minute
 } where not folders.is_empty(), "name at least one client's folder"
 
 Options is cli.Cli {
-  log as "LOG", folders as "CLIENT", aliases as "--alias NAME=CLIENT", round as "--round MINUTES"
+  log as "LOG",
+  folders as "CLIENT",
+  aliases as "--alias NAME=CLIENT",
+  personal as "--personal WORDS",
+  round as "--round MINUTES"
 }
 
 data Failure { exit_code: u8, message: Text }
@@ -36,7 +41,7 @@ fn settings_from(options: Options) -> Settings {
     fail Failure { exit_code: 2, message: e.message }
   }
 
-  Settings { clients: known, step: options.round * 60 }
+  Settings { clients: known, personal: options.personal, step: options.round * 60 }
 }
 
 fn run(options: Options) {

@@ -2,6 +2,7 @@
 import ./activity { Save }
 import ./attention { Visit }
 import ./clients { Clients }
+import ./interruptions
 import ./keywords
 import ./names
 import ./saves
@@ -12,7 +13,12 @@ import ./stretches { Evidence, Stretch, Verdict }
 type Namesakes = Map<(Text, Text), Set<Text>>
 
 // Returns a stretch for each visit. One that shows no owner is left as `:doubtful(:no_clue)`.
-pub fn judge(sitting: [Visit], all_saves: [Save], known: Clients) -> List<Stretch> {
+pub fn judge(
+  sitting: [Visit],
+  all_saves: [Save],
+  known: Clients,
+  personal: [Text],
+) -> List<Stretch> {
   require not sitting.is_empty()
 
   whole = Span { start: sitting[0].span.start, end: sitting[sitting.size - 1].span.end }
@@ -23,7 +29,7 @@ pub fn judge(sitting: [Visit], all_saves: [Save], known: Clients) -> List<Stretc
 
   var found = sitting.map(visit => {
     saved = Set.of(saves.in_front(visit, all_saves).map(save => save.path)).keys()
-    verdict = verdict_on(visit, saved, namesakes, known)
+    verdict = verdict_on(visit, saved, namesakes, known, personal)
     Stretch { span: visit.span, window: visit.window, verdict, saved }
   })
 
@@ -31,12 +37,24 @@ pub fn judge(sitting: [Visit], all_saves: [Save], known: Clients) -> List<Stretc
   found
 }
 
-fn verdict_on(visit: Visit, saved: [Text], namesakes: Namesakes, known: Clients) -> Verdict {
+fn verdict_on(
+  visit: Visit,
+  saved: [Text],
+  namesakes: Namesakes,
+  known: Clients,
+  personal: [Text],
+) -> Verdict {
   if visit.is_silent { return :doubtful(:silent) }
 
   holders = saved.flat_map(path => possible_holders(visit, path, namesakes, known))
   evidence: Evidence = if holders.is_empty() { :named } else { :saved }
-  verdict_for(known.named_in(visit.window.title) + holders, evidence)
+  verdict = verdict_for(known.named_in(visit.window.title) + holders, evidence)
+  kind = interruptions.kind_of(visit.window, personal) else return verdict
+  match (kind, verdict) {
+    (:leisure, _) | (_, :doubtful(:no_clue)) => :apart(:interruption)
+    (:personal, :assigned(client, _)) => :doubtful(:maybe_personal(client))
+    else => verdict
+  }
 }
 
 fn verdict_for(candidates: [Text], evidence: Evidence) -> Verdict {

@@ -127,11 +127,15 @@ fn doubt_text(doubt: Doubt) -> Text {
   match doubt {
     :silent => "the log is silent, so you may have been away"
     :contested(clients) => "it points to {clients.join(" and ")}"
+    :maybe_personal(client) => "it points to {client}, but looks personal"
     :no_clue => "nothing points to one client"
   }
 }
 
-table aside_text(aside: Aside) -> Str { :shared_minute => "another client has this minute" }
+table aside_text(aside: Aside) -> Str {
+  :interruption  => "an interruption"
+  :shared_minute => "another client has this minute"
+}
 
 fn warnings(draft: Sheet) -> List<Text> {
   var found = List<Text>()

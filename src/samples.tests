@@ -7,7 +7,7 @@ import ./stretches { Verdict }
 // Each line is a line of the log, without its date.
 pub fn tuesday(lines: [Str]) -> Day {
   log = "time,event,app,detail\n" + lines.map(line => "2027-01-05 {line}").join("\n")
-  settings = Settings { clients: Clients(["Acme", "Birch"]), step: 900 }
+  settings = Settings { clients: Clients(["Acme", "Birch"]), personal: ["bank"], step: 900 }
   sheet.draft(activity.parse(log), settings).days[0]
 }
 

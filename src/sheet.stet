@@ -8,7 +8,7 @@ import ./owners
 import ./rounding { Share, Step }
 import ./stretches { Stretch }
 
-pub data Settings { clients: Clients, step: Step }
+pub data Settings { clients: Clients, personal: List<Text>, step: Step }
 
 pub data Sheet { days: List<Day>, windows_while_idle: Size, ends_while_active: Bool }
 
@@ -28,7 +28,9 @@ pub fn draft(log: Activity, settings: Settings) -> Sheet {
   followed = attention.follow(log.signals)
   var entered = Ledger()
   for sitting in attention.sittings(followed.visits) {
-    for stretch in owners.judge(sitting, log.saves, settings.clients) { entered.add(stretch) }
+    for stretch in owners.judge(sitting, log.saves, settings.clients, settings.personal) {
+      entered.add(stretch)
+    }
   }
 
   Sheet {

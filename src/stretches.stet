@@ -16,16 +16,20 @@ pub type Evidence =
   | saved      // She saved or exported from the window into the client's folder.
   | same_file  // It shows a file that she saved for the client in the same sitting.
 
-pub type Doubt = silent | contested(clients: List<Text>) | no_clue
+pub type Doubt =
+  | silent                          // She may have been away.
+  | contested(clients: List<Text>)  // It points to several clients.
+  | maybe_personal(client: Text)    // It points to a client, and has one of her personal words.
+  | no_clue
 
 // Why time is billed to nobody.
-pub type Aside = | shared_minute
+pub type Aside = interruption | shared_minute
 
 pub fn Stretch.is_unclear(self) -> Bool { @verdict is :doubtful(:no_clue) }
 
 pub fn Stretch.possible_owners(self) -> List<Text> {
   match @verdict {
-    :assigned(client, _) => [client]
+    :assigned(client, _) | :doubtful(:maybe_personal(client)) => [client]
     :doubtful(:contested(clients)) => clients
     :doubtful(_) | :apart(_) => []
   }

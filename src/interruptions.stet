@@ -1,0 +1,37 @@
+// Recognizes the windows that interrupt client work.
+import ./activity { Window }
+import ./names
+
+const leisure_apps: [Str] = ["spotify", "music", "podcasts", "tv", "netflix", "steam"]
+
+const message_apps: [Str] = [
+  "mail", "outlook", "thunderbird", "messages", "slack", "discord", "whatsapp", "telegram",
+  "signal",
+]
+
+const distracting_sites: [Str] = ["gmail", "facebook", "reddit", "youtube", "netflix", "whatsapp"]
+
+pub type Kind =
+  | leisure      // It's never work, even if a song has a client's name.
+  | personal     // She has said that it isn't work, so if it points to a client, she's asked.
+  | distraction  // It's work if it points to a client, as an email from one does.
+
+// `personal` has her own words and phrases, which may be in an app's name or in a title.
+pub fn kind_of(window: Window, personal: [Text]) -> Kind? {
+  (app, title) = (names.words(window.app), names.words(window.title))
+  if app.any(word => leisure_apps.has(word)) { return :leisure }
+  for phrase in personal.map(each => names.words(each)) {
+    if names.has_phrase(app, phrase) or names.has_phrase(title, phrase) { return :personal }
+  }
+
+  if app.any(word => message_apps.has(word)) { return :distraction }
+
+  // A site's name has to be a whole part of the title, so that youtube-banner.ai is still work.
+  parts = names.documents(window.title).map(part => names.words(part).join(" "))
+  if parts.any(part => distracting_sites.has(part)) { :distraction } else { none }
+}
+
+expect kind_of(Window { app: "Safari", title: "Cats - YouTube" }, []) == :distraction
+expect kind_of(Window { app: "Illustrator", title: "youtube-banner.ai" }, []) is none
+expect kind_of(Window { app: "OUTLOOK.EXE", title: "Inbox" }, []) == :distraction
+expect kind_of(Window { app: "Safari", title: "My Bank: Log in" }, ["my bank"]) == :personal
