@@ -120,6 +120,7 @@ fn evidence_text(evidence: Evidence) -> Text {
     :named => "the title names the client"
     :saved => "saved in the client's folder"
     :same_file => "shows a file that you saved for the client"
+    :surrounded => "a short gap in the client's work"
   }
 }
 
@@ -128,12 +129,15 @@ fn doubt_text(doubt: Doubt) -> Text {
     :silent => "the log is silent, so you may have been away"
     :contested(clients) => "it points to {clients.join(" and ")}"
     :maybe_personal(client) => "it points to {client}, but looks personal"
+    :near([client]) => "next to work for {client}, but not tied to it"
+    :near(clients) => "amid work for {clients.join(" and ")}"
     :no_clue => "nothing points to one client"
   }
 }
 
 table aside_text(aside: Aside) -> Str {
   :interruption  => "an interruption"
+  :glance        => "a glance during another client's work"
   :shared_minute => "another client has this minute"
 }
 

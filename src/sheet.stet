@@ -5,6 +5,7 @@ import ./attention
 import ./clients { Clients }
 import ./ledger { Ledger }
 import ./owners
+import ./placement
 import ./rounding { Share, Step }
 import ./stretches { Stretch }
 
@@ -28,9 +29,8 @@ pub fn draft(log: Activity, settings: Settings) -> Sheet {
   followed = attention.follow(log.signals)
   var entered = Ledger()
   for sitting in attention.sittings(followed.visits) {
-    for stretch in owners.judge(sitting, log.saves, settings.clients, settings.personal) {
-      entered.add(stretch)
-    }
+    judged = owners.judge(sitting, log.saves, settings.clients, settings.personal)
+    for stretch in placement.place(judged) { entered.add(stretch) }
   }
 
   Sheet {

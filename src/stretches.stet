@@ -12,18 +12,20 @@ pub data Stretch {
 pub type Verdict = assigned(client: Text, Evidence) | doubtful(Doubt) | apart(Aside)
 
 pub type Evidence =
-  | named      // The window's title names the client.
-  | saved      // She saved or exported from the window into the client's folder.
-  | same_file  // It shows a file that she saved for the client in the same sitting.
+  | named       // The window's title names the client.
+  | saved       // She saved or exported from the window into the client's folder.
+  | same_file   // It shows a file that she saved for the client in the same sitting.
+  | surrounded  // It fills a short gap in the client's work.
 
 pub type Doubt =
   | silent                          // She may have been away.
   | contested(clients: List<Text>)  // It points to several clients.
   | maybe_personal(client: Text)    // It points to a client, and has one of her personal words.
+  | near(clients: List<Text>)       // Their work is next to it, which isn't enough to place it.
   | no_clue
 
 // Why time is billed to nobody.
-pub type Aside = interruption | shared_minute
+pub type Aside = interruption | glance | shared_minute
 
 pub fn Stretch.is_unclear(self) -> Bool { @verdict is :doubtful(:no_clue) }
 

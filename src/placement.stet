@@ -1,0 +1,86 @@
+// Places the unclear stretches of one sitting by the clear work around them.
+import ./stretches { Stretch, Verdict }
+
+// A longer gap in one client's work is room enough for something else.
+const longest_bridge = 20 * 60
+
+// A shorter look at one client's window, amid another's work, is an interruption.
+const shortest_look = 30
+
+pub fn place(sitting: [Stretch]) -> List<Stretch> {
+  claim result.size == sitting.size
+  claim every at in 0..sitting.size { result[at].span == sitting[at].span }
+
+  // Unclear work between two different clients stays unassigned.
+  claim every at in 0..sitting.size {
+    if is_between_clients(sitting, at) { result[at].verdict is not :assigned(_, _) }
+  }
+
+  // `before` and `after` are the nearest landmarks, or are outside the sitting if there's none.
+  var placed = List<Stretch>(), before = -1, after = 0
+  for at, stretch in sitting {
+    invariant -1 <= before < at <= after <= sitting.size and placed.size == at
+    invariant every between in before + 1..after { not is_landmark(sitting[between]) }
+    invariant before == -1 or is_landmark(sitting[before])
+    invariant at == after or after == sitting.size or is_landmark(sitting[after])
+    invariant every done in 0..at {
+      if is_between_clients(sitting, done) { placed[done].verdict is not :assigned(_, _) }
+    }
+
+    if after == at { after = next_landmark(sitting, at + 1) }
+    verdict = verdict_amid(stretch, sitting.get(before), sitting.get(after))
+    placed.push(Stretch { ..stretch, verdict })
+    if is_landmark(stretch) { before = at }
+  }
+
+  placed
+}
+
+spec fn is_between_clients(sitting: [Stretch], at: Int) -> Bool {
+  any first in 0..at {
+    any last in at + 1..sitting.size { is_change_of_client(sitting, first, last) }
+  }
+}
+
+// Says that one client's clear work ends at `first`, and the next, at `last`, is another's.
+spec fn is_change_of_client(sitting: [Stretch], first: Int, last: Int) -> Bool {
+  0 <= first < last < sitting.size
+    and sitting[first].verdict is :assigned(one, _)
+    and sitting[last].verdict is :assigned(other, _)
+    and one != other
+    and every at in first + 1..last { sitting[at].verdict is not :assigned(_, _) }
+}
+
+// A landmark points to a client by itself. Even a doubtful one ends the work that came before it.
+fn is_landmark(stretch: Stretch) -> Bool {
+  stretch.verdict is :assigned(_, _) | :doubtful(:contested(_) | :maybe_personal(_))
+}
+
+fn next_landmark(sitting: [Stretch], from: Size) -> Size {
+  if sitting[from..].find_where(is_landmark) is some(at) { from + at } else { sitting.size }
+}
+
+fn verdict_amid(stretch: Stretch, before: read Stretch?, after: read Stretch?) -> Verdict {
+  bridged = bridging_client(before, after)
+  if stretch.verdict is :assigned(client, _) and bridged is some(other) and client != other {
+    if stretch.span.seconds() < shortest_look { return :apart(:glance) }
+  }
+
+  if not stretch.is_unclear() { return stretch.verdict }
+  if bridged is some(client) { return :assigned(client, :surrounded) }
+
+  around = (before?.possible_owners() else []) + (after?.possible_owners() else [])
+  :doubtful(if around.is_empty() { :no_clue } else { :near(Set.of(around).keys()) })
+}
+
+// Returns the client whose work stops and soon starts again.
+fn bridging_client(before: read Stretch?, after: read Stretch?) -> Text? {
+  (earlier, later) = (try before, try after)
+  :assigned(client, _) = earlier.verdict else return none
+  :assigned(next, _) = later.verdict else return none
+  if client == next and later.span.start - earlier.span.end <= longest_bridge {
+    client
+  } else {
+    none
+  }
+}

@@ -1,0 +1,52 @@
+import ./samples { verdicts }
+
+// Returns the verdict on a web page that's open from 09:10 until `end`, between two documents.
+fn browsing(first: Str, second: Str, end: Str) -> Verdict {
+  verdicts([
+    "09:00,window,Figma,{first}",
+    "09:10,window,Safari,Serif fonts",
+    "{end},window,Figma,{second}",
+    "10:30,idle,,",
+  ])[1]
+}
+
+test "a short gap in one client's work is theirs, and a long one is doubtful" {
+  expect browsing("Acme", "Acme", "09:30") == :assigned("Acme", :surrounded)
+  expect browsing("Acme", "Acme", "09:30:01") == :doubtful(:near(["Acme"]))
+}
+
+test "even a second between two clients stays unassigned" {
+  second = each("Birch", "Acme and Birch")
+  expect browsing("Acme", second, "09:10:01") == :doubtful(:near(["Acme", "Birch"]))
+}
+
+test "work on one side isn't enough" {
+  expect browsing("Acme", "Untitled", "09:11") == :doubtful(:near(["Acme"]))
+  expect browsing("Untitled", "Acme", "09:11") == :doubtful(:near(["Acme"]))
+  expect browsing("Untitled", "Untitled", "09:11") == :doubtful(:no_clue)
+}
+
+test "a gap is bridged around an interruption, but not across a break" {
+  expect verdicts([
+    "09:00,window,Figma,Acme",
+    "09:10,window,Slack,random",
+    "09:12,window,Safari,Serif fonts",
+    "09:15,window,Figma,Acme",
+    "09:20,window,Safari,Serif fonts",
+    "09:21,idle,,",
+    "09:37,active,,",
+    "09:37,window,Figma,Acme",
+    "09:40,idle,,",
+  ]) is [_, :apart(:interruption), :assigned("Acme", :surrounded), _, :doubtful(_), _]
+}
+
+test "a glance at another client's window is an interruption, and a longer look is work" {
+  expect verdicts([
+    "09:00,window,Figma,Acme",
+    "09:10,window,Mail,Birch",
+    "09:10:29,window,Figma,Acme",
+    "09:20,window,Mail,Birch",
+    "09:20:30,window,Figma,Acme",
+    "09:30,idle,,",
+  ]) is [_, :apart(:glance), _, :assigned("Birch", _), :apart(:shared_minute), _]
+}
