@@ -1,5 +1,5 @@
 // Places the unclear stretches of one sitting by the clear work around them.
-import ./stretches { Stretch, Verdict }
+import ./stretches { Evidence, Hint, Stretch, Verdict }
 
 // A longer gap in one client's work is room enough for something else.
 const longest_bridge = 20 * 60
@@ -10,6 +10,13 @@ const shortest_look = 30
 pub fn place(sitting: [Stretch]) -> List<Stretch> {
   claim result.size == sitting.size
   claim every at in 0..sitting.size { result[at].span == sitting[at].span }
+
+  // Clear work is never moved to another client.
+  claim every at in 0..sitting.size {
+    sitting[at].is_unclear()
+      or result[at].verdict is :apart(:glance)
+      or result[at].verdict == sitting[at].verdict
+  }
 
   // Unclear work between two different clients stays unassigned.
   claim every at in 0..sitting.size {
@@ -67,20 +74,34 @@ fn verdict_amid(stretch: Stretch, before: read Stretch?, after: read Stretch?) -
   }
 
   if not stretch.is_unclear() { return stretch.verdict }
-  if bridged is some(client) { return :assigned(client, :surrounded) }
+  if only_neighbor(before, after) is some(client) {
+    if tie_to(client, stretch.hints, is_bridged: bridged is not none) is some(evidence) {
+      return :assigned(client, evidence)
+    }
+  }
 
   around = (before?.possible_owners() else []) + (after?.possible_owners() else [])
   :doubtful(if around.is_empty() { :no_clue } else { :near(Set.of(around).keys()) })
 }
 
+// Returns the one client that unclear work between these landmarks may go to.
+fn only_neighbor(before: read Stretch?, after: read Stretch?) -> Text? {
+  match (before?.verdict, after?.verdict) {
+    (some(:assigned(client, _)), some(:assigned(next, _))) if client == next => client
+    (some(:assigned(client, _)), none) | (none, some(:assigned(client, _))) => client
+    else => none
+  }
+}
+
+// A hint that points only to other clients outweighs everything else.
+fn tie_to(client: Str, hints: [Hint], is_bridged: Bool) -> Evidence? {
+  if hints.any(hint => not hint.clients.has(client)) { return none }
+  if hints.first_where(hint => hint.clients.size == 1) is some(own) { return :related(own.term) }
+  if is_bridged { :surrounded } else { none }
+}
+
 // Returns the client whose work stops and soon starts again.
 fn bridging_client(before: read Stretch?, after: read Stretch?) -> Text? {
-  (earlier, later) = (try before, try after)
-  :assigned(client, _) = earlier.verdict else return none
-  :assigned(next, _) = later.verdict else return none
-  if client == next and later.span.start - earlier.span.end <= longest_bridge {
-    client
-  } else {
-    none
-  }
+  gap = (try after).span.start - (try before).span.end
+  if gap <= longest_bridge { only_neighbor(before, after) } else { none }
 }

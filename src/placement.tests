@@ -1,4 +1,4 @@
-import ./samples { verdicts }
+import ./samples { tuesday, verdicts }
 
 // Returns the verdict on a web page that's open from 09:10 until `end`, between two documents.
 fn browsing(first: Str, second: Str, end: Str) -> Verdict {
@@ -49,4 +49,49 @@ test "a glance at another client's window is an interruption, and a longer look 
     "09:20:30,window,Figma,Acme",
     "09:30,idle,,",
   ]) is [_, :apart(:glance), _, :assigned("Birch", _), :apart(:shared_minute), _]
+}
+
+const heron: List<Str> = ["09:00,window,Sketch,heron", "09:05,save,Sketch,Acme/heron.sketch"]
+
+test "a client's work extends through related browsing, before it and after it" {
+  expect verdicts(
+    heron + [
+      "08:30,window,Safari,Heron - Wikipedia",
+      "09:10,window,Safari,heron in flight - Pinterest",
+      "09:50,window,Safari,logo ideas - Pinterest",
+      "10:00,idle,,",
+    ]
+  )
+    == [
+      :assigned("Acme", :related("heron")),
+      :assigned("Acme", :saved),
+      :assigned("Acme", :related("heron")),
+      :doubtful(:near(["Acme"])),
+    ]
+}
+
+test "between two clients, related browsing is only a hint" {
+  day = tuesday(heron + ["09:10,window,Safari,Heron", "09:15,window,Figma,Birch", "09:30,idle,,"])
+  expect day.stretches[1].verdict == :doubtful(:near(["Acme", "Birch"]))
+  expect day.stretches[1].hints == [Hint { term: "heron", clients: ["Acme"] }]
+}
+
+test "a gap isn't bridged if it looks like another client's work" {
+  expect verdicts(
+    heron + [
+      "09:10,window,Figma,Birch",
+      "09:15,window,Safari,Heron",
+      "09:16,window,Figma,Birch",
+      "09:30,idle,,",
+    ]
+  )[2] == :doubtful(:near(["Birch"]))
+}
+
+test "a background save doesn't make browsing related" {
+  expect verdicts([
+    "09:00,window,Figma,Acme",
+    "09:05,save,Dropbox,Acme/heron.ai",
+    "09:10,window,Safari,Heron",
+    "09:30,idle,,",
+  ])[1] == :doubtful(:near(["Acme"]))
 }

@@ -5,7 +5,7 @@ import ./blocks { Block }
 import ./rounding { Share }
 import ./sheet { Day, Sheet }
 import ./spans { length_text }
-import ./stretches { Aside, Doubt, Evidence, Stretch }
+import ./stretches { Aside, Doubt, Evidence, Hint, Stretch }
 
 const weekdays = ["Monday", "Tuesday", "Wednesday", "Thursday", "Friday", "Saturday", "Sunday"]
 
@@ -111,15 +111,18 @@ fn description(stretch: Stretch) -> Text {
   match stretch.verdict {
     :assigned(_, evidence) => "{name} [{evidence_text(evidence)}]"
     :apart(aside) => "{name} [{aside_text(aside)}]"
-    :doubtful(_) => name
+    :doubtful(_) => name + stretch.hints.map(hint => " [{hint_text(hint)}]").join("")
   }
 }
+
+fn hint_text(hint: Hint) -> Text { "shares \"{hint.term}\" with {hint.clients.join(" and ")}" }
 
 fn evidence_text(evidence: Evidence) -> Text {
   match evidence {
     :named => "the title names the client"
     :saved => "saved in the client's folder"
     :same_file => "shows a file that you saved for the client"
+    :related(term) => "shares \"{term}\" with the client's work"
     :surrounded => "a short gap in the client's work"
   }
 }

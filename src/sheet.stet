@@ -1,13 +1,14 @@
 // Puts the steps together, from the designer's activity to a draft timesheet.
 import time
-import ./activity { Activity }
-import ./attention
+import ./activity { Activity, Save }
+import ./attention { Visit }
 import ./clients { Clients }
 import ./ledger { Ledger }
 import ./owners
 import ./placement
 import ./rounding { Share, Step }
 import ./stretches { Stretch }
+import ./vocabulary { Vocabulary }
 
 pub data Settings { clients: Clients, personal: List<Text>, step: Step }
 
@@ -28,16 +29,32 @@ spec fn assigned_seconds(stretch: Stretch) -> Int {
 pub fn draft(log: Activity, settings: Settings) -> Sheet {
   followed = attention.follow(log.signals)
   var entered = Ledger()
-  for sitting in attention.sittings(followed.visits) {
-    judged = owners.judge(sitting, log.saves, settings.clients, settings.personal)
-    for stretch in placement.place(judged) { entered.add(stretch) }
-  }
+  for stretch in classify(followed.visits, log.saves, settings) { entered.add(stretch) }
 
   Sheet {
     days: days_in(entered, settings.step),
     windows_while_idle: followed.windows_while_idle,
     ends_while_active: followed.ends_while_active,
   }
+}
+
+fn classify(visits: [Visit], saves: [Save], settings: Settings) -> List<Stretch> {
+  var sittings = attention.sittings(visits).map(sitting => {
+    owners.judge(sitting, saves, settings.clients, settings.personal)
+  })
+
+  var terms = Vocabulary()
+  for sitting in sittings {
+    for stretch in sitting { terms.learn(stretch) }
+  }
+
+  for edit sitting in sittings {
+    for edit stretch in sitting {
+      if stretch.is_unclear() { stretch.hints = terms.hints_in(stretch.window.title) }
+    }
+  }
+
+  sittings.flat_map(sitting => placement.place(sitting))
 }
 
 fn days_in(entered: Ledger, step: Step) -> List<Day> {

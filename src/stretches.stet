@@ -7,15 +7,20 @@ pub data Stretch {
   window: Window,
   verdict: Verdict,
   saved: List<Text> = [],  // The paths that she saved or exported from this window.
+  hints: List<Hint> = [],
 }
+
+// A word or a file name in an unclear window's title, and the clients whose work has it too.
+pub data Hint { term: Text, clients: List<Text> }
 
 pub type Verdict = assigned(client: Text, Evidence) | doubtful(Doubt) | apart(Aside)
 
 pub type Evidence =
-  | named       // The window's title names the client.
-  | saved       // She saved or exported from the window into the client's folder.
-  | same_file   // It shows a file that she saved for the client in the same sitting.
-  | surrounded  // It fills a short gap in the client's work.
+  | named                // The window's title names the client.
+  | saved                // She saved or exported from the window into the client's folder.
+  | same_file            // It shows a file that she saved for the client in the same sitting.
+  | related(term: Text)  // It's next to the client's work, and shares a term with only theirs.
+  | surrounded           // It fills a short gap in the client's work.
 
 pub type Doubt =
   | silent                          // She may have been away.
