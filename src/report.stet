@@ -124,6 +124,7 @@ fn evidence_text(evidence: Evidence) -> Text {
     :same_file => "shows a file that you saved for the client"
     :related(term) => "shares \"{term}\" with the client's work"
     :surrounded => "a short gap in the client's work"
+    :decided => "you decided"
   }
 }
 
@@ -141,6 +142,7 @@ fn doubt_text(doubt: Doubt) -> Text {
 table aside_text(aside: Aside) -> Str {
   :interruption  => "an interruption"
   :glance        => "a glance during another client's work"
+  :decided       => "you decided"
   :shared_minute => "another client has this minute"
 }
 

@@ -1,6 +1,6 @@
 // A stretch is some time in one window, with a verdict on whose time it is and why.
 import ./activity { Window }
-import ./spans { Span }
+import ./spans { Second, Span }
 
 pub data Stretch {
   span: Span,
@@ -21,6 +21,7 @@ pub type Evidence =
   | same_file            // It shows a file that she saved for the client in the same sitting.
   | related(term: Text)  // It's next to the client's work, and shares a term with only theirs.
   | surrounded           // It fills a short gap in the client's work.
+  | decided
 
 pub type Doubt =
   | silent                          // She may have been away.
@@ -30,7 +31,11 @@ pub type Doubt =
   | no_clue
 
 // Why time is billed to nobody.
-pub type Aside = interruption | glance | shared_minute
+pub type Aside = interruption | glance | decided | shared_minute
+
+pub fn Stretch.piece(self, start: Second, end: Second) -> Stretch {
+  Stretch { ..self, span: Span { ..@span, start, end } }
+}
 
 pub fn Stretch.is_unclear(self) -> Bool { @verdict is :doubtful(:no_clue) }
 

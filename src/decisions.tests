@@ -1,0 +1,58 @@
+import ./activity { Window }
+
+fn read(text: Str) -> Decisions { parse(text, Clients(["Acme Labs", "Birch"])) }
+
+// The last hour of 1970-01-01, on a clock that's an hour ahead of UTC.
+const hour = Span { start: 22 * 3600, end: 23 * 3600, offset: 60 }
+
+fn applied(text: Str) -> List<(Text, Verdict)> {
+  window = Window { app: "Safari", title: "" }
+  pieces = read(text).apply(Stretch { span: hour, window, verdict: :doubtful(:no_clue) })
+  pieces.map(piece => (piece.span.clock_text(), piece.verdict))
+}
+
+test "decisions cover exactly their times, by her own clock" {
+  text = """
+    # These are out of order.
+    1970-01-01 23:50:30-24:00 -
+
+    1970-01-01  22:00-23:10,23:20-23:30  acme labs
+    1970-01-01 23:00-24:00 ?
+    """
+
+  expect applied(text) == [
+    ("23:00-23:10", :assigned("Acme Labs", :decided)),
+    ("23:10-23:20", :doubtful(:no_clue)),
+    ("23:20-23:30", :assigned("Acme Labs", :decided)),
+    ("23:30-23:50:30", :doubtful(:no_clue)),
+    ("23:50:30-24:00", :apart(:decided)),
+  ]
+}
+
+test "decisions may overlap only if they agree" {
+  expect applied("1970-01-01 23:00-23:40,23:10-23:20,23:30-24:00 Birch") == [
+    ("23:00-23:40", :assigned("Birch", :decided)),
+    ("23:40-24:00", :assigned("Birch", :decided)),
+  ]
+  expect read(
+    "1970-01-01 23:00-23:40 Birch\n1970-01-01 23:39-24:00 {each("Acme Labs", "-")}"
+  ) fails BadLine { line: 2, message: "line 1 decides this time differently" }
+}
+
+test "a mistake is refused with its line" {
+  mistake = each(
+    "1970-01-01 23:00-23:40",
+    "1970-01-01 23:00-23:40 Brich",
+    "1970-01-01 23:00-01:00 Birch",
+    "1970-01-01 23:00-23:00 Birch",
+    "1970-01-01 23:00 Birch",
+    "Thursday 23:00-23:40 Birch",
+  )
+
+  expect read("\n{mistake}") fails BadLine { line: 2, .. }
+}
+
+test "a line is unused if she wasn't there for any of it" {
+  text = "1970-01-01 09:00-10:00,23:00-23:01 Birch\n1970-01-01 22:00-23:00 Birch"
+  expect read(text).unused_lines([hour]) == [2]
+}
