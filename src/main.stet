@@ -4,6 +4,7 @@ import io
 import system
 import ./activity { BadLine }
 import ./clients { Clients }
+import ./decisions { Decisions }
 import ./report
 import ./sheet { Settings }
 
@@ -15,6 +16,8 @@ data Options {
   folders: List<Text>,          // each client's folder, by its name or its path
   aliases: List<(Text, Text)>,  // another name that a client goes by
   personal: List<Text>,         // an app, or words in a title, that mean it isn't work
+  decisions: cli.File?,         // your decisions, in lines such as: 2027-01-05 14:00-14:30 Acme
+  questions: Bool,              // print only the doubts, as decisions for you to fill in
   round: StepMinutes = 15,      // bill in steps of this many minutes
   full: Bool,                   // also list windows and doubts of under a minute
 } where not folders.is_empty(), "name at least one client's folder"
@@ -24,6 +27,7 @@ Options is cli.Cli {
   folders as "CLIENT",
   aliases as "--alias NAME=CLIENT",
   personal as "--personal WORDS",
+  decisions as "--decisions FILE",
   round as "--round MINUTES"
 }
 
@@ -41,13 +45,30 @@ fn settings_from(options: Options) -> Settings {
     fail Failure { exit_code: 2, message: e.message }
   }
 
-  Settings { clients: known, personal: options.personal, step: options.round * 60 }
+  decided = if options.decisions is some(file) {
+    read_with(file, text => decisions.parse(text, known))
+  } else {
+    Decisions()
+  }
+
+  Settings {
+    clients: known,
+    personal: options.personal,
+    decisions: decided,
+    step: options.round * 60,
+  }
 }
 
 fn run(options: Options) {
   settings = settings_from(options)
   draft = sheet.draft(read_with(options.log, activity.parse), settings)
-  output = report.text(draft, shortest: if options.full { 0 } else { 60 })
+  shortest = if options.full { 0 } else { 60 }
+  output = if options.questions {
+    report.questions(draft, shortest)
+  } else {
+    report.text(draft, shortest)
+  }
+
   io.with_stdout(add => add(output)) catch e {
     fail Failure { exit_code: 3, message: "the output is incomplete: {e}" }
   }

@@ -43,6 +43,23 @@ pub fn place(sitting: [Stretch]) -> List<Stretch> {
   placed
 }
 
+// A decision can take away what a guess rested on, or put another client next to it. So this makes
+// each guess again, now counting her decisions as clear work. It never settles a doubt.
+pub fn reconsider(sitting: [Stretch]) -> List<Stretch> {
+  claim result.size == sitting.size
+  claim every at in 0..sitting.size {
+    is_guess(sitting[at]) or result[at].verdict == sitting[at].verdict
+  }
+
+  again = place(sitting.map(stretch => {
+    if is_guess(stretch) { Stretch { ..stretch, verdict: :doubtful(:no_clue) } } else { stretch }
+  }))
+
+  List.filled_by(sitting.size, at => if is_guess(sitting[at]) { again[at] } else { sitting[at] })
+}
+
+fn is_guess(stretch: Stretch) -> Bool { stretch.verdict is :assigned(_, :related(_) | :surrounded) }
+
 spec fn is_between_clients(sitting: [Stretch], at: Int) -> Bool {
   any first in 0..at {
     any last in at + 1..sitting.size { is_change_of_client(sitting, first, last) }

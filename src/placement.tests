@@ -95,3 +95,24 @@ test "a background save doesn't make browsing related" {
     "09:30,idle,,",
   ])[1] == :doubtful(:near(["Acme"]))
 }
+
+fn two_pages_until(last: Str, decided: Str) -> List<Verdict> {
+  lines: List<Text> = [
+    "09:00,window,Figma,Acme",
+    "09:10,window,Safari,Serif fonts",
+    "09:15,window,Safari,Script fonts",
+    "09:20,window,Figma,{last}",
+    "09:30,idle,,",
+  ]
+
+  tuesday(lines.map(line => line[..]), "2027-01-05 {decided}").stretches.map(each => each.verdict)
+}
+
+test "a guess is withdrawn if a decision leaves it between two clients" {
+  decided = each("09:20-09:30 Birch", "09:15-09:20 Birch")
+  expect two_pages_until("Acme", decided)[1] == :doubtful(:near(["Acme", "Birch"]))
+}
+
+test "deciding part of a doubt doesn't decide the rest" {
+  expect two_pages_until("Birch", "09:15-09:20 Acme") is [_, :doubtful(_), :assigned("Acme", _), _]
+}

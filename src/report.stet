@@ -2,6 +2,7 @@
 import printf
 import unicode
 import ./blocks { Block }
+import ./decisions
 import ./rounding { Share }
 import ./sheet { Day, Sheet }
 import ./spans { length_text }
@@ -21,6 +22,22 @@ pub fn text(draft: Sheet, shortest: Int) -> Text {
   sections += doubt_sections(draft, shortest)
   sections += warnings(draft).map(warning => line("Note: {warning}"))
   sections.join("\n")
+}
+
+// Writes the doubts as a file of decisions, for her to fill in.
+pub fn questions(draft: Sheet, shortest: Int) -> Text {
+  var written = ""
+  for (doubt, block) in doubts(draft) {
+    if block.seconds() < shortest { continue }
+    written += "\n" + line("# {length_text(block.seconds())}, {doubt_text(doubt)}")
+    written += indented("#", windows_table(block.stretches, shortest))
+    written += line("{block.times_text()} {decisions.undecided}")
+  }
+
+  if written.is_empty() { return "" }
+
+  // This starts on a new line, since it may be appended to a file whose last line has no ending.
+  "\n# Replace each ? with a client's name, or with - to bill nobody.\n{written}"
 }
 
 fn day_sections(day: Day, shortest: Int) -> List<Text> {
@@ -155,6 +172,10 @@ fn warnings(draft: Sheet) -> List<Text> {
 
   if draft.ends_while_active {
     found.push("the log doesn't end with \"idle\", so the time in its last window isn't counted.")
+  }
+
+  for number in draft.unused_decisions {
+    found.push("line {number} of your decisions covers no time at the computer.")
   }
 
   found

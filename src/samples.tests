@@ -1,13 +1,21 @@
 // Helpers for tests that draft one Tuesday, for the clients Acme and Birch.
 import ./activity
 import ./clients { Clients }
+import ./decisions
 import ./sheet { Day, Settings }
 import ./stretches { Verdict }
 
 // Each line is a line of the log, without its date.
-pub fn tuesday(lines: [Str]) -> Day {
+pub fn tuesday(lines: [Str], decided: Str = "") -> Day {
   log = "time,event,app,detail\n" + lines.map(line => "2027-01-05 {line}").join("\n")
-  settings = Settings { clients: Clients(["Acme", "Birch"]), personal: ["bank"], step: 900 }
+  known = Clients(["Acme", "Birch"])
+  settings = Settings {
+    clients: known,
+    personal: ["bank"],
+    decisions: decisions.parse(decided, known),
+    step: 900,
+  }
+
   sheet.draft(activity.parse(log), settings).days[0]
 }
 

@@ -3,6 +3,7 @@ import time
 import ./activity { Activity, Save }
 import ./attention { Visit }
 import ./clients { Clients }
+import ./decisions { Decisions }
 import ./ledger { Ledger }
 import ./owners
 import ./placement
@@ -10,9 +11,14 @@ import ./rounding { Share, Step }
 import ./stretches { Stretch }
 import ./vocabulary { Vocabulary }
 
-pub data Settings { clients: Clients, personal: List<Text>, step: Step }
+pub data Settings { clients: Clients, personal: List<Text>, decisions: Decisions, step: Step }
 
-pub data Sheet { days: List<Day>, windows_while_idle: Size, ends_while_active: Bool }
+pub data Sheet {
+  days: List<Day>,
+  windows_while_idle: Size,
+  ends_while_active: Bool,
+  unused_decisions: List<Int>,
+}
 
 pub type Day {
   pub readonly date: time.Date,
@@ -35,6 +41,7 @@ pub fn draft(log: Activity, settings: Settings) -> Sheet {
     days: days_in(entered, settings.step),
     windows_while_idle: followed.windows_while_idle,
     ends_while_active: followed.ends_while_active,
+    unused_decisions: settings.decisions.unused_lines(followed.visits.map(visit => visit.span)),
   }
 }
 
@@ -54,7 +61,10 @@ fn classify(visits: [Visit], saves: [Save], settings: Settings) -> List<Stretch>
     }
   }
 
-  sittings.flat_map(sitting => placement.place(sitting))
+  sittings.flat_map(sitting => {
+    placed = placement.place(sitting)
+    placement.reconsider(placed.flat_map(stretch => settings.decisions.apply(stretch)))
+  })
 }
 
 fn days_in(entered: Ledger, step: Step) -> List<Day> {
