@@ -1,6 +1,7 @@
 // Works out when the designer was at the computer, and which window was in front. This module is
 // never given a save, so no save can add to that time.
 import ./activity { Signal, Window }
+import ./names
 import ./spans { Span, seconds_per_day }
 
 // If the log says nothing for longer than this, the logger may have stopped or the laptop slept.
@@ -26,7 +27,7 @@ pub fn follow(signals: [Signal]) -> Attention {
       :active => is_idle = false
       :window(front) => {
         // A window can come forward by itself, so this doesn't end an idle period.
-        window = front
+        window = Window { ..front, title: names.without_zoom(front.title) }
         if is_idle { attention.windows_while_idle += 1 }
       }
     }

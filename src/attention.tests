@@ -59,3 +59,11 @@ test "a break or a silence ends a sitting, but a pause doesn't" {
 
   expect sittings(attention.visits).map(sitting => sitting.size) == [2, 1, 1, 1]
 }
+
+test "zooming and editing don't start a new visit" {
+  expect visits_in([
+    "2027-01-05 09:00,window,Illustrator,logo.ai @ 100% (RGB/Preview)",
+    "2027-01-05 09:10,window,Illustrator,logo.ai* @ 250% (RGB/Outline)",
+    "2027-01-05 09:20,idle,,",
+  ]) == ["2027-01-05 09:00-09:20 Illustrator"]
+}

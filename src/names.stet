@@ -57,6 +57,17 @@ pub fn folders_agree(first: Str, second: Str) -> Bool {
   }
 }
 
+// Drops what an editor adds to a document's name as she works, as in "logo.ai* @ 200% (RGB)".
+pub fn without_zoom(title: Str) -> Str {
+  (document, some(rest)) = title.cut_text(" @ ") else return title
+  (zoom, some(_)) = rest.cut('%') else return title
+  if unicode.trim(zoom).replace(",", ".").to_float() is none {
+    title
+  } else {
+    document.trim_suffix("*")
+  }
+}
+
 // Returns each piece of a title that may be a document's name or path. Those are the parts between
 // its marks, and all that comes before each mark, since a name may have marks of its own.
 pub fn documents(title: Str) -> List<Str> {
@@ -76,6 +87,8 @@ pub fn documents(title: Str) -> List<Str> {
 expect documents("a - b.ai* @ 50%")
   == ["a", "a - b.ai", "b.ai", "a - b.ai*", "a - b.ai* @ 50%", "50%"]
 
+expect without_zoom("logo.ai* @ 66,67 % (RGB/Preview)") == "logo.ai"
+expect without_zoom("Jo @ Acme: 50% deposit") == "Jo @ Acme: 50% deposit"
 expect stem("logo.v2.ai") == "logo.v2" and stem("logo") == "logo"
 expect words("Re: ACME_Cafe\u{301} logo@2x") == ["re", "acme", "café", "logo", "2x"]
 expect last_name("~/Clients/Acme/") == "Acme"
