@@ -33,7 +33,8 @@ pub fn judge(
     Stretch { span: visit.span, window: visit.window, verdict, saved }
   })
 
-  follow_files(edit found)
+  // The second round follows what she exported from the windows that the first round found.
+  for _ in 0..2 { follow_files(edit found) }
   found
 }
 

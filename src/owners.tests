@@ -69,3 +69,16 @@ test "a name that any client's file could have isn't followed" {
     "09:35,idle,,",
   ]) is [_, _, :doubtful(_)]
 }
+
+test "an export is followed even if she didn't save the document again first" {
+  expect verdicts([
+    "09:00,window,Illustrator,heron.ai",
+    "09:05,save,Illustrator,Acme/heron.ai",
+    "09:10,window,Slack,random",
+    "09:15,window,Illustrator,heron.ai",
+    "09:16,save,Illustrator,Desktop/heron.png",
+    "09:20,window,Preview,heron.png",
+    "09:25,window,Mail,Birch",
+    "09:35,idle,,",
+  ])[3] == :assigned("Acme", :same_file)
+}
