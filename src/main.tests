@@ -30,7 +30,7 @@ test "the draft has bills, entries with their evidence, and doubts" with scenari
 
       09:00-09:58:30  Acme  58m 30s
         09:00-09:58:30  58m 10s  Figma: Acme logo [the title names the client]
-                            20s  1 brief window
+                            20s  1 brief window [the title names the client]
 
       09:59-10:20  Birch  21m
         09:59-10:20  21m  Zoom: Jo Park [the title names the client]
@@ -67,13 +67,17 @@ test "--full lists everything, and --round sets the step" with scenarios {
 }
 
 test "time that can't be counted is explained" with scenarios {
-  with_log(["09:00,idle,,", "09:05,window,Figma,Acme", "10:00,active,,"], () => {
-    expect run_command("log Acme").stdout.lines().filter(line => line != "") == [
-      "The log shows no time at the computer.",
-      `Note: 1 window came forward while you were idle. Only "active" ends an idle period.`,
-      `Note: the log doesn't end with "idle", so the time in its last window isn't counted.`,
-    ]
-  })
+  with_log(
+    ["09:00,idle,,", "09:05,window,Figma,Acme", "09:30,save,Figma,Acme/acme.fig", "10:00,active,,"],
+    () => {
+      expect run_command("log Acme").stdout.lines().filter(line => line != "") == [
+        "The log shows no time at the computer.",
+        "Note: 1 background save was ignored.",
+        `Note: 1 window came forward while you were idle. Only "active" ends an idle period.`,
+        `Note: the log doesn't end with "idle", so the time in its last window isn't counted.`,
+      ]
+    },
+  )
 }
 
 test "a title can't control the terminal" with scenarios {

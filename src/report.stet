@@ -1,6 +1,7 @@
 // Writes the draft timesheet for a terminal.
 import printf
 import unicode
+import ./activity { Window }
 import ./blocks { Block }
 import ./decisions
 import ./rounding { Share }
@@ -99,36 +100,40 @@ fn doubts(draft: Sheet) -> List<(Doubt, Block)> {
   })
 }
 
-// Gives each window one row for each reason, however often she came back to it.
+// Gives each window one row for each reason, however often she came back to it. Brief windows are
+// added up by their reason, so that she can still see how much of an entry is a guess.
 fn windows_table(found: [Stretch], shortest: Int) -> Text {
-  var rows = List<List<Text>>(), brief = List<Int>()
-  windows = found.group_by(description)
-  for described, visits in windows {
+  var rows = List<List<Text>>(), brief = Map<Text, List<Int>>()
+  windows = found.group_by(stretch => (window_text(stretch.window), reason_text(stretch)))
+  for (window, reason), visits in windows {
     block = Block { stretches: visits }
     if block.seconds() < shortest and windows.size > 1 {
-      brief.push(block.seconds())
+      brief.get_or_insert(reason, []).push(block.seconds())
     } else {
-      rows.push([block.extent_text(), length_text(block.seconds()), described])
+      rows.push([block.extent_text(), length_text(block.seconds()), window + reason])
       for path in Set.of(visits.flat_map(visit => visit.saved)) {
         rows.push(["", "", "  saved {path}"])
       }
     }
   }
 
-  if not brief.is_empty() {
-    rows.push(["", length_text(brief.sum()), brief.size.with_noun("brief window", "brief windows")])
+  for reason, lengths in brief {
+    count = lengths.size.with_noun("brief window", "brief windows")
+    rows.push(["", length_text(lengths.sum()), count + reason])
   }
 
   indented("    ", unicode.format_table(rows, [:left, :right]))
 }
 
-fn description(stretch: Stretch) -> Text {
-  window = stretch.window
-  name = if window.title.is_empty() { window.app } else { "{window.app}: {window.title}" }
+fn window_text(window: Window) -> Text {
+  if window.title.is_empty() { window.app } else { "{window.app}: {window.title}" }
+}
+
+fn reason_text(stretch: Stretch) -> Text {
   match stretch.verdict {
-    :assigned(_, evidence) => "{name} [{evidence_text(evidence)}]"
-    :apart(aside) => "{name} [{aside_text(aside)}]"
-    :doubtful(_) => name + stretch.hints.map(hint => " [{hint_text(hint)}]").join("")
+    :assigned(_, evidence) => " [{evidence_text(evidence)}]"
+    :apart(aside) => " [{aside_text(aside)}]"
+    :doubtful(_) => stretch.hints.map(hint => " [{hint_text(hint)}]").join("")
   }
 }
 
@@ -165,6 +170,12 @@ table aside_text(aside: Aside) -> Str {
 
 fn warnings(draft: Sheet) -> List<Text> {
   var found = List<Text>()
+  if draft.background_saves > 0 {
+    found.push(
+      "{draft.background_saves.with_noun("background save was", "background saves were")} ignored."
+    )
+  }
+
   if draft.windows_while_idle > 0 {
     windows = draft.windows_while_idle.with_noun("window", "windows")
     found.push("{windows} came forward while you were idle. Only \"active\" ends an idle period.")

@@ -8,6 +8,7 @@ import ./ledger { Ledger }
 import ./owners
 import ./placement
 import ./rounding { Share, Step }
+import ./saves
 import ./stretches { Stretch }
 import ./vocabulary { Vocabulary }
 
@@ -15,6 +16,7 @@ pub data Settings { clients: Clients, personal: List<Text>, decisions: Decisions
 
 pub data Sheet {
   days: List<Day>,
+  background_saves: Size,
   windows_while_idle: Size,
   ends_while_active: Bool,
   unused_decisions: List<Int>,
@@ -37,17 +39,19 @@ pub fn draft(log: Activity, settings: Settings) -> Sheet {
   var entered = Ledger()
   for stretch in classify(followed.visits, log.saves, settings) { entered.add(stretch) }
 
+  own_saves = followed.visits.sum(visit => saves.in_front(visit, log.saves).size)
   Sheet {
     days: days_in(entered, settings.step),
+    background_saves: log.saves.size - own_saves,
     windows_while_idle: followed.windows_while_idle,
     ends_while_active: followed.ends_while_active,
     unused_decisions: settings.decisions.unused_lines(followed.visits.map(visit => visit.span)),
   }
 }
 
-fn classify(visits: [Visit], saves: [Save], settings: Settings) -> List<Stretch> {
+fn classify(visits: [Visit], all_saves: [Save], settings: Settings) -> List<Stretch> {
   var sittings = attention.sittings(visits).map(sitting => {
-    owners.judge(sitting, saves, settings.clients, settings.personal)
+    owners.judge(sitting, all_saves, settings.clients, settings.personal)
   })
 
   var terms = Vocabulary()
