@@ -33,3 +33,7 @@ test "an export is named after the document, or comes from an export dialog" {
   expect not counts(each("heron.ai", "export-bank.ai"), "Birch/leaf.png")
   expect not counts("heron.ai @ 66.7% (RGB/Preview)", "Birch/preview.png")
 }
+
+test "no title or path causes a panic" (title: Text, path: Text) {
+  _ = counts(names.without_zoom("{title}{each("", " @ ", " — ", "/", ".")}{path}"), path)
+}

@@ -27,7 +27,9 @@ pub fn Stamp.parse(text: Str) -> Stamp? {
     return none
   }
 
-  Stamp { at: local - offset * 60, offset }
+  // This time may be shown by another line's offset, which mustn't take it past the last date.
+  at = local - offset * 60
+  if at + seconds_per_day > time.max_millis / 1000 { none } else { Stamp { at, offset } }
 }
 
 const zone_marks = ascii_set("Z+-")

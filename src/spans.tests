@@ -10,6 +10,10 @@ test "anything else isn't a time" {
   expect Stamp.parse(text) is none
 }
 
+test "a time that another offset would put in the year 10000 is refused" {
+  expect Stamp.parse("9999-12-31 23:30Z") is none
+}
+
 test "no ending makes the reader panic" (ending: Text) {
   _ = Stamp.parse("{each("", "2027-01-05", "9999-12-31 23:59")}{ending}")
 }
