@@ -1,0 +1,27 @@
+#!/bin/sh
+# Drafts a busy year: 240 days of eight hours, with a new window every 20 seconds.
+set -e
+
+awk 'BEGIN {
+  print "time,event,app,detail"
+  for (day = 0; day < 240; day++) {
+    date = sprintf("2026-%02d-%02d", int(day / 20) + 1, day % 20 + 1)
+    print date " 09:00,active,,"
+    for (turn = 0; turn < 1440; turn++) {
+      at = sprintf("%s %02d:%02d:%02d", date, 9 + int(turn / 180), int(turn / 3) % 60, turn % 3 * 20)
+      client = turn < 720 ? "Acme" : "Birch"
+      file = turn < 720 ? "heron.ai" : "wheat.ai"
+      if (turn % 3 == 1) {
+        print at ",window,Safari,Page " turn
+      } else {
+        print at ",window,Illustrator," file
+        print at ",save,Illustrator,Clients/" client "/" file
+      }
+    }
+    print date " 17:00,idle,,"
+  }
+}' > year.csv
+
+"$PROGRAM" year.csv Acme Birch > draft
+grep -q 'Acme  *960h 00m to bill' draft
+grep -q 'Total  1920h 00m to bill  1920h 00m worked' draft
