@@ -2,6 +2,7 @@
 
 ## Open questions
 - **What does her log look like?** SPEC.md names no tracker, so the log is a CSV of our own, which README.md describes.
+- **Does a new window end an idle period?** We say no, since windows come forward by themselves. Only `active` does, and the draft says how many windows it passed over.
 - **Is related browsing "ambiguous" when it lies between two different clients?** We say yes. A shared word is too weak to choose between them, so it's shown as a hint and she decides.
 - **Who gets a minute in which she changes clients?** We read "no minute" as a minute on the clock. The first client keeps its seconds, and the second starts at the next full minute.
 - **What is "the time worked" that rounding can't exceed?** We take the strictest reading: only the time that's assigned to clients that day, without doubtful stretches or interruptions.
@@ -12,3 +13,19 @@
 3. A file that's saved in the background doesn't count as my attention.
 4. Unclear work between two different clients stays unassigned until I decide.
 5. Time when I was away is never billed, and none of my time at the computer goes missing.
+
+## Other rules
+- More than 15 minutes away ends a sitting. Work in another sitting is never "next to" a stretch.
+- If more than 2 hours pass with no `window`, `idle` or `active` line, all of that time is doubtful, whatever was saved. If it's over 24 hours, only the part before the first midnight is listed or can be decided.
+- The window that a log ends in gets no time. Work past midnight goes on the next day.
+- A save is hers if the title in front shows its file, or if it's a picture or a PDF that's named after that document or made from an export dialog. An autosave of the document in front therefore shows its owner, but never adds time.
+- If two clients' files of the same name are saved in one sitting and the title doesn't tell them apart, the window is doubtful. If only one is saved, it's taken to be the one in front, since the log can't show otherwise.
+- Names match in whole words, ignoring case and punctuation. A folder has to match as a whole, ignoring case. A window that points to two clients is doubtful.
+- A distinctive word has four or more bytes, has no digit, and isn't a common one such as "logo" or "final". A file is only followed into other windows if its name has one.
+- A window is related to a client if it shares a distinctive word with their name or the files that she saved for them, or shows such a file's name, and no other client has that too. One that shares such a term only with other clients is doubtful.
+- A short gap is at most 20 minutes from one piece of a client's clear work to the next, including pauses and interruptions, which aren't billed.
+- Under 30 seconds in one client's window, within a short gap in another's work, is an interruption.
+- Music and video apps are never work. A `--personal` window that points to a client is doubtful. The built-in lists of apps, sites, dialogs and common words are in English.
+- When clients compete to be rounded up, the one nearest to the next step wins, and in a tie, the one who came first that day.
+- A decision never bills idle time or a minute that another client has. Decisions that disagree are refused. In an hour that the clocks repeat, a decision covers both passes.
+- A decision can change or withdraw a guess next to it, but never settles a doubt outside its own times.
