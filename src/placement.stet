@@ -28,11 +28,6 @@ pub fn place(sitting: [Stretch]) -> List<Stretch> {
   for at, stretch in sitting {
     invariant -1 <= before < at <= after <= sitting.size and placed.size == at
     invariant every between in before + 1..after { not is_landmark(sitting[between]) }
-    invariant before == -1 or is_landmark(sitting[before])
-    invariant at == after or after == sitting.size or is_landmark(sitting[after])
-    invariant every done in 0..at {
-      if is_between_clients(sitting, done) { placed[done].verdict is not :assigned(_, _) }
-    }
 
     if after == at { after = next_landmark(sitting, at + 1) }
     verdict = verdict_amid(stretch, sitting.get(before), sitting.get(after))

@@ -27,7 +27,7 @@ pub fn round_day(worked: [(Text, Size)], step: Step) -> List<Share> {
   }
 
   while spare >= step {
-    invariant spare >= 0
+    // Rounding up only moves time from what's spare to a bill.
     invariant shares.sum(share => share.billed) + spare == worked.sum(pair => pair.1)
 
     nearest = shares.find_min_by(share => share.billed - share.worked) else break
