@@ -3,7 +3,7 @@
 ## Open questions
 - **What does her log look like?** SPEC.md names no tracker, so the log is a CSV of our own, which README.md describes.
 - **Does a new window end an idle period?** We say no, since windows come forward by themselves. Only `active` does, and the draft says how many windows it passed over.
-- **Is related browsing "ambiguous" when it lies between two different clients?** We say yes. A shared word is too weak to choose between them, so it's shown as a hint and she decides.
+- **Is related browsing "ambiguous" when it lies between two different clients?** We say yes. A shared word is too weak to choose between them, so it's shown as a hint and she decides. But a client whose work is on the far side of a break doesn't count as one of the two.
 - **Who gets a minute in which she changes clients?** We read "no minute" as a minute on the clock. The first client keeps its seconds, and the second starts at the next full minute.
 - **What is "the time worked" that rounding can't exceed?** We take the strictest reading: only the time that's assigned to clients that day, without doubtful stretches or interruptions.
 

@@ -80,7 +80,7 @@ Proved, for every input:
 - Of the stretches in the ledger that the timesheet is made from, no two that have different clients touch the same minute, and no second is assigned twice.
 - A day's bills never add up to more than the time assigned to clients that day. Rounding adds at most half a step to a client's time, and takes away less than a step.
 - A save counts as your own only if the app in front made it, during that visit to the window.
-- Placing never assigns unclear work that lies between two different clients' clear work in a sitting, and never moves clear work to another client.
+- Placing never assigns unclear work whose nearest clear work in the sitting, before and after it, is for two different clients, and never moves clear work to another client.
 - Applying a decision, or entering a stretch in the ledger, neither adds time nor loses any.
 
 Only tested: reading your files, finding idle time and sittings, telling your saves from the same app's autosaves, recognizing clients and interruptions, that work which can be placed is, which times a decision covers, revising guesses after a decision, dividing the ledger among days and clients, and printing. Generated days are also checked from log to timesheet against a second-by-second model.
