@@ -17,6 +17,19 @@ pub fn round_day(worked: [(Text, Size)], step: Step) -> List<Share> {
     share.client == worked[at].0 and share.worked == worked[at].1 and is_fair(share, step)
   }
 
+  // Nobody is left half a step or more short while the day could pay for another step.
+  claim worked.sum(pair => pair.1) - result.sum(share => share.billed) < step
+    or every share in result { 2 * (share.worked - share.billed) < step }
+
+  // Nobody is rounded up ahead of a client who is nearer to the next step, or as near and earlier.
+  claim every up, raised in result {
+    every down, lowered in result {
+      if raised.billed > raised.worked and lowered.billed <= lowered.worked {
+        (to_next_step(raised, step), up) < (to_next_step(lowered, step), down)
+      }
+    }
+  }
+
   var shares = List<Share>(), spare = 0
   for at, (client, seconds) in worked {
     invariant spare >= 0
@@ -45,3 +58,5 @@ pub spec fn is_fair(share: Share, step: Step) -> Bool {
     and 2 * (share.billed - share.worked) <= step
     and share.worked - share.billed < step
 }
+
+spec fn to_next_step(share: Share, step: Step) -> Int { step - share.worked % step }
