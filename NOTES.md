@@ -19,6 +19,7 @@
 - If more than 2 hours pass with no `window`, `idle` or `active` line, all of that time is doubtful, whatever was saved. If it's over 24 hours, only the part before the first midnight is listed or can be decided.
 - The window that a log ends in gets no time. Work past midnight goes on the next day.
 - A save is hers if the title in front shows its file, or if it's a picture or a PDF that's named after that document or made from an export dialog. An autosave of the document in front therefore shows its owner, but never adds time.
+- A file with exactly the name of the one in front is never an export, so it's a background save if the title shows another folder. A title only shows a file without its extension if it shows no other artwork, so "logo (1).pdf" doesn't show logo.ai.
 - If two clients' files of the same name are saved in one sitting and the title doesn't tell them apart, the window is doubtful. If only one is saved, it's taken to be the one in front, since the log can't show otherwise.
 - Names match in whole words, ignoring case and punctuation. A folder has to match as a whole, ignoring case. A window that points to two clients is doubtful.
 - A distinctive word has four or more bytes, has no digit, and isn't a common one such as "logo" or "final". A file is only followed into other windows if its name has one.

@@ -9,6 +9,10 @@ const export_formats: [Str] = [
   "png", "jpg", "jpeg", "gif", "webp", "avif", "tif", "tiff", "ico", "svg", "eps", "pdf",
 ]
 
+const design_formats: [Str] = [
+  "ai", "psd", "psb", "indd", "xd", "sketch", "fig", "afdesign", "afphoto", "afpub", "cdr", "xcf",
+]
+
 const export_dialogs: [Str] = [
   "export",
   "export as",
@@ -45,12 +49,20 @@ pub fn shows(title: Str, path: Str) -> Bool {
   name = names.file_key(path)
   stem = names.stem(name)
 
-  // Some apps leave the extension out, but "logo - old.ai" doesn't show logo.ai.
+  // Some apps leave the extension out, but "logo - old.ai" and "logo (1).pdf" don't show logo.ai.
   hides_extension = not unicode.name_key(title).contains(name[stem.size..])
-  names.documents(title).any(document => {
+  documents = names.documents(title)
+  documents.any(document => {
     shown = names.file_key(document)
-    (shown == name or (hides_extension and shown == stem)) and names.folders_agree(document, path)
+    (shown == name or (hides_extension and shown == stem and not documents.any(is_artwork)))
+      and names.folders_agree(document, path)
   })
+}
+
+// Not every ending is a format, as in "logo - Paint.NET".
+fn is_artwork(document: Str) -> Bool {
+  names.file_key(document).cut_last('.').1 is some(extension)
+    and (export_formats.has(extension) or design_formats.has(extension))
 }
 
 // An export is a picture that's named after the document in front, or comes from an export dialog.
@@ -59,13 +71,16 @@ fn is_export(title: Str, path: Str) -> Bool {
   (stem, some(extension)) = name.cut_last('.') else return false
   if not export_formats.has(extension) { return false }
 
+  // A file with the very name of the document is that document, or another that's open behind it.
+  shown = names.documents(title).map(names.file_key)
+  if shown.has(name) { return false }
+
   export_dialogs.has(names.words(title).join(" "))
-    or names.begins_with(names.words(stem), names.words(document_stem(title)))
+    or names.begins_with(names.words(stem), names.words(document_stem(shown)))
 }
 
 // A title's document is its first part that has an extension, or else its first part.
-fn document_stem(title: Str) -> Text {
-  shown = names.documents(title).map(names.file_key)
+fn document_stem(shown: [Text]) -> Text {
   names.stem(shown.first_where(has_extension) else shown.first() else "")
 }
 

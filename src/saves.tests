@@ -34,6 +34,30 @@ test "an export is named after the document, or comes from an export dialog" {
   expect not counts("heron.ai @ 66.7% (RGB/Preview)", "Birch/preview.png")
 }
 
+test "a file with the name of the one in front is another file if it's in another folder" {
+  name = each("logo.ai", "logo.png", "brief.pdf")
+  title = "~/Desktop/{name}{each("", " (page 1 of 2)", " - Preview")}"
+  expect counts(title, "/Users/mia/Desktop/{name}")
+  expect not counts(title, "/Users/mia/Clients/Birch/{name}")
+}
+
+test "a picture or a PDF that's in front is saved like any document" {
+  name = each("logo.png", "brief.pdf")
+  expect counts(name, "Acme/{name}")
+  expect counts("~/Desktop/{name}", "Acme/{names.stem(name)}.svg")
+}
+
+test "a longer name in another format doesn't show a file" {
+  expect not counts(each("logo (1).pdf", "logo - old.psd", "logo [final].SVG"), "Birch/logo.ai")
+  expect counts("logo - Paint.NET", "Birch/logo.pdn")
+}
+
+test "a picture or a PDF is no export if another app saves it, or it has another name" {
+  format = each("png", "pdf")
+  expect not counts(each("heron.ai", "Export"), "Birch/heron.{format}", app: "Dropbox")
+  expect not counts("heron.ai", "Birch/{each("herons", "old heron", "leaf")}.{format}")
+}
+
 test "no title or path causes a panic" (title: Text, path: Text) {
   _ = counts(names.without_zoom("{title}{each("", " @ ", " — ", "/", ".")}{path}"), path)
 }
