@@ -23,7 +23,7 @@
 - If two clients' files of the same name are saved in one sitting and the title doesn't tell them apart, the window is doubtful. If only one is saved, it's taken to be the one in front, since the log can't show otherwise.
 - Names match in whole words, ignoring case and punctuation. A folder has to match as a whole, ignoring case. A window that points to two clients is doubtful.
 - A distinctive word has four or more bytes, has no digit, and isn't a common one such as "logo" or "final". A file is only followed into other windows if its name has one.
-- A window is related to a client if it shares a distinctive word with their name or the files that she saved for them, or shows such a file's name, and no other client has that too. One that shares such a term only with other clients is doubtful.
+- A window is related to a client if it shares a distinctive word with their name or the files that she saved for them, or shows such a file's name, and no other client has that too. One that shares such a term only with other clients is doubtful. The terms of a window that's in doubt, because it points to two clients or looks personal, can rule a guess out but never support one.
 - A short gap is at most 20 minutes from one piece of a client's clear work to the next, including pauses and interruptions, which aren't billed.
 - Under 30 seconds in one client's window, within a short gap in another's work, is an interruption.
 - Music and video apps are never work. A `--personal` window that points to a client is doubtful. The built-in lists of apps, sites, dialogs and common words are in English.

@@ -108,7 +108,8 @@ fn only_neighbor(before: read Stretch?, after: read Stretch?) -> Text? {
 // A hint that points only to other clients outweighs everything else.
 fn tie_to(client: Str, hints: [Hint], is_bridged: Bool) -> Evidence? {
   if hints.any(hint => not hint.clients.has(client)) { return none }
-  if hints.first_where(hint => hint.clients.size == 1) is some(own) { return :related(own.term) }
+  own = hints.first_where(hint => (hint.clients + hint.possible).all(each => each == client))
+  if own is some(hint) { return :related(hint.term) }
   if is_bridged { :surrounded } else { none }
 }
 

@@ -96,6 +96,22 @@ test "a background save doesn't make browsing related" {
   ])[1] == :doubtful(:near(["Acme"]))
 }
 
+test "an autosave that puts a file in doubt doesn't give its browsing to another client" {
+  other = each("Birch", "Cedar")
+  found = verdicts(
+    heron + [
+      "09:10,window,Figma,{other}",
+      "09:12,save,Sketch,Birch/heron.sketch",
+      "09:15,window,Safari,Heron",
+      "09:25,window,Figma,{other}",
+      "09:30,idle,,",
+    ]
+  )
+
+  expect found[0] == :doubtful(:contested(["Acme", "Birch"]))
+  expect found[2] == :doubtful(:near([other]))
+}
+
 fn two_pages_until(last: Str, decided: Str) -> List<Verdict> {
   lines: List<Text> = [
     "09:00,window,Figma,Acme",

@@ -137,7 +137,15 @@ fn reason_text(stretch: Stretch) -> Text {
   }
 }
 
-fn hint_text(hint: Hint) -> Text { "shares \"{hint.term}\" with {hint.clients.join(" and ")}" }
+fn hint_text(hint: Hint) -> Text {
+  var owners = copy hint.clients
+  others = hint.possible.filter(client => not hint.clients.has(client))
+  if not others.is_empty() { owners.push("maybe {others.join(" or ")}") }
+  "shares \"{hint.term}\" with {owners.join(" and ")}"
+}
+
+expect hint_text(Hint { term: "heron", clients: ["Acme"], possible: ["Acme", "Birch", "Cedar"] })
+  == `shares "heron" with Acme and maybe Birch or Cedar`
 
 fn evidence_text(evidence: Evidence) -> Text {
   match evidence {

@@ -1,4 +1,4 @@
-// Helpers for tests that draft one Tuesday, for the clients Acme and Birch.
+// Helpers for tests that draft one Tuesday, for the clients Acme, Birch and Cedar.
 import ./activity
 import ./clients { Clients }
 import ./decisions
@@ -8,7 +8,7 @@ import ./stretches { Verdict }
 // Each line is a line of the log, without its date.
 pub fn tuesday(lines: [Str], decided: Str = "") -> Day {
   log = "time,event,app,detail\n" + lines.map(line => "2027-01-05 {line}").join("\n")
-  known = Clients(["Acme", "Birch"])
+  known = Clients(["Acme", "Birch", "Cedar"])
   settings = Settings {
     clients: known,
     personal: ["bank"],

@@ -11,7 +11,8 @@ pub data Stretch {
 }
 
 // A word or a file name in an unclear window's title, and the clients whose work has it too.
-pub data Hint { term: Text, clients: List<Text> }
+// `possible` has those for whom it's in doubtful work.
+pub data Hint { term: Text, clients: List<Text>, possible: List<Text> = [] }
 
 pub type Verdict = assigned(client: Text, Evidence) | doubtful(Doubt) | apart(Aside)
 
