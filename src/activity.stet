@@ -13,23 +13,39 @@ pub data Signal { at: Second, offset: time.Offset, change: Change }
 pub data Save { at: Second, app: Text, path: Text }
 
 // Both lists are in order of time. Lines with the same time keep the order that they had.
-pub data Activity { signals: List<Signal> = [], saves: List<Save> = [] }
+pub type Activity { pub readonly signals: List<Signal>, pub readonly saves: List<Save> }
+  claim signals_in_order(@signals) and saves_in_order(@saves)
+
+pub spec fn signals_in_order(all: [Signal]) -> Bool {
+  every later in 0..all.size {
+    every earlier in 0..later { all[earlier].at <= all[later].at }
+  }
+}
+
+pub spec fn saves_in_order(all: [Save]) -> Bool {
+  every later in 0..all.size {
+    every earlier in 0..later { all[earlier].at <= all[later].at }
+  }
+}
+
+// The lines in the order that they were written.
+data Rows { signals: List<Signal> = [], saves: List<Save> = [] }
 
 // A mistake in one of her files.
 pub data BadLine { line: Int, message: Text }
 
 pub fn parse(text: Str) -> Activity {
-  var activity = read_rows(text) catch csv.ParseError(e) {
+  var rows = read_rows(text) catch csv.ParseError(e) {
     fail BadLine { line: e.line, message: "{e.kind.message()}" }
   }
 
-  activity.signals.sort_by(signal => signal.at)
-  activity.saves.sort_by(save => save.at)
-  activity
+  rows.signals.sort_by(signal => signal.at)
+  rows.saves.sort_by(save => save.at)
+  Activity { signals: rows.signals, saves: rows.saves }
 }
 
-fn read_rows(text: Str) -> Activity {
-  var reader = csv.named_reader(text, ','), activity = Activity {}
+fn read_rows(text: Str) -> Rows {
+  var reader = csv.named_reader(text, ','), rows = Rows {}
   reader.rename_columns(name => name.trim().lower_ascii())
   if not ["time", "event", "app", "detail"].all(name => reader.names.has(name)) {
     fail BadLine { line: 1, message: "expected the header time,event,app,detail" }
@@ -47,13 +63,13 @@ fn read_rows(text: Str) -> Activity {
     }
 
     has_offsets = stamp.offset is not none
-    activity.add(stamp, reader)
+    rows.add(stamp, reader)
   }
 
-  activity
+  rows
 }
 
-fn Activity.add(edit self, stamp: Stamp, row: csv.Reader) {
+fn Rows.add(edit self, stamp: Stamp, row: csv.Reader) {
   (app, detail) = (cell(row, "app"), cell(row, "detail"))
   change: Change = match cell(row, "event").lower_ascii() {
     "idle" => :idle

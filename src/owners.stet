@@ -1,5 +1,5 @@
 // Finds the stretches that have a clear owner.
-import ./activity { Save }
+import ./activity { Save, saves_in_order }
 import ./attention { Visit }
 import ./clients { Clients }
 import ./interruptions
@@ -20,6 +20,7 @@ pub fn judge(
   personal: [Text],
 ) -> List<Stretch> {
   require not sitting.is_empty()
+  proved require saves_in_order(all_saves)
 
   whole = Span { start: sitting[0].span.start, end: sitting[sitting.size - 1].span.end }
   var namesakes: Namesakes = Map()

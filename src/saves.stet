@@ -1,6 +1,6 @@
 // Tells the files that the designer saved herself from those that were saved in the background.
 import unicode
-import ./activity { Save }
+import ./activity { Save, saves_in_order }
 import ./attention { Visit }
 import ./names
 import ./spans { Span }
@@ -21,14 +21,18 @@ const export_dialogs: [Str] = [
   "save for web legacy",
 ]
 
-// `all` is in order of time.
 pub fn during(all: [Save], span: Span) -> [Save] {
+  proved require saves_in_order(all)
+  claim result == all.filter(save => span.start <= save.at < span.end)
+
   rest = all[all.partition_point(save => save.at < span.start)..]
   rest[..rest.partition_point(save => save.at < span.end)]
 }
 
 // Returns the saves that say something about a visit. All others are background saves.
 pub fn in_front(visit: Visit, all: [Save]) -> List<Save> {
+  proved require saves_in_order(all)
+
   // Nothing counts that was saved by another app, or while she was away or in another window.
   claim every save in result {
     visit.span.start <= save.at < visit.span.end
@@ -36,10 +40,38 @@ pub fn in_front(visit: Visit, all: [Save]) -> List<Save> {
       and save.app == visit.window.app
   }
 
+  // Nor does the same app's save of a document that the title doesn't show.
+  claim every save in result { not is_behind(visit.window.title, save.path) }
+
+  // A save counts exactly if the window could have made it, whatever else was saved.
+  claim every save in result { all.has(save) and fits(visit.window.title, save.path) }
+  claim every save in all {
+    if visit.span.start <= save.at < visit.span.end
+        and not visit.is_silent
+        and save.app == visit.window.app {
+      result.has(save) == fits(visit.window.title, save.path)
+    }
+  }
+
   if visit.is_silent { return [] }
   during(all, visit.span).filter(save => {
-    visit.span.has(save.at) and save.app == visit.window.app and fits(visit.window.title, save.path)
+    save.app == visit.window.app and fits(visit.window.title, save.path)
   })
+}
+
+// Says that no part of the title leads to this file, and that it can't be an export either: it's
+// neither a picture nor a PDF, or it has the very name of the document in front.
+spec fn is_behind(title: Str, path: Str) -> Bool {
+  name = names.file_key(path)
+  documents = names.documents(title)
+  is_picture = name.cut_last('.').1 is some(extension) and export_formats.has(extension)
+  is_namesake = any document in documents { names.file_key(document) == name }
+  is_shown = any document in documents {
+    (names.file_key(document) == name or names.file_key(document) == names.stem(name))
+      and names.folders_agree(document, path)
+  }
+
+  not is_shown and (is_namesake or not is_picture)
 }
 
 // Says whether the window with this title could have been the one that saved a file.

@@ -1,6 +1,6 @@
 // Puts the steps together, from the designer's activity to a draft timesheet.
 import time
-import ./activity { Activity, Save }
+import ./activity { Activity, Save, saves_in_order }
 import ./attention { Visit }
 import ./clients { Clients }
 import ./decisions { Decisions }
@@ -50,6 +50,8 @@ pub fn draft(log: Activity, settings: Settings) -> Sheet {
 }
 
 fn classify(visits: [Visit], all_saves: [Save], settings: Settings) -> List<Stretch> {
+  proved require saves_in_order(all_saves)
+
   var sittings = attention.sittings(visits).map(sitting => {
     owners.judge(sitting, all_saves, settings.clients, settings.personal)
   })
