@@ -1,13 +1,11 @@
-// Helpers for tests that draft one Tuesday, for the clients Acme, Birch and Cedar.
+// Helpers for tests that draft a timesheet for the clients Acme, Birch and Cedar.
 import ./activity
 import ./clients { Clients }
 import ./decisions
-import ./sheet { Day, Settings }
+import ./sheet { Day, Settings, Sheet }
 import ./stretches { Verdict }
 
-// Each line is a line of the log, without its date.
-pub fn tuesday(lines: [Str], decided: Str = "") -> Day {
-  log = "time,event,app,detail\n" + lines.map(line => "2027-01-05 {line}").join("\n")
+pub fn draft(log: Str, decided: Str) -> Sheet {
   known = Clients(["Acme", "Birch", "Cedar"])
   settings = Settings {
     clients: known,
@@ -16,7 +14,13 @@ pub fn tuesday(lines: [Str], decided: Str = "") -> Day {
     step: 900,
   }
 
-  sheet.draft(activity.parse(log), settings).days[0]
+  sheet.draft(activity.parse(log), settings)
+}
+
+// Each line is a line of the log, without its date.
+pub fn tuesday(lines: [Str], decided: Str = "") -> Day {
+  log = "time,event,app,detail\n" + lines.map(line => "2027-01-05 {line}").join("\n")
+  draft(log, decided).days[0]
 }
 
 pub fn verdicts(lines: [Str]) -> List<Verdict> {

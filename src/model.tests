@@ -1,0 +1,241 @@
+// Checks long logs, from their text to the finished sheet, against a slow model of the rules in
+// NOTES.md. The model calls none of the program's code, and has its own copy of each limit.
+import ./long_logs { Front, Move, Story, busy_story, date_text, story_of }
+import ./samples
+import ./sheet { Sheet }
+import ./stretches { Verdict }
+
+type Outcome =
+  | clear(Text)
+  | guessed(Text)
+  | decided(Text)
+  | unclear
+  | disputed
+  | silent
+  | interruption
+  | glance
+  | waived
+  | shared_minute
+
+data Period { start: Int, end: Int, shift: Int, front: Front, outcome: Outcome }
+
+fn Period.date(self) -> Text { date_text(@start + @shift) }
+
+fn Outcome.client(self) -> Text? {
+  if self is :clear(client) | :guessed(client) | :decided(client) { client } else { none }
+}
+
+// Returns her visits, each of which is either unclear or silent.
+fn visits(story: Story) -> List<Period> {
+  lines = story.lines.filter(line => line.act != :save_heron)
+  var found = List<Period>()
+  for at in 1..lines.size {
+    past = lines[..at].map(line => line.act)
+    if past.last_where(act => act is :leave | :come_back) == :leave { continue }
+    some(:open(front)) = past.last_where(act => act is :open(_)) else panic("a window comes first")
+
+    (from, until, shift) = (lines[at - 1].at, lines[at].at, lines[at - 1].shift)
+    outcome: Outcome = if until - from > 7200 { :silent } else { :unclear }
+    midnight = from + 86_400 - (from + shift) % 86_400
+    listed_until = if until - from > 86_400 { midnight } else { until }
+    for (start, end) in [(from, min(until, midnight)), (midnight, listed_until)] {
+      if start >= end { continue }
+      visit = Period { start, end, shift, front, outcome }
+      if edit found.last() is some(last)
+          and last == Period { ..visit, start: last.start, end: start }
+          and last.date() == visit.date() {
+        last.end = end
+      } else {
+        found.push(visit)
+      }
+    }
+  }
+
+  found
+}
+
+fn sittings(all: [Period]) -> List<List<Period>> {
+  var found = List<List<Period>>()
+  for at, visit in all {
+    if at == 0
+        or visit.start - all[at - 1].end > 900
+        or visit.outcome == :silent
+        or all[at - 1].outcome == :silent {
+      found.push([])
+    }
+
+    found[found.size - 1].push(visit)
+  }
+
+  found
+}
+
+fn is_on_heron(all: [Period], second: Int) -> Bool {
+  all.any(visit => {
+    visit.front == :heron and visit.outcome != :silent and visit.start <= second < visit.end
+  })
+}
+
+fn saves_heron(story: Story, all: [Period]) -> Bool {
+  story.lines.any(line => line.act == :save_heron and is_on_heron(all, line.at))
+}
+
+fn by_itself(visit: Period, is_heron_saved: Bool) -> Outcome {
+  if visit.outcome == :silent { return :silent }
+  match visit.front {
+    :acme | :birch | :cedar => :clear(visit.front.named)
+    :invoices | :bank => :disputed
+    :heron if is_heron_saved => :clear("Acme")
+    :heron | :heron_page | :page | :brief => :unclear
+    :music => :interruption
+  }
+}
+
+// Returns the one client whose work is next to a period, and whether it's a short gap in theirs.
+fn neighbor(sitting: [Period], at: Int) -> (Text, Bool)? {
+  before = sitting[..at].filter(points_to_client).last()
+  after = sitting[at + 1..].filter(points_to_client).first()
+  client = try (before else after)?.outcome.client()
+  if after is some(next) and next.outcome.client() != client { return none }
+  (client, before is some(first) and after is some(next) and next.start - first.end <= 1200)
+}
+
+fn points_to_client(period: Period) -> Bool {
+  period.outcome is :clear(_) | :decided(_) | :disputed
+}
+
+fn guess(sitting: [Period], at: Int, is_heron_known: Bool) -> Outcome {
+  (client, is_short_gap) = neighbor(sitting, at) else return :unclear
+  is_about_heron = is_heron_known and sitting[at].front is :heron | :heron_page
+  is_theirs = if is_about_heron { client == "Acme" } else { is_short_gap }
+  if is_theirs { :guessed(client) } else { :unclear }
+}
+
+fn is_glance(sitting: [Period], at: Int) -> Bool {
+  sitting[at].outcome is :clear(own)
+    and sitting[at].end - sitting[at].start < 30
+    and neighbor(sitting, at) is some((other, true))
+    and other != own
+}
+
+fn with_outcomes(periods: [Period], outcome_at: fn(Int) -> Outcome) -> List<Period> {
+  List.filled_by(periods.size, at => Period { ..periods[at], outcome: outcome_at(at) })
+}
+
+fn Period.cut_at(self, seconds: [Int]) -> List<Period> {
+  inside = Set.of(seconds.filter(second => @start < second < @end)).keys()
+  edges = (inside + [@start, @end]).sorted()
+  List.filled_by(edges.size - 1, at => Period { ..self, start: edges[at], end: edges[at + 1] })
+}
+
+fn decide(story: Story, visit: Period) -> List<Period> {
+  edges = story.rulings.flat_map(ruling => [ruling.start - visit.shift, ruling.end - visit.shift])
+  pieces = visit.cut_at(edges)
+  with_outcomes(pieces, at => {
+    local = pieces[at].start + visit.shift
+    ruling =
+      story.rulings.first_where(each => each.start <= local < each.end) else return visit.outcome
+    if ruling.answer == :nobody { :waived } else { :decided(ruling.answer.written) }
+  })
+}
+
+fn settle(story: Story, sitting: [Period], is_heron_known: Bool) -> List<Period> {
+  is_heron_saved = saves_heron(story, sitting)
+  judged = with_outcomes(sitting, at => by_itself(sitting[at], is_heron_saved))
+  placed = with_outcomes(judged, at => {
+    if judged[at].outcome == :unclear { return guess(judged, at, is_heron_known) }
+    if is_glance(judged, at) { :glance } else { judged[at].outcome }
+  })
+
+  pieces = placed.flat_map(visit => decide(story, visit))
+  with_outcomes(pieces, at => {
+    if pieces[at].outcome is :guessed(_) {
+      guess(pieces, at, is_heron_known)
+    } else {
+      pieces[at].outcome
+    }
+  })
+}
+
+fn modeled(story: Story) -> List<Period> {
+  all = visits(story)
+  is_heron_known = saves_heron(story, all)
+  var found = List<Period>()
+  for period in sittings(all).flat_map(sitting => settle(story, sitting, is_heron_known)) {
+    minute = period.start / 60 * 60
+    is_taken = period.outcome.client() is some(client) and found.any(earlier => {
+      earlier.end > minute and earlier.outcome.client() is some(other) and other != client
+    })
+
+    var pieces = period.cut_at(if is_taken { [minute + 60] } else { [] })
+    if is_taken { pieces[0].outcome = :shared_minute }
+    found += pieces
+  }
+
+  found
+}
+
+fn drafted(story: Story, more_rows: Str = "") -> Sheet {
+  samples.draft(story.log_text() + more_rows, story.decisions_text())
+}
+
+fn outcome_of(verdict: Verdict) -> Outcome {
+  match verdict {
+    :assigned(client, :named | :saved | :same_file) => :clear(client)
+    :assigned(client, :related(_) | :surrounded) => :guessed(client)
+    :assigned(client, :decided) => :decided(client)
+    :doubtful(:near(_) | :no_clue) => :unclear
+    :doubtful(:contested(_) | :maybe_personal(_)) => :disputed
+    :doubtful(:silent) => :silent
+    :apart(:interruption) => :interruption
+    :apart(:glance) => :glance
+    :apart(:decided) => :waived
+    :apart(:shared_minute) => :shared_minute
+  }
+}
+
+fn check_against_model(story: Story) {
+  expected = modeled(story).group_by(period => period.date())
+  days = drafted(story).days
+  expect days.map(day => "{day.date}") == expected.keys()
+  for at, periods in expected.values() {
+    listed: List<(Int, Int, Outcome)> = days[at].stretches.map(stretch => {
+      (stretch.span.start, stretch.span.end, outcome_of(stretch.verdict))
+    })
+
+    expect listed == periods.map(period => (period.start, period.end, period.outcome))
+
+    var worked = Map<Text, Int>()
+    for period in periods {
+      client = period.outcome.client() else continue
+      worked.get_or_insert(client, 0) += period.end - period.start
+    }
+
+    expect days[at].shares.map(share => share.client) == worked.keys()
+    expect days[at].shares.map(share => Int(share.worked)) == worked.values()
+  }
+}
+
+test "any log agrees with the model" (moves: List<Move>) { check_against_model(story_of(moves)) }
+
+test "a busy log agrees with the model" (seed: u64) { check_against_model(busy_story(seed)) }
+
+test "busy logs reach every outcome, and work through midnight and a change of the clocks" {
+  var outcomes = Set<Outcome>(), clock_changes = Set<Int>(), passes_midnight = false
+  for seed in 0..100 {
+    story = busy_story(u64(seed))
+    check_against_model(story)
+    periods = modeled(story)
+    for at, period in periods {
+      _ = outcomes.add(period.outcome)
+      next = periods.get(at + 1) else continue
+      if period.outcome.client() is none or period.end < next.start { continue }
+      _ = clock_changes.add(next.shift - period.shift)
+      if next.shift == period.shift and next.date() != period.date() { passes_midnight = true }
+    }
+  }
+
+  // Seven have no client. Three clients can be clear or guessed, and two can be decided.
+  expect outcomes.size == 7 + 3 + 3 + 2
+  expect clock_changes == Set.of([-3600, 0, 3600]) and passes_midnight
+}
