@@ -239,3 +239,64 @@ test "busy logs reach every outcome, and work through midnight and a change of t
   expect outcomes.size == 7 + 3 + 3 + 2
   expect clock_changes == Set.of([-3600, 0, 3600]) and passes_midnight
 }
+
+// Returns a row for a save at the time of each line, apart from those when she's in heron.ai.
+fn behind_other_windows(story: Story, save: Str) -> Text {
+  all = visits(story)
+  lines = story.lines.filter(line => not is_on_heron(all, line.at))
+  lines.map(line => line.with_cells("save,{save}")).join("")
+}
+
+// None of the windows could have made these.
+const never_hers: [Str] = [
+  "Dropbox,Birch/heron.ai",
+  "Dropbox,Birch/heron.png",
+  "Illustrator,Birch/serif.ai",
+  "Illustrator,Birch/serif.png",
+  "Illustrator,Birch/old heron.pdf",
+  "Preview,~/Clients/Birch/brief.pdf",
+  "Figma,Cedar/serif.svg",
+]
+
+test "background saves of documents, pictures and PDFs change nothing" (seed: u64) {
+  story = busy_story(seed)
+  noise = story.lines
+      .flat_map(line => never_hers.map(save => line.with_cells("save,{save}")))
+      .join("")
+    + behind_other_windows(story, "Illustrator,Birch/heron.png")
+    + behind_other_windows(story, "Illustrator,Birch/heron-serif.pdf")
+  (quiet, noisy) = (drafted(story), drafted(story, noise))
+
+  expect noisy.days == quiet.days
+  expect noisy.background_saves == quiet.background_saves + noise.lines().size
+}
+
+fn verdict_at(draft: Sheet, second: Int) -> Verdict? {
+  for day in draft.days {
+    for stretch in day.stretches {
+      if stretch.span.start <= second < stretch.span.end { return stretch.verdict }
+    }
+  }
+
+  none
+}
+
+test "an autosave of another client's file of the same name can only raise doubts" (seed: u64) {
+  story = busy_story(seed)
+  quiet = drafted(story)
+  noisy = drafted(story, behind_other_windows(story, "Illustrator,Birch/heron.ai"))
+  for stretch in (quiet.days + noisy.days).flat_map(day => day.stretches) {
+    for second in [stretch.span.start, stretch.span.end] {
+      before = verdict_at(quiet, second).map(outcome_of)
+      after = verdict_at(noisy, second).map(outcome_of)
+
+      // What was set apart in favor of the work that's now in doubt may get its time back.
+      expect after == before
+        or (before, after) is (some(:clear("Acme") | :glance | :shared_minute), some(:disputed))
+          | (some(:guessed(_) | :shared_minute), some(:unclear))
+          | (some(:glance), some(:clear(_) | :shared_minute))
+          | (some(:shared_minute), some(:clear(_) | :guessed(_) | :decided(_)))
+          | (some(:clear(_) | :guessed(_) | :decided(_)), some(:shared_minute))
+    }
+  }
+}
