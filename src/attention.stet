@@ -1,8 +1,8 @@
 // Works out when the designer was at the computer, and which window was in front. This module is
 // never given a save, so no save can add to that time.
-import ./activity { Signal, Window }
+import ./activity { Signal, Window, signals_in_order }
 import ./names
-import ./spans { Span, seconds_per_day }
+import ./spans { Second, Span, seconds_per_day }
 
 // If the log says nothing for longer than this, the logger may have stopped or the laptop slept.
 const longest_silence = 2 * 3600
@@ -19,9 +19,62 @@ pub data Attention {
   ends_while_active: Bool = false,
 }
 
+// What the log says about one second. In a silence, she may or may not have been there.
+pub type Presence = there | silence | away
+
+// The limits are written out here, so that a slip in the code's own is caught.
+pub spec fn presence(signals: [Signal], second: Int) -> Presence {
+  latest = signals.find_last_where(signal => signal.at <= second) else return :away
+  next = signals.get(latest + 1) else return :away
+  if ends_idle(signals[..latest + 1]) { return :away }
+
+  Signal { at, offset, .. } = signals[latest]
+  if next.at - at <= 2 * 3600 { return :there }
+  is_same_day = (second + offset * 60).floor_div(86_400) == (at + offset * 60).floor_div(86_400)
+  if next.at - at <= 86_400 or is_same_day { :silence } else { :away }
+}
+
+spec fn ends_idle(signals: [Signal]) -> Bool {
+  last = signals.last() else return false
+  if last.change is :window(_) {
+    ends_idle(signals[..signals.size - 1])
+  } else {
+    last.change is :idle
+  }
+}
+
+pub spec fn times_visited(visits: [Visit], second: Int) -> Int {
+  visits.sum(visit => Int(visit.span.has(second)))
+}
+
+// A visit lies within one day, and is marked as silent exactly if the log is.
+pub spec fn Visit.is_true_to(self, signals: [Signal]) -> Bool {
+  @span.is_within_day() and every second in @span.start..@span.end {
+    presence(signals, second) == if @is_silent { Presence.silence } else { Presence.there }
+  }
+}
+
 pub fn follow(signals: [Signal]) -> Attention {
+  proved require signals_in_order(signals)
+
+  // Each second at the computer is in exactly one visit, and no second away is in any.
+  claim every second: Int {
+    times_visited(result.visits, second) == Int(presence(signals, second) != :away)
+  }
+
+  claim every visit in result.visits { visit.is_true_to(signals) }
+
   var attention = Attention {}, window = Window { app: "No window", title: "" }, is_idle = false
   for at, signal in signals {
+    invariant is_idle == ends_idle(signals[..at])
+    invariant every second: Int {
+      times_visited(attention.visits, second) == Int(
+        presence(signals, second) != :away and (at == signals.size or second < signals[at].at)
+      )
+    }
+
+    invariant every visit in attention.visits { visit.is_true_to(signals) }
+
     match signal.change {
       :idle => is_idle = true
       :active => is_idle = false
@@ -72,8 +125,34 @@ pub fn is_break_between(first: Span, second: Span) -> Bool {
 
 // Splits the visits at each break. A silent visit may be a break, so it's a sitting by itself.
 pub fn sittings(visits: [Visit]) -> List<[Visit]> {
+  // No visit is lost, repeated or moved.
+  claim result.flat_map(sitting => sitting) == visits
+
+  // A sitting has no break in it, and there's one between each sitting and the next.
+  claim every sitting in result {
+    sitting.size > 0 and every at in 1..sitting.size { not are_apart(sitting[at - 1], sitting[at]) }
+  }
+
+  claim every at in 1..result.size {
+    result[at - 1].last() is some(last)
+      and result[at].first() is some(next)
+      and are_apart(last, next)
+  }
+
   var found = List<[Visit]>(), first = 0
   for at, visit in visits {
+    invariant first <= at and (at < visits.size or first == at)
+    invariant found.flat_map(sitting => sitting) == visits[..first]
+    invariant every next in first + 1..min(at + 1, visits.size) {
+      not are_apart(visits[next - 1], visits[next])
+    }
+
+    invariant if found.last() is some(last) {
+      first > 0
+        and last.last() == visits[first - 1]
+        and (first == visits.size or are_apart(visits[first - 1], visits[first]))
+    }
+
     if visits.get(at + 1) is some(next)
         and not (visit.is_silent or next.is_silent or is_break_between(visit.span, next.span)) {
       continue
@@ -84,4 +163,8 @@ pub fn sittings(visits: [Visit]) -> List<[Visit]> {
   }
 
   found
+}
+
+spec fn are_apart(first: Visit, next: Visit) -> Bool {
+  first.is_silent or next.is_silent or next.span.start - first.span.end > 15 * 60
 }

@@ -43,7 +43,7 @@ pub fn midnight_of(date: time.Date) -> Second { date.day_number() * seconds_per_
 
 pub fn Span.seconds(self) -> Size { @end - @start }
 
-pub fn Span.has(self, at: Second) -> Bool { @start <= at < @end }
+pub spec fn Span.has(self, at: Int) -> Bool { @start <= at < @end }
 
 pub fn Span.day_number(self) -> Int { (@start + @offset * 60).floor_div(seconds_per_day) }
 
@@ -53,6 +53,10 @@ pub fn Span.date(self) -> time.Date { time.Date.from_day_number(@day_number()) }
 fn Span.day_start(self) -> Int { @day_number() * seconds_per_day - @offset * 60 }
 
 pub fn Span.day_end(self) -> Int { @day_start() + seconds_per_day }
+
+pub spec fn Span.is_within_day(self) -> Bool {
+  (@start + @offset * 60).floor_div(86_400) == (@end - 1 + @offset * 60).floor_div(86_400)
+}
 
 // Says whether `next` starts just as this span ends, on the same day by the same clock.
 pub fn Span.runs_into(self, next: Span) -> Bool {
