@@ -11,10 +11,10 @@ pub const nobody = "-"
 // `start` and `end` are by her own clock. With no client, the time isn't to be billed.
 data Decision { start: Second, end: Second, client: Text?, line: Int } where start < end
 
-// They're in order of time, and don't overlap.
-pub type Decisions { all: List<Decision> }
+// `all` says the same as `written`, in order of time and with no overlaps.
+pub type Decisions { written: List<Decision>, all: List<Decision> }
 
-pub fn Decisions.new() -> Decisions { Decisions { all: [] } }
+pub fn Decisions.new() -> Decisions { Decisions { written: [], all: [] } }
 
 // Reads lines such as "2027-01-05 14:00-14:12,14:14-14:30 Acme".
 pub fn parse(text: Str, known: Clients) -> Decisions {
@@ -26,9 +26,8 @@ pub fn parse(text: Str, known: Clients) -> Decisions {
     }
   }
 
-  var decisions = Decisions()
-  for decision in written.sorted_by(each => each.start) { decisions.add(decision) }
-  decisions
+  written.sort_by(decision => decision.start)
+  Decisions { all: without_overlaps(written), written }
 }
 
 fn parse_line(text: Str, line: Int, known: Clients) -> List<Decision> {
@@ -73,20 +72,25 @@ fn parse_range(text: Str) -> (Int, Int)? {
 }
 
 // She may say the same thing twice, but not two things about the same time.
-fn Decisions.add(edit self, take decision: Decision) {
-  if @all.last() is some(last) and decision.start < last.end {
-    if decision.client != last.client {
-      fail BadLine {
-        line: decision.line,
-        message: "line {last.line} decides this time differently",
+fn without_overlaps(written: [Decision]) -> List<Decision> {
+  var kept = List<Decision>()
+  for decision in written {
+    var start = decision.start
+    if kept.last() is some(last) and start < last.end {
+      if decision.client != last.client {
+        fail BadLine {
+          line: decision.line,
+          message: "line {last.line} decides this time differently",
+        }
       }
+
+      start = last.end
     }
 
-    if decision.end <= last.end { return }
-    decision.start = last.end
+    if start < decision.end { kept.push(Decision { ..decision, start }) }
   }
 
-  @all.push(decision)
+  kept
 }
 
 // Cuts a stretch wherever a decision starts or ends, and gives each decided piece her verdict.
@@ -113,8 +117,31 @@ pub fn Decisions.apply(self, stretch: Stretch) -> List<Stretch> {
 
 // Returns the lines that decide nothing, because she wasn't at the computer at any of their times.
 pub fn Decisions.unused_lines(self, present: [Span]) -> List<Int> {
-  used = Set.of(present.flat_map(span => @touching(span).map(decision => decision.line)))
-  Set.of(@all.map(decision => decision.line)).difference(used).keys().sorted()
+  times = clock_times(present)
+  used = @written.filter(decision => {
+    next = times.get(times.partition_point(((_, end)) => end <= decision.start))
+    next is some((start, _)) and start < decision.end
+  })
+
+  lines_of(@written).difference(lines_of(used)).keys().sorted()
+}
+
+fn lines_of(decisions: [Decision]) -> Set<Int> { Set.of(decisions.map(decision => decision.line)) }
+
+// Returns when the spans start and end by her clock, in order. Those that touch are joined, as are
+// those that overlap because the clocks went back.
+fn clock_times(present: [Span]) -> List<(Int, Int)> {
+  var times = List<(Int, Int)>()
+  shifted = present.map(span => (span.start + span.offset * 60, span.end + span.offset * 60))
+  for (start, end) in shifted.sorted() {
+    if edit times.last() is some(last) and start <= last.1 {
+      last.1 = max(last.1, end)
+    } else {
+      times.push((start, end))
+    }
+  }
+
+  times
 }
 
 fn Decisions.touching(self, span: Span) -> [Decision] {

@@ -56,3 +56,20 @@ test "a line is unused if she wasn't there for any of it" {
   text = "1970-01-01 09:00-10:00,23:00-23:01 Birch\n1970-01-01 22:00-23:00 Birch"
   expect read(text).unused_lines([hour]) == [2]
 }
+
+test "a line that repeats another is unused only if she wasn't there" {
+  text = """
+    1970-01-01 22:00-23:30 Birch
+    1970-01-01 22:10-22:20 Birch
+    1970-01-01 23:20-24:00 Birch
+    """
+
+  expect read(text).unused_lines([Span { ..hour, end: hour.start + 1800 }]) == [2]
+}
+
+test "a line is used by either pass through an hour that the clocks repeat" {
+  again = Span { start: hour.end + 600, end: hour.end + 1200, offset: 0 }
+  text = "1970-01-01 23:10-23:20 Birch\n1970-01-01 23:20-23:30 -\n1970-01-01 23:30-23:40 Birch"
+  expect read(text).unused_lines([Span { ..hour, start: hour.start + 1800 }, again]) == [2]
+  expect read(text).unused_lines([hour, again]).is_empty()
+}
