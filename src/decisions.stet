@@ -3,7 +3,7 @@ import time
 import ./activity { BadLine }
 import ./clients { Clients }
 import ./spans { Second, Span }
-import ./stretches { Stretch, Verdict }
+import ./stretches { Stretch, Verdict, in_order, times_listed }
 
 pub const undecided = "?"
 pub const nobody = "-"
@@ -13,6 +13,50 @@ data Decision { start: Second, end: Second, client: Text?, line: Int } where sta
 
 // `all` says the same as `written`, in order of time and with no overlaps.
 pub type Decisions { written: List<Decision>, all: List<Decision> }
+  claim are_separate(@all) and is_said_by(@all, @written) and is_said_by(@written, @all)
+
+spec fn are_separate(all: [Decision]) -> Bool {
+  every later in 0..all.size {
+    every earlier in 0..later { all[earlier].end <= all[later].start }
+  }
+}
+
+spec fn is_said_by(these: [Decision], others: [Decision]) -> Bool {
+  every decision in these {
+    every second in decision.start..decision.end { gives(others, second, decision.client) }
+  }
+}
+
+spec fn gives(all: [Decision], second: Int, client: Text?) -> Bool {
+  any decision in all {
+    decision.start <= second < decision.end and decision.client == client
+  }
+}
+
+// Says that none of her lines names any of this time.
+pub spec fn Decisions.leave_open(self, span: Span) -> Bool {
+  every decision in @written { not decision.overlaps(span) }
+}
+
+// Says that her lines name all of this time, and that each gives it to `client`, or to nobody.
+pub spec fn Decisions.give(self, span: Span, client: Text?) -> Bool {
+  shift = span.offset * 60
+  (every second in span.start + shift..span.end + shift { gives(@written, second, client) })
+    and every decision in @written { not decision.overlaps(span) or decision.client == client }
+}
+
+spec fn Decision.overlaps(self, span: Span) -> Bool {
+  @start < span.end + span.offset * 60 and span.start + span.offset * 60 < @end
+}
+
+// A stretch is marked as decided exactly if she decided it, and then it has her answer.
+pub spec fn Decisions.agree_with(self, stretch: Stretch) -> Bool {
+  match stretch.verdict {
+    :assigned(client, :decided) => @give(stretch.span, client)
+    :apart(:decided) => @give(stretch.span, none)
+    else => @leave_open(stretch.span)
+  }
+}
 
 pub fn Decisions.new() -> Decisions { Decisions { written: [], all: [] } }
 
@@ -73,8 +117,29 @@ fn parse_range(text: Str) -> (Int, Int)? {
 
 // She may say the same thing twice, but not two things about the same time.
 fn without_overlaps(written: [Decision]) -> List<Decision> {
+  proved require every later in 0..written.size {
+    every earlier in 0..later { written[earlier].start <= written[later].start }
+  }
+
+  claim if succeeds {
+    are_separate(result) and is_said_by(result, written) and is_said_by(written, result)
+  }
+
+  claim if fails {
+    any first in written {
+      any second in written {
+        first.start <= second.start < first.end and first.client != second.client
+      }
+    }
+  }
+
   var kept = List<Decision>()
-  for decision in written {
+  for at, decision in written {
+    invariant are_separate(kept) and is_said_by(kept, written) and is_said_by(written[..at], kept)
+    invariant if kept.last() is some(last) {
+      any whole in written[..at] { whole.end == last.end and whole.client == last.client }
+    }
+
     var start = decision.start
     if kept.last() is some(last) and start < last.end {
       if decision.client != last.client {
@@ -97,22 +162,70 @@ fn without_overlaps(written: [Decision]) -> List<Decision> {
 pub fn Decisions.apply(self, stretch: Stretch) -> List<Stretch> {
   // A decision neither adds time nor loses any.
   claim result.sum(piece => piece.span.seconds()) == stretch.span.seconds()
-  claim every piece in result {
-    stretch.span.start <= piece.span.start and piece.span.end <= stretch.span.end
+  claim every second: Int {
+    times_listed(result, second) == Int(stretch.span.has(second))
   }
+
+  claim in_order(result) and every piece in result { piece.span.is_part_of(stretch.span) }
+
+  // Each piece has her answer for its time, or else the verdict that it had.
+  claim every piece in result { stretch.is_decided() or @agree_with(piece) }
+  claim every piece in result { piece.is_decided() or piece.verdict == stretch.verdict }
 
   span = stretch.span
   var pieces = List<Stretch>(), done = span.start
-  for decision in @touching(span) {
+  found = @touching(span)
+  for at, decision in found {
+    invariant done
+      == if at == 0 { span.start } else { min(found[at - 1].end - span.offset * 60, span.end) }
+    invariant pieces.sum(piece => piece.span.seconds()) == done - span.start
+    invariant every second: Int {
+      times_listed(pieces, second) == Int(span.start <= second < done)
+    }
+
+    invariant in_order(pieces) and every piece in pieces { piece.span.end <= done }
+    invariant every piece in pieces { stretch.is_decided() or @agree_with(piece) }
+
     start = max(decision.start - span.offset * 60, done)
     end = min(decision.end - span.offset * 60, span.end)
-    if done < start { pieces.push(stretch.piece(done, start)) }
+    if done < start {
+      proof @gap_is_open(Span { ..span, start: done, end: start })
+      pieces.push(stretch.piece(done, start))
+    }
+
+    proof @part_is_given(decision, Span { ..span, start, end })
     pieces.push(Stretch { ..stretch.piece(start, end), verdict: decision.verdict() })
     done = end
   }
 
-  if done < span.end { pieces.push(stretch.piece(done, span.end)) }
+  if done < span.end {
+    proof @gap_is_open(Span { ..span, start: done })
+    pieces.push(stretch.piece(done, span.end))
+  }
+
   pieces
+}
+
+proof fn Decisions.gap_is_open(self, span: Span) {
+  require every decision in @all { not decision.overlaps(span) }
+  claim @leave_open(span)
+
+  prove every decision in @written { not decision.overlaps(span) } by {
+    shared = max(decision.start, span.start + span.offset * 60)
+    prove if decision.overlaps(span) { gives(@all, shared, decision.client) }
+  }
+}
+
+proof fn Decisions.part_is_given(self, kept: Decision, span: Span) {
+  require @all.has(kept)
+  require kept.start <= span.start + span.offset * 60, span.end + span.offset * 60 <= kept.end
+  claim @give(span, kept.client)
+
+  prove every decision in @written {
+    if decision.overlaps(span) { decision.client == kept.client }
+  } by {
+    prove gives(@all, max(decision.start, span.start + span.offset * 60), decision.client)
+  }
 }
 
 // Returns the lines that decide nothing, because she wasn't at the computer at any of their times.
@@ -145,6 +258,10 @@ fn clock_times(present: [Span]) -> List<(Int, Int)> {
 }
 
 fn Decisions.touching(self, span: Span) -> [Decision] {
+  claim are_separate(result)
+  claim every decision in result { decision.overlaps(span) and @all.has(decision) }
+  claim every decision in @all { not decision.overlaps(span) or result.has(decision) }
+
   shift = span.offset * 60
   rest = @all[@all.partition_point(decision => decision.end <= span.start + shift)..]
   rest[..rest.partition_point(decision => decision.start < span.end + shift)]

@@ -45,6 +45,10 @@ pub fn Span.seconds(self) -> Size { @end - @start }
 
 pub spec fn Span.has(self, at: Int) -> Bool { @start <= at < @end }
 
+pub spec fn Span.is_part_of(self, whole: Span) -> Bool {
+  whole.start <= @start and @end <= whole.end and @offset == whole.offset
+}
+
 pub fn Span.day_number(self) -> Int { (@start + @offset * 60).floor_div(seconds_per_day) }
 
 pub fn Span.date(self) -> time.Date { time.Date.from_day_number(@day_number()) }

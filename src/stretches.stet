@@ -47,3 +47,17 @@ pub fn Stretch.possible_owners(self) -> List<Text> {
     :doubtful(_) | :apart(_) => []
   }
 }
+
+pub spec fn Stretch.is_decided(self) -> Bool {
+  @verdict is :assigned(_, :decided) | :apart(:decided)
+}
+
+pub spec fn times_listed(all: [Stretch], second: Int) -> Int {
+  all.sum(stretch => Int(stretch.span.has(second)))
+}
+
+pub spec fn in_order(all: [Stretch]) -> Bool {
+  every later in 0..all.size {
+    every earlier in 0..later { all[earlier].span.end <= all[later].span.start }
+  }
+}
