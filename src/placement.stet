@@ -23,6 +23,17 @@ pub fn place(sitting: [Stretch]) -> List<Stretch> {
     if is_between_clients(sitting, at) { result[at].verdict is not :assigned(_, _) }
   }
 
+  // Unclear work stays in doubt, or is a guess for the one client whose work is next to it.
+  claim every at in 0..sitting.size {
+    if sitting[at].is_unclear() { result[at].verdict is :doubtful(_) or is_guess(result[at]) }
+  }
+
+  claim sitting.any(is_guess) or every at in 0..sitting.size {
+    if sitting[at].is_unclear() and result[at].verdict is :assigned(client, _) {
+      is_only_neighbor(sitting, at, client)
+    }
+  }
+
   // `before` and `after` are the nearest landmarks, or are outside the sitting if there's none.
   var placed = List<Stretch>(), before = -1, after = 0
   for at, stretch in sitting {
@@ -42,15 +53,59 @@ pub fn place(sitting: [Stretch]) -> List<Stretch> {
 // each guess again, now counting her decisions as clear work. It never settles a doubt.
 pub fn reconsider(sitting: [Stretch]) -> List<Stretch> {
   claim result.size == sitting.size
+  claim every at in 0..sitting.size { result[at].span == sitting[at].span }
   claim every at in 0..sitting.size {
     is_guess(sitting[at]) or result[at].verdict == sitting[at].verdict
   }
 
-  again = place(sitting.map(stretch => {
-    if is_guess(stretch) { Stretch { ..stretch, verdict: :doubtful(:no_clue) } } else { stretch }
-  }))
+  // A guess stays a guess or becomes a doubt, and none is left between two clients.
+  claim every at in 0..sitting.size {
+    if is_guess(sitting[at]) { is_guess(result[at]) or result[at].verdict is :doubtful(_) }
+  }
 
-  List.filled_by(sitting.size, at => if is_guess(sitting[at]) { again[at] } else { sitting[at] })
+  claim guesses_are_safe(result)
+
+  cleared = sitting.map(stretch => {
+    if is_guess(stretch) { Stretch { ..stretch, verdict: :doubtful(:no_clue) } } else { stretch }
+  })
+
+  again = place(cleared)
+  revised =
+    List.filled_by(sitting.size, at => if is_guess(sitting[at]) { again[at] } else { sitting[at] })
+  prove every at in 0..sitting.size { firm_owner(revised[at]) == firm_owner(cleared[at]) }
+  revised
+}
+
+// Each guess is for the client whose clear or decided work is nearest, on each side that has any.
+pub spec fn guesses_are_safe(sitting: [Stretch]) -> Bool {
+  every at, stretch in sitting {
+    if is_guess(stretch) and stretch.verdict is :assigned(client, _) {
+      is_only_neighbor(sitting, at, client)
+    }
+  }
+}
+
+spec fn is_only_neighbor(sitting: [Stretch], at: Int, client: Text) -> Bool {
+  (any stretch in sitting { firm_owner(stretch) == client }) and every other in 0..sitting.size {
+    if firm_owner(sitting[other]) is some(owner) and are_neighbors(sitting, at, other) {
+      owner == client
+    }
+  }
+}
+
+// Says that no clear or decided work lies between two stretches.
+spec fn are_neighbors(sitting: [Stretch], one: Int, other: Int) -> Bool {
+  every at, stretch in sitting {
+    if one < at < other or other < at < one { firm_owner(stretch) is none }
+  }
+}
+
+spec fn firm_owner(stretch: Stretch) -> Text? {
+  if stretch.verdict is :assigned(client, :named | :saved | :same_file | :decided) {
+    client
+  } else {
+    none
+  }
 }
 
 fn is_guess(stretch: Stretch) -> Bool { stretch.verdict is :assigned(_, :related(_) | :surrounded) }
