@@ -17,23 +17,14 @@ pub fn round_day(worked: [(Text, Size)], step: Step) -> List<Share> {
     share.client == worked[at].0 and share.worked == worked[at].1 and is_fair(share, step)
   }
 
-  // Nobody is left half a step or more short while the day could pay for another step.
-  claim worked.sum(pair => pair.1) - result.sum(share => share.billed) < step
-    or every share in result { 2 * (share.worked - share.billed) < step }
-
-  // Nobody is rounded up ahead of a client who is nearer to the next step, or as near and earlier.
-  claim every up, raised in result {
-    every down, lowered in result {
-      if raised.billed > raised.worked and lowered.billed <= lowered.worked {
-        (to_next_step(raised, step), up) < (to_next_step(lowered, step), down)
-      }
-    }
-  }
+  claim rounds_up_when_it_can(result, step)
+  claim rounds_up_in_turn(result, step)
 
   var shares = List<Share>(), spare = 0
   for at, (client, seconds) in worked {
     invariant spare >= 0
     invariant shares.sum(share => share.billed) + spare == worked[..at].sum(pair => pair.1)
+    invariant shares.sum(share => share.worked) == worked[..at].sum(pair => pair.1)
 
     shares.push(Share { client, worked: seconds, billed: seconds - seconds % step })
     spare += seconds % step
@@ -42,6 +33,8 @@ pub fn round_day(worked: [(Text, Size)], step: Step) -> List<Share> {
   while spare >= step {
     // Rounding up only moves time from what's spare to a bill.
     invariant shares.sum(share => share.billed) + spare == worked.sum(pair => pair.1)
+    invariant shares.sum(share => share.worked) == worked.sum(pair => pair.1)
+    invariant rounds_up_in_turn(shares, step)
 
     nearest = shares.find_min_by(share => share.billed - share.worked) else break
     if 2 * (shares[nearest].worked - shares[nearest].billed) < step { break }
@@ -57,6 +50,23 @@ pub spec fn is_fair(share: Share, step: Step) -> Bool {
   share.billed % step == 0
     and 2 * (share.billed - share.worked) <= step
     and share.worked - share.billed < step
+}
+
+// Nobody is left half a step or more short while the day could pay for another step.
+pub spec fn rounds_up_when_it_can(shares: [Share], step: Step) -> Bool {
+  shares.sum(share => share.worked) - shares.sum(share => share.billed) < step
+    or every share in shares { 2 * (share.worked - share.billed) < step }
+}
+
+// Nobody is rounded up ahead of a client who is nearer to the next step, or as near and earlier.
+pub spec fn rounds_up_in_turn(shares: [Share], step: Step) -> Bool {
+  every up, raised in shares {
+    every down, lowered in shares {
+      if raised.billed > raised.worked and lowered.billed <= lowered.worked {
+        (to_next_step(raised, step), up) < (to_next_step(lowered, step), down)
+      }
+    }
+  }
 }
 
 spec fn to_next_step(share: Share, step: Step) -> Int { step - share.worked % step }
