@@ -1,6 +1,6 @@
 // Every stretch passes through the ledger on its way to the timesheet, whoever decided it.
 import ./spans { Second }
-import ./stretches { Stretch }
+import ./stretches { Stretch, in_order, times_listed }
 
 // The client that was billed last, and until when.
 data Turn { client: Text, end: Second }
@@ -15,8 +15,15 @@ pub type Ledger { pub readonly stretches: List<Stretch>, turn: Turn? }
       @turn is some(turn) and free_from(client, stretch.span.end, turn.client) <= turn.end
     }
   }
+  claim if @turn is some(turn) {
+    any stretch in @stretches {
+      stretch.verdict is :assigned(client, _)
+        and client == turn.client
+        and stretch.span.end == turn.end
+    }
+  }
 
-spec fn may_follow(earlier: Stretch, later: Stretch) -> Bool {
+pub spec fn may_follow(earlier: Stretch, later: Stretch) -> Bool {
   :assigned(first, _) = earlier.verdict else return true
   :assigned(second, _) = later.verdict else return true
   earlier.span.end <= later.span.start
@@ -30,12 +37,65 @@ fn free_from(client: Str, end: Second, next: Str) -> Second {
 
 pub fn Ledger.new() -> Ledger { Ledger { stretches: [], turn: none } }
 
+pub fn Ledger.of(settled: [Stretch]) -> Ledger {
+  claim every second: Int {
+    times_listed(result.stretches, second) == times_listed(settled, second)
+  }
+
+  // The ledger assigns nothing, and takes away only a minute that another client has.
+  claim not in_order(settled) or every piece in result.stretches {
+    any whole in settled { is_entry_for(whole, piece, result.stretches) }
+  }
+
+  var entered = Ledger()
+  for at, stretch in settled {
+    invariant every second: Int {
+      times_listed(entered.stretches, second) == times_listed(settled[..at], second)
+    }
+
+    invariant not in_order(settled) or every piece in entered.stretches {
+      any whole in settled[..at] { is_entry_for(whole, piece, entered.stretches) }
+    }
+
+    entered.add(stretch)
+  }
+
+  entered
+}
+
+pub spec fn is_entry_for(whole: Stretch, piece: Stretch, entered: [Stretch]) -> Bool {
+  if not piece.span.is_part_of(whole.span) { return false }
+  if piece.verdict == whole.verdict { return true }
+  :assigned(client, _) = whole.verdict else return false
+  piece.verdict is :apart(:shared_minute)
+    and any rival in entered { takes_minute(rival, piece, client) }
+}
+
+// Says that `piece` lies in the minute in which another client's billed time ends.
+pub spec fn takes_minute(rival: Stretch, piece: Stretch, client: Text) -> Bool {
+  rival.verdict is :assigned(other, _)
+    and other != client
+    and rival.span.end <= piece.span.start
+    and (rival.span.end - 1).floor_div(60) == (piece.span.end - 1).floor_div(60)
+}
+
 // Adds the next stretch in order of time. Any of it that falls in a minute which another client
 // has had is set apart.
 pub fn Ledger.add(edit self, stretch: Stretch) {
   // No time goes missing.
   claim @stretches.sum(each => each.span.seconds())
     == (old @stretches).sum(each => each.span.seconds()) + stretch.span.seconds()
+  claim every second: Int {
+    times_listed(@stretches, second)
+      == times_listed(old @stretches, second) + Int(stretch.span.has(second))
+  }
+
+  claim (old @stretches).is_prefix_of(@stretches)
+  claim if every earlier in old @stretches { earlier.span.end <= stretch.span.start } {
+    every piece in @stretches[(old @stretches).size..] {
+      is_entry_for(stretch, piece, old @stretches)
+    }
+  }
 
   :assigned(client, _) = stretch.verdict else {
     @stretches.push(stretch)

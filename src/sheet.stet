@@ -52,8 +52,7 @@ spec fn assigned_seconds(stretch: Stretch) -> Int {
 
 pub fn draft(log: Activity, settings: Settings) -> Sheet {
   followed = attention.follow(log.signals)
-  var entered = Ledger()
-  for stretch in classify(followed.visits, log.saves, settings) { entered.add(stretch) }
+  entered = Ledger.of(classify(followed.visits, log.saves, settings))
 
   own_saves = followed.visits.sum(visit => saves.in_front(visit, log.saves).size)
   Sheet {
