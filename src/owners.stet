@@ -22,21 +22,32 @@ pub fn judge(
   require not sitting.is_empty()
   proved require saves_in_order(all_saves)
 
+  // No save adds time, or gives a silence an owner.
+  claim result.size == sitting.size
+  claim every at, stretch in result { is_judgment_of(sitting[at], stretch) }
+
   whole = Span { start: sitting[0].span.start, end: sitting[sitting.size - 1].span.end }
   var namesakes: Namesakes = Map()
   for save in saves.during(all_saves, whole) {
     _ = namesakes.get_or_insert((save.app, names.file_key(save.path)), Set()).add(save.path)
   }
 
-  var found = sitting.map(visit => {
+  var found = List<Stretch>()
+  for visit in sitting {
     saved = Set.of(saves.in_front(visit, all_saves).map(save => save.path)).keys()
     verdict = verdict_on(visit, saved, namesakes, known, personal)
-    Stretch { span: visit.span, window: visit.window, verdict, saved }
-  })
+    found.push(Stretch { span: visit.span, window: visit.window, verdict, saved })
+  }
 
   // The second round follows what she exported from the windows that the first round found.
   for _ in 0..2 { follow_files(edit found) }
   found
+}
+
+pub spec fn is_judgment_of(visit: Visit, stretch: Stretch) -> Bool {
+  stretch.span == visit.span
+    and (stretch.verdict is :doubtful(:silent)) == visit.is_silent
+    and not stretch.is_decided()
 }
 
 fn verdict_on(
@@ -46,6 +57,9 @@ fn verdict_on(
   known: Clients,
   personal: [Text],
 ) -> Verdict {
+  claim (result is :doubtful(:silent)) == visit.is_silent
+  claim result is not (:assigned(_, :decided) | :apart(:decided))
+
   if visit.is_silent { return :doubtful(:silent) }
 
   holders = saved.flat_map(path => possible_holders(visit, path, namesakes, known))
@@ -89,6 +103,16 @@ type FileMention = name(Text) | stem(Text, app: Text)
 // She doesn't save each time that she looks at a file, and she checks her exports in other apps.
 // Names like logo.ai aren't followed, since the next client's may be called that too.
 fn follow_files(edit sitting: List<Stretch>) {
+  claim sitting.size == (old sitting).size
+  claim every at, before in old sitting {
+    sitting[at].span == before.span
+      and if before.is_unclear() {
+        sitting[at].verdict is :assigned(_, :same_file) | :doubtful(:contested(_) | :no_clue)
+      } else {
+        sitting[at].verdict == before.verdict
+      }
+  }
+
   var files = Map<FileMention, List<Text>>()
   for stretch in sitting {
     for path in stretch.saved {

@@ -1,5 +1,6 @@
 // Places the unclear stretches of one sitting by the clear work around them.
-import ./stretches { Evidence, Hint, Stretch, Verdict }
+import ./decisions { Decisions }
+import ./stretches { Evidence, Hint, Stretch, Verdict, in_order, times_listed }
 
 // A longer gap in one client's work is room enough for something else.
 const longest_bridge = 20 * 60
@@ -7,7 +8,64 @@ const longest_bridge = 20 * 60
 // A shorter look at one client's window, amid another's work, is an interruption.
 const shortest_look = 30
 
-pub fn place(sitting: [Stretch]) -> List<Stretch> {
+// Returns the sitting as it goes into the ledger: placed, cut at her decisions, and reconsidered.
+pub fn settle(sitting: [Stretch], decided: Decisions) -> List<Stretch> {
+  claim every second: Int {
+    times_listed(result, second) == times_listed(sitting, second)
+  }
+
+  claim if in_order(sitting) { in_order(result) }
+  claim if every stretch in sitting { not stretch.is_decided() } {
+    every piece in result { decided.agree_with(piece) }
+  }
+
+  // Unless she decides otherwise, work between two clients stays unassigned. That holds whether the
+  // log or one of her decisions put it between them.
+  claim every piece in result {
+    any at in 0..sitting.size { may_become(sitting, at, piece) }
+  }
+
+  claim guesses_are_safe(result)
+
+  placed = place(sitting)
+  var pieces = List<Stretch>()
+  for done, stretch in placed {
+    invariant every second: Int {
+      times_listed(pieces, second) == times_listed(sitting[..done], second)
+    }
+
+    invariant every piece in pieces {
+      any at in 0..done { may_become(sitting, at, piece) }
+    }
+
+    invariant if in_order(sitting) { in_order(pieces) }
+    invariant if every each in sitting { not each.is_decided() } {
+      every piece in pieces { decided.agree_with(piece) }
+    }
+
+    parts = decided.apply(stretch)
+    prove every piece in parts { may_become(sitting, done, piece) }
+    pieces += parts
+  }
+
+  reconsider(pieces)
+}
+
+// Without a decision, a client gets only their own clear work, and guesses at unclear work.
+spec fn may_become(sitting: [Stretch], at: Int, piece: Stretch) -> Bool {
+  whole = sitting.get(at) else return false
+  if not piece.span.is_part_of(whole.span) { return false }
+  if piece.is_decided() or piece.verdict is not :assigned(_, _) { return true }
+
+  not is_between_clients(sitting, at)
+    and if whole.is_unclear() or is_guess(whole) {
+      is_guess(piece)
+    } else {
+      piece.verdict == whole.verdict
+    }
+}
+
+fn place(sitting: [Stretch]) -> List<Stretch> {
   claim result.size == sitting.size
   claim every at in 0..sitting.size { result[at].span == sitting[at].span }
 
@@ -51,7 +109,7 @@ pub fn place(sitting: [Stretch]) -> List<Stretch> {
 
 // A decision can take away what a guess rested on, or put another client next to it. So this makes
 // each guess again, now counting her decisions as clear work. It never settles a doubt.
-pub fn reconsider(sitting: [Stretch]) -> List<Stretch> {
+fn reconsider(sitting: [Stretch]) -> List<Stretch> {
   claim result.size == sitting.size
   claim every at in 0..sitting.size { result[at].span == sitting[at].span }
   claim every at in 0..sitting.size {
@@ -77,7 +135,7 @@ pub fn reconsider(sitting: [Stretch]) -> List<Stretch> {
 }
 
 // Each guess is for the client whose clear or decided work is nearest, on each side that has any.
-pub spec fn guesses_are_safe(sitting: [Stretch]) -> Bool {
+spec fn guesses_are_safe(sitting: [Stretch]) -> Bool {
   every at, stretch in sitting {
     if is_guess(stretch) and stretch.verdict is :assigned(client, _) {
       is_only_neighbor(sitting, at, client)

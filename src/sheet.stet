@@ -82,10 +82,7 @@ fn classify(visits: [Visit], all_saves: [Save], settings: Settings) -> List<Stre
     }
   }
 
-  sittings.flat_map(sitting => {
-    placed = placement.place(sitting)
-    placement.reconsider(placed.flat_map(stretch => settings.decisions.apply(stretch)))
-  })
+  sittings.flat_map(sitting => placement.settle(sitting, settings.decisions))
 }
 
 fn days_in(entered: Ledger, step: Step) -> List<Day> {
