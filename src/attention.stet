@@ -47,6 +47,12 @@ pub spec fn times_visited(visits: [Visit], second: Int) -> Int {
   visits.sum(visit => Int(visit.span.has(second)))
 }
 
+pub spec fn visits_in_order(all: [Visit]) -> Bool {
+  every later in 0..all.size {
+    every earlier in 0..later { all[earlier].span.end <= all[later].span.start }
+  }
+}
+
 // A visit lies within one day, and is marked as silent exactly if the log is.
 pub spec fn Visit.is_true_to(self, signals: [Signal]) -> Bool {
   @span.is_within_day() and every second in @span.start..@span.end {
@@ -63,6 +69,7 @@ pub fn follow(signals: [Signal]) -> Attention {
   }
 
   claim every visit in result.visits { visit.is_true_to(signals) }
+  claim visits_in_order(result.visits)
 
   var attention = Attention {}, window = Window { app: "No window", title: "" }, is_idle = false
   for at, signal in signals {
@@ -74,6 +81,9 @@ pub fn follow(signals: [Signal]) -> Attention {
     }
 
     invariant every visit in attention.visits { visit.is_true_to(signals) }
+    invariant visits_in_order(attention.visits)
+    invariant at == signals.size
+      or every visit in attention.visits { visit.span.end <= signals[at].at }
 
     match signal.change {
       :idle => is_idle = true

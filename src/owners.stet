@@ -23,8 +23,7 @@ pub fn judge(
   proved require saves_in_order(all_saves)
 
   // No save adds time, or gives a silence an owner.
-  claim result.size == sitting.size
-  claim every at, stretch in result { is_judgment_of(sitting[at], stretch) }
+  claim are_judgments_of(sitting, result)
 
   whole = Span { start: sitting[0].span.start, end: sitting[sitting.size - 1].span.end }
   var namesakes: Namesakes = Map()
@@ -44,10 +43,12 @@ pub fn judge(
   found
 }
 
-pub spec fn is_judgment_of(visit: Visit, stretch: Stretch) -> Bool {
-  stretch.span == visit.span
-    and (stretch.verdict is :doubtful(:silent)) == visit.is_silent
-    and not stretch.is_decided()
+pub spec fn are_judgments_of(sitting: [Visit], found: [Stretch]) -> Bool {
+  found.size == sitting.size and every at, stretch in found {
+    stretch.span == sitting[at].span
+      and (stretch.verdict is :doubtful(:silent)) == sitting[at].is_silent
+      and not stretch.is_decided()
+  }
 }
 
 fn verdict_on(

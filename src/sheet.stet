@@ -1,15 +1,15 @@
 // Puts the steps together, from the designer's activity to a draft timesheet.
 import time
 import ./activity { Activity, Save, saves_in_order }
-import ./attention { Visit }
+import ./attention { Visit, presence, times_visited, visits_in_order }
 import ./clients { Clients }
 import ./decisions { Decisions }
-import ./ledger { Ledger }
+import ./ledger { Ledger, may_follow, takes_minute }
 import ./owners
 import ./placement
 import ./rounding { Share, Step, is_fair, rounds_up_in_turn, rounds_up_when_it_can }
 import ./saves
-import ./stretches { Stretch, times_listed }
+import ./stretches { Stretch, in_order, times_listed }
 import ./vocabulary { Vocabulary }
 
 pub data Settings { clients: Clients, personal: List<Text>, decisions: Decisions, step: Step }
@@ -51,6 +51,46 @@ spec fn assigned_seconds(stretch: Stretch) -> Int {
 }
 
 pub fn draft(log: Activity, settings: Settings) -> Sheet {
+  // Each second at the computer is on the sheet once, and no second away is on it.
+  claim every second: Int {
+    result.days.sum(day => times_listed(day.stretches, second))
+      == Int(presence(log.signals, second) != :away)
+  }
+
+  // A silence is only billed if she says so.
+  claim every day in result.days {
+    every stretch in day.stretches {
+      if stretch.verdict is :assigned(_, _) and not stretch.is_decided() {
+        every second in stretch.span.start..stretch.span.end {
+          presence(log.signals, second) == :there
+        }
+      }
+    }
+  }
+
+  // Each stretch lies within its own day, which is listed once and rounded to her step.
+  claim every day in result.days {
+    day.is_rounded_to(settings.step) and every stretch in day.stretches {
+      stretch.span.is_within_day() and stretch.span.day_number() == day.date.day_number()
+    }
+  }
+
+  claim dates_differ(result.days)
+
+  // No minute is billed to two clients.
+  claim every one: Stretch {
+    every other: Stretch {
+      if result.has(one) and result.has(other) { not clash(one, other) }
+    }
+  }
+
+  // Her decisions hold, except in a minute that another client has.
+  claim every day in result.days {
+    every stretch in day.stretches {
+      settings.decisions.agree_with(stretch) or result.has_rival_for(stretch, settings.decisions)
+    }
+  }
+
   followed = attention.follow(log.signals)
   entered = Ledger.of(classify(followed.visits, log.saves, settings))
 
@@ -64,25 +104,118 @@ pub fn draft(log: Activity, settings: Settings) -> Sheet {
   }
 }
 
+spec fn Sheet.has(self, stretch: Stretch) -> Bool {
+  any day in @days { day.stretches.has(stretch) }
+}
+
+// Says that she gave a stretch to a client, but that it's set apart since another has its minute.
+spec fn Sheet.has_rival_for(self, stretch: Stretch, decided: Decisions) -> Bool {
+  stretch.verdict is :apart(:shared_minute) and any client: Text {
+    decided.give(stretch.span, client)
+      and any rival: Stretch { @has(rival) and takes_minute(rival, stretch, client) }
+  }
+}
+
+// Says that two stretches are billed to different clients, and touch the same minute.
+spec fn clash(one: Stretch, other: Stretch) -> Bool {
+  one.verdict is :assigned(client, _)
+    and other.verdict is :assigned(rival, _)
+    and client != rival
+    and one.span.start.floor_div(60) <= (other.span.end - 1).floor_div(60)
+    and other.span.start.floor_div(60) <= (one.span.end - 1).floor_div(60)
+}
+
+spec fn dates_differ(days: [Day]) -> Bool {
+  every later in 0..days.size {
+    every earlier in 0..later { days[earlier].date != days[later].date }
+  }
+}
+
 fn classify(visits: [Visit], all_saves: [Save], settings: Settings) -> List<Stretch> {
-  proved require saves_in_order(all_saves)
+  proved require saves_in_order(all_saves), visits_in_order(visits)
+  claim in_order(result)
+  claim accounts_for(result, visits)
+  claim every stretch in result { settings.decisions.agree_with(stretch) }
 
-  var sittings = attention.sittings(visits).map(sitting => {
-    owners.judge(sitting, all_saves, settings.clients, settings.personal)
-  })
+  sittings = attention.sittings(visits)
+  var judged = List<List<Stretch>>(), terms = Vocabulary()
+  for at, sitting in sittings {
+    invariant judged.size == at
+      and every done, found in judged { owners.are_judgments_of(sittings[done], found) }
 
-  var terms = Vocabulary()
-  for sitting in sittings {
-    for stretch in sitting { terms.learn(stretch) }
+    found = owners.judge(sitting, all_saves, settings.clients, settings.personal)
+    for stretch in found { terms.learn(stretch) }
+    judged.push(found)
   }
 
-  for edit sitting in sittings {
-    for edit stretch in sitting {
-      if stretch.is_unclear() { stretch.hints = terms.hints_in(stretch.window.title) }
+  var settled = List<Stretch>()
+  spec var done = 0
+  for at, found in take judged {
+    invariant 0 <= done <= visits.size
+      and sittings[..at].flat_map(sitting => sitting) == visits[..done]
+    invariant in_order(settled)
+    invariant accounts_for(settled, visits[..done])
+    invariant every stretch in settled { settings.decisions.agree_with(stretch) }
+
+    spec sitting = sittings[at]
+    proof flat_map_join(sittings[..at + 1], sittings[at + 1..], each => each)
+    prove visits[..done] + sitting == visits[..done + sitting.size]
+    prove visits_in_order(sitting)
+    hinted = with_hints(found, terms)
+    prove owners.are_judgments_of(sitting, hinted)
+    prove every second: Int {
+      times_listed(hinted, second) == times_visited(sitting, second)
     }
+
+    pieces = placement.settle(hinted, settings.decisions)
+    prove accounts_for(pieces, sitting)
+    proof accounts_join(settled, visits[..done], pieces, sitting)
+    settled += pieces
+    spec done += sitting.size
   }
 
-  sittings.flat_map(sitting => placement.settle(sitting, settings.decisions))
+  settled
+}
+
+fn with_hints(take sitting: List<Stretch>, terms: Vocabulary) -> List<Stretch> {
+  claim result.size == (old sitting).size
+  claim every at, before in old sitting {
+    result[at].span == before.span and result[at].verdict == before.verdict
+  }
+
+  for edit stretch in sitting {
+    if stretch.is_unclear() { stretch.hints = terms.hints_in(stretch.window.title) }
+  }
+
+  sitting
+}
+
+// The stretches hold exactly the visits' time, and bill a silent visit only where she decided to.
+spec fn accounts_for(found: [Stretch], visits: [Visit]) -> Bool {
+  (every second: Int { times_listed(found, second) == times_visited(visits, second) })
+    and every stretch in found {
+      any visit in visits { comes_from(stretch, visit) }
+    }
+}
+
+spec fn comes_from(stretch: Stretch, visit: Visit) -> Bool {
+  stretch.span.is_part_of(visit.span)
+    and (not visit.is_silent or stretch.is_decided() or stretch.verdict is not :assigned(_, _))
+}
+
+proof fn accounts_join(earlier: [Stretch], visited: [Visit], later: [Stretch], sitting: [Visit]) {
+  require accounts_for(earlier, visited), accounts_for(later, sitting)
+  require in_order(earlier), in_order(later), visits_in_order(visited + sitting)
+  claim accounts_for(earlier + later, visited + sitting)
+  claim in_order(earlier + later)
+
+  prove every first in visited {
+    every next in sitting { first.span.end <= next.span.start }
+  }
+
+  prove every first in earlier {
+    every next in later { first.span.end <= next.span.start }
+  }
 }
 
 fn days_in(entered: Ledger, step: Step) -> List<Day> {
@@ -98,9 +231,11 @@ fn days_in(entered: Ledger, step: Step) -> List<Day> {
       == times_listed(entered.stretches, second)
   }
 
-  claim every later in 0..result.size {
-    every earlier in 0..later { result[earlier].date != result[later].date }
+  claim every stretch in entered.stretches {
+    any day in result { day.stretches.has(stretch) }
   }
+
+  claim dates_differ(result)
 
   claim every day in result { day.is_rounded_to(step) }
 
