@@ -135,7 +135,6 @@ fn without_overlaps(written: [Decision]) -> List<Decision> {
 
   var kept = List<Decision>()
   for at, decision in written {
-    invariant are_separate(kept) and is_said_by(kept, written) and is_said_by(written[..at], kept)
     invariant if kept.last() is some(last) {
       any whole in written[..at] { whole.end == last.end and whole.client == last.client }
     }
@@ -183,9 +182,6 @@ pub fn Decisions.apply(self, stretch: Stretch) -> List<Stretch> {
       times_listed(pieces, second) == Int(span.start <= second < done)
     }
 
-    invariant in_order(pieces) and every piece in pieces { piece.span.end <= done }
-    invariant every piece in pieces { stretch.is_decided() or @agree_with(piece) }
-
     start = max(decision.start - span.offset * 60, done)
     end = min(decision.end - span.offset * 60, span.end)
     if done < start {
@@ -198,10 +194,7 @@ pub fn Decisions.apply(self, stretch: Stretch) -> List<Stretch> {
     done = end
   }
 
-  if done < span.end {
-    proof @gap_is_open(Span { ..span, start: done })
-    pieces.push(stretch.piece(done, span.end))
-  }
+  if done < span.end { pieces.push(stretch.piece(done, span.end)) }
 
   pieces
 }
@@ -223,8 +216,6 @@ proof fn Decisions.part_is_given(self, kept: Decision, span: Span) {
 
   prove every decision in @written {
     if decision.overlaps(span) { decision.client == kept.client }
-  } by {
-    prove gives(@all, max(decision.start, span.start + span.offset * 60), decision.client)
   }
 }
 

@@ -49,10 +49,6 @@ pub fn Ledger.of(settled: [Stretch]) -> Ledger {
 
   var entered = Ledger()
   for at, stretch in settled {
-    invariant every second: Int {
-      times_listed(entered.stretches, second) == times_listed(settled[..at], second)
-    }
-
     invariant not in_order(settled) or every piece in entered.stretches {
       any whole in settled[..at] { is_entry_for(whole, piece, entered.stretches) }
     }

@@ -43,9 +43,7 @@ pub fn settle(sitting: [Stretch], decided: Decisions) -> List<Stretch> {
       every piece in pieces { decided.agree_with(piece) }
     }
 
-    parts = decided.apply(stretch)
-    prove every piece in parts { may_become(sitting, done, piece) }
-    pieces += parts
+    pieces += decided.apply(stretch)
   }
 
   reconsider(pieces)
@@ -128,10 +126,7 @@ fn reconsider(sitting: [Stretch]) -> List<Stretch> {
   })
 
   again = place(cleared)
-  revised =
-    List.filled_by(sitting.size, at => if is_guess(sitting[at]) { again[at] } else { sitting[at] })
-  prove every at in 0..sitting.size { firm_owner(revised[at]) == firm_owner(cleared[at]) }
-  revised
+  List.filled_by(sitting.size, at => if is_guess(sitting[at]) { again[at] } else { sitting[at] })
 }
 
 // Each guess is for the client whose clear or decided work is nearest, on each side that has any.

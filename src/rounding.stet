@@ -22,9 +22,10 @@ pub fn round_day(worked: [(Text, Size)], step: Step) -> List<Share> {
 
   var shares = List<Share>(), spare = 0
   for at, (client, seconds) in worked {
+    // What's spare is what rounding down has left over.
     invariant spare >= 0
-    invariant shares.sum(share => share.billed) + spare == worked[..at].sum(pair => pair.1)
-    invariant shares.sum(share => share.worked) == worked[..at].sum(pair => pair.1)
+      and shares.sum(share => share.billed) + spare == worked[..at].sum(pair => pair.1)
+      and shares.sum(share => share.worked) == worked[..at].sum(pair => pair.1)
 
     shares.push(Share { client, worked: seconds, billed: seconds - seconds % step })
     spare += seconds % step
@@ -33,7 +34,9 @@ pub fn round_day(worked: [(Text, Size)], step: Step) -> List<Share> {
   while spare >= step {
     // Rounding up only moves time from what's spare to a bill.
     invariant shares.sum(share => share.billed) + spare == worked.sum(pair => pair.1)
-    invariant shares.sum(share => share.worked) == worked.sum(pair => pair.1)
+      and shares.sum(share => share.worked) == worked.sum(pair => pair.1)
+
+    // The nearest goes first, so whoever is still rounded down is further away.
     invariant rounds_up_in_turn(shares, step)
 
     nearest = shares.find_min_by(share => share.billed - share.worked) else break

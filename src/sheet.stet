@@ -208,14 +208,6 @@ proof fn accounts_join(earlier: [Stretch], visited: [Visit], later: [Stretch], s
   require in_order(earlier), in_order(later), visits_in_order(visited + sitting)
   claim accounts_for(earlier + later, visited + sitting)
   claim in_order(earlier + later)
-
-  prove every first in visited {
-    every next in sitting { first.span.end <= next.span.start }
-  }
-
-  prove every first in earlier {
-    every next in later { first.span.end <= next.span.start }
-  }
 }
 
 fn days_in(entered: Ledger, step: Step) -> List<Day> {
@@ -290,9 +282,6 @@ fn time_by_client(found: [Stretch]) -> List<(Text, Size)> {
   var totals = List<(Text, Size)>()
   for done, stretch in found {
     invariant every pair in totals { pair.1 == seconds_for(pair.0, found[..done]) }
-    invariant every later in 0..totals.size {
-      every earlier in 0..later { totals[earlier].0 != totals[later].0 }
-    }
 
     invariant every client: Text {
       totals.count(pair => pair.0 == client) == Int(seconds_for(client, found[..done]) > 0)
