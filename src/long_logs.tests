@@ -1,5 +1,5 @@
 // Makes logs that run for days, with three clients, breaks, silences, midnights, changes of the
-// clocks and decisions. They're used by model.tests.
+// clocks and decisions.
 import random
 import time
 

@@ -1,0 +1,71 @@
+// The proofs stop at the sheet, so these check what's printed from it, on logs of several days.
+import ./long_logs { Story, busy_story }
+import ./samples
+
+fn bill_row(label: Str, shares: [Share]) -> Text {
+  var billed = 0, worked = 0
+  for share in shares {
+    if label == share.client or label == "Total" {
+      billed += share.billed
+      worked += share.worked
+    }
+  }
+
+  "{label} {length_text(billed)} to bill {length_text(worked)} worked"
+}
+
+fn bill_rows(shares: [Share]) -> List<Text> {
+  labels = Set.of(shares.map(share => share.client)).keys() + ["Total"]
+  labels.map(label => bill_row(label, shares))
+}
+
+test "each day prints its own bills, and all days print their sums" (seed: u64) {
+  story = busy_story(seed)
+  draft = samples.draft(story.log_text(), story.decisions_text())
+  var expected = List<Text>()
+  for day in draft.days { expected += ["{day.date}"] + bill_rows(day.shares) }
+  if not draft.days.is_empty() {
+    expected += bill_rows(draft.days.flat_map(day => day.shares))
+  }
+
+  var printed = List<Text>()
+  for row in text(draft, 60).lines() {
+    if row.contains(" to bill ") { printed.push(row.words().list().join(" ")) }
+    if row.cut_text("day ").1 is some(date) { printed.push(date) }
+  }
+
+  expect printed == expected
+}
+
+fn seconds_where(draft: Sheet, is_counted: fn(Stretch) -> Bool) -> Int {
+  draft.days.sum(day => day.stretches.filter(is_counted).sum(stretch => stretch.span.seconds()))
+}
+
+fn answered(story: Story) -> Sheet {
+  asked = questions(samples.draft(story.log_text(), ""), 0)
+  samples.draft(story.log_text(), asked.replace(" ?\n", " -\n"))
+}
+
+test "the questions cover all of the doubtful time" (seed: u64) {
+  story = busy_story(seed)
+  waived = answered(story).days
+    .flat_map(day => day.stretches)
+    .filter(each => each.verdict == :apart(:decided))
+  for (_, block) in doubts(samples.draft(story.log_text(), "")) {
+    for doubt in block.stretches {
+      inside = waived.filter(each => doubt.span.start <= each.span.start < doubt.span.end)
+      expect inside.sum(each => each.span.seconds()) == doubt.span.seconds()
+    }
+  }
+}
+
+// If the clocks repeat an hour, an answer covers both passes.
+test "on one clock, the questions cover exactly the doubtful time" (seed: u64) {
+  var story = busy_story(seed)
+  for edit row in story.lines { row.shift = 3600 }
+  (before, after) = (samples.draft(story.log_text(), ""), answered(story))
+
+  expect seconds_where(after, each => each.verdict == :apart(:decided))
+    == seconds_where(before, each => each.verdict is :doubtful(_))
+  expect seconds_where(after, each => each.verdict is :doubtful(_)) == 0
+}
