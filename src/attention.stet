@@ -22,7 +22,8 @@ pub data Attention {
 // What the log says about one second. In a silence, she may or may not have been there.
 pub type Presence = there | silence | away
 
-// The limits are written out here, so that a slip in the code's own is caught.
+// A silence of over a day counts as time away from its first midnight on. The limits are written
+// out here, so that a slip in the code's own is caught.
 pub spec fn presence(signals: [Signal], second: Int) -> Presence {
   latest = signals.find_last_where(signal => signal.at <= second) else return :away
   next = signals.get(latest + 1) else return :away

@@ -21,6 +21,7 @@ spec fn are_separate(all: [Decision]) -> Bool {
   }
 }
 
+// Says that `others` give each second of these decisions the same answer.
 spec fn is_said_by(these: [Decision], others: [Decision]) -> Bool {
   every decision in these {
     every second in decision.start..decision.end { gives(others, second, decision.client) }
@@ -135,6 +136,8 @@ fn without_overlaps(written: [Decision]) -> List<Decision> {
 
   var kept = List<Decision>()
   for at, decision in written {
+    // What's kept says just what she wrote in the lines so far.
+    invariant are_separate(kept) and is_said_by(kept, written) and is_said_by(written[..at], kept)
     invariant if kept.last() is some(last) {
       any whole in written[..at] { whole.end == last.end and whole.client == last.client }
     }

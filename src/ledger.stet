@@ -23,7 +23,7 @@ pub type Ledger { pub readonly stretches: List<Stretch>, turn: Turn? }
     }
   }
 
-pub spec fn may_follow(earlier: Stretch, later: Stretch) -> Bool {
+spec fn may_follow(earlier: Stretch, later: Stretch) -> Bool {
   :assigned(first, _) = earlier.verdict else return true
   :assigned(second, _) = later.verdict else return true
   earlier.span.end <= later.span.start
@@ -59,6 +59,7 @@ pub fn Ledger.of(settled: [Stretch]) -> Ledger {
   entered
 }
 
+// Says that `piece` is a part of `whole` that has kept its verdict, or has lost its minute.
 pub spec fn is_entry_for(whole: Stretch, piece: Stretch, entered: [Stretch]) -> Bool {
   if not piece.span.is_part_of(whole.span) { return false }
   if piece.verdict == whole.verdict { return true }

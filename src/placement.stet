@@ -10,6 +10,7 @@ const shortest_look = 30
 
 // Returns the sitting as it goes into the ledger: placed, cut at her decisions, and reconsidered.
 pub fn settle(sitting: [Stretch], decided: Decisions) -> List<Stretch> {
+  // It has the same time as before, and follows her decisions.
   claim every second: Int {
     times_listed(result, second) == times_listed(sitting, second)
   }

@@ -4,7 +4,7 @@ import ./activity { Activity, Save, saves_in_order }
 import ./attention { Visit, presence, times_visited, visits_in_order }
 import ./clients { Clients }
 import ./decisions { Decisions }
-import ./ledger { Ledger, may_follow, takes_minute }
+import ./ledger { Ledger, takes_minute }
 import ./owners
 import ./placement
 import ./rounding { Share, Step, is_fair, rounds_up_in_turn, rounds_up_when_it_can }
@@ -148,6 +148,7 @@ fn classify(visits: [Visit], all_saves: [Save], settings: Settings) -> List<Stre
     judged.push(found)
   }
 
+  // `done` counts the visits in the sittings that are settled.
   var settled = List<Stretch>()
   spec var done = 0
   for at, found in take judged {
