@@ -76,11 +76,22 @@ NOTES.md has the details.
 
 ## What's proved, and what's tested
 
-Proved, for every input:
-- Of the stretches in the ledger that the timesheet is made from, no two that have different clients touch the same minute, and no second is assigned twice.
-- A day's bills never add up to more than the time assigned to clients that day. Rounding adds at most half a step to a client's time, and takes away less than a step.
-- A save counts as your own only if the app in front made it, during that visit to the window.
-- Placing never assigns unclear work whose nearest clear work in the sitting, before and after it, is for two different clients, and never moves clear work to another client.
-- Applying a decision, or entering a stretch in the ledger, neither adds time nor loses any.
+The proofs start at the lines that were read from your log and your decisions, and stop at the sheet that's handed to printing. They cover every run that finishes, and don't rule out a crash: indexes and arithmetic are checked as the program runs.
 
-Only tested: reading your files, finding idle time and sittings, telling your saves from the same app's autosaves, recognizing clients and interruptions, that work which can be placed is, which times a decision covers, revising guesses after a decision, dividing the ledger among days and clients, and printing. Generated days are also checked from log to timesheet against a second-by-second model.
+Proved of the finished sheet (`draft` and `Day` in src/sheet.stet):
+- Each second at the computer is on it exactly once, under its own date, and no idle second is on it. Time before the first or after the last `window`, `idle` or `active` line is left out, and so is a silence of over 24 hours, from its first midnight on. No save adds any time.
+- A silence of over 2 hours is billed only where you decide so.
+- No minute is billed to two clients.
+- Each client's time worked is exactly the time that's assigned to them that day, and a day's bills never add up to more than those times.
+- Bills are whole steps, at most half a step over a client's time and less than a step under. Nobody is left half a step or more short if the day can pay for another step, and whoever is nearest to it goes first.
+- All of your time that a decision names has your answer, and no other time is marked as decided. The exception is the rest of a minute that another client is billed for, which is set apart.
+
+Proved of one step each. Only tests check that the right sittings, saves and verdicts pass from one to the next.
+- Sittings end exactly at breaks and silences (`attention.sittings`).
+- Unclear work whose nearest clear work in the sitting, before and after it, is for two different clients is only assigned by your decision. After your decisions, each guess is for the client whose clear or decided work is nearest, on each side that has any. Only a decision moves clear work to another client (`placement.settle`). Telling which work is clear, and whose, is only tested.
+- After that, no verdict changes except to set a shared minute apart (`Ledger.of`, `sheet.days_in`).
+- A save counts as your own only if the app in front made it, during that visit to the window, and either a part of the title has the file's name, perhaps without its extension, and no other folder, or it's a picture or a PDF that doesn't have the name of the document in front (`saves.in_front`). Taking titles and paths apart, and which of those pictures are exports, are only tested.
+
+Only tested: reading your files and options, recognizing clients and interruptions, that work which can be placed is, that a tie in rounding goes to whoever came first that day, the notes at the end, and printing. So is the effect of background saves on the sheet: they change nothing, except that a second client's file of the same name can put a window in doubt, along with the guesses that rested on it.
+
+Generated logs are checked from their text to the sheet against two models. One goes second by second through a quarter of an hour. The other covers several days and three clients, with breaks, long gaps, silences, midnights, changes of the clocks and decisions.
