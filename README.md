@@ -92,6 +92,6 @@ Proved of one step each. Only tests check that the right sittings, saves and ver
 - After that, no verdict changes except to set a shared minute apart (`Ledger.of`, `sheet.days_in`).
 - A save counts as your own only if the app in front made it, during that visit to the window, and either a part of the title has the file's name, perhaps without its extension, and no other folder, or it's a picture or a PDF that doesn't have the name of the document in front (`saves.in_front`). Taking titles and paths apart, and which of those pictures are exports, are only tested.
 
-Only tested: reading your files and options, recognizing clients and interruptions, that work which can be placed is, that a tie in rounding goes to whoever came first that day, the notes at the end, and printing. So is the effect of background saves on the sheet: they change nothing, except that a second client's file of the same name can put a window in doubt, along with the guesses that rested on it.
+Only tested: reading your files and options, recognizing clients and interruptions, that work which can be placed is, that a tie in rounding goes to whoever came first that day, the notes at the end, and printing. So is the effect of background saves on the sheet: they change nothing, except that a second client's file of the same name can put a window in doubt, along with the guesses that rested on it. That may also change who gets a glance or a shared minute nearby.
 
 Generated logs are checked from their text to the sheet against two models. One goes second by second through a quarter of an hour. The other covers several days and three clients, with breaks, long gaps, silences, midnights, changes of the clocks and decisions.
