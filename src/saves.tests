@@ -58,6 +58,26 @@ test "a picture or a PDF is no export if another app saves it, or it has another
   expect not counts("heron.ai", "Birch/{each("herons", "old heron", "leaf")}.{format}")
 }
 
+test "the end of a longer name isn't another file's name" {
+  expect not counts("heron - logo.ai", "Birch/logo.ai")
+}
+
+test "nor is the start of a longer name, in an office format" {
+  expect not counts("brief (1).doc", "Birch/brief.docx")
+}
+
+test "a second PDF isn't an export of the PDF in front" {
+  expect not counts("brief.pdf", "Birch/brief 2.pdf")
+}
+
+test "a client's folder isn't her home folder" {
+  expect not counts("~/work/logo.ai", "~/Clients/Birch/work/logo.ai")
+}
+
+test "an export counts if the title starts with the app's name" {
+  expect counts("Illustrator - [heron.ai]", "Acme/heron.png")
+}
+
 test "no title or path causes a panic" (title: Text, path: Text) {
   _ = counts(names.without_zoom("{title}{each("", " @ ", " — ", "/", ".")}{path}"), path)
 }
