@@ -78,6 +78,48 @@ test "an export counts if the title starts with the app's name" {
   expect counts("Illustrator - [heron.ai]", "Acme/heron.png")
 }
 
+// The next tests know which file is in front, and make its title from that. So they don't depend on
+// how the program takes a title apart.
+const title_styles: [Str] = [
+  "FILE",
+  "*FILE - Illustrator",
+  "FILE — Edited",
+  "FILE (page 1 of 2)",
+  "Illustrator - [FILE]",
+  "Adobe Illustrator 2027 (64-bit) - FILE",
+]
+
+const stems: [Str] = ["logo", "logo 2", "logo (1)", "logo - old", "heron - logo", "v2 [old] logo"]
+const formats: [Str] = ["ai", "doc", "docx", "pdf", "png"]
+
+test "of all the files with similar names, only the one in front and its exports count" {
+  (stem, format) = (each(stems), each(formats))
+  title = each(title_styles).replace("FILE", "{stem}.{format}")
+  for saved_stem in stems {
+    for saved_format in formats {
+      is_hers = if saved_format == format {
+        saved_stem == stem
+      } else {
+        saved_format is "pdf" | "png" and saved_stem.starts_with(stem)
+      }
+
+      expect counts(title, "Birch/{saved_stem}.{saved_format}") == is_hers
+    }
+  }
+}
+
+const homes: [Str] = ["~", "/Users/mia", "/home/mia", `C:\Users\mia`]
+const places: [Str] = ["~", "~/work", "~/Birch", "~/Birch/work", "/work", "/Volumes/Birch/work"]
+
+test "if the title has a whole path, a file of that name counts only in that folder" {
+  (place, home) = (each(places), each(homes))
+  shown = place.replace("~", each("~", home))
+  title = each(title_styles).replace("FILE", "{shown}/logo.ai")
+  for saved_in in places {
+    expect counts(title, "{saved_in.replace("~", home)}/logo.ai") == (saved_in == place)
+  }
+}
+
 test "no title or path causes a panic" (title: Text, path: Text) {
   _ = counts(names.without_zoom("{title}{each("", " @ ", " — ", "/", ".")}{path}"), path)
 }
