@@ -6,7 +6,7 @@
 - **Is related browsing "ambiguous" when it lies between two different clients?** We say yes. A shared word is too weak to choose between them, so it's shown as a hint and she decides. But a client whose work is on the far side of a break doesn't count as one of the two.
 - **Who gets a minute in which she changes clients?** We read "no minute" as a minute on the clock. The first client keeps its seconds, and the second starts at the next full minute.
 - **What is "the time worked" that rounding can't exceed?** We take the strictest reading: only the time that's assigned to clients that day, without doubtful stretches or interruptions.
-- **Should a save count if the log can't tell it from an autosave?** We say yes, or saves would hardly ever show an owner. So rule 3 can fail if the app in front autosaves another client's file that fits the title, and nothing else points to the real owner: their logo.ai behind "logo.ai" or "heron - logo.ai", or their "brief 2.pdf", which looks like an export, behind "brief.pdf". The entry lists the saved path, and a decision overrules it. A log that marked autosaves would settle this.
+- **Should a save count if the log can't tell it from an autosave?** We say yes, or saves would hardly ever show an owner. So rule 3 can fail if the app in front autosaves another client's file that fits the title, and nothing else points to the real owner: their logo.ai behind "logo.ai", or their logo-old.pdf, which looks like its export. The entry lists the saved path, and a decision overrules it. A log that marked autosaves would settle this.
 
 ## Rules that must always hold
 1. No minute of mine is billed to two clients.
@@ -20,7 +20,8 @@
 - If more than 2 hours pass with no `window`, `idle` or `active` line, all of that time is doubtful, whatever was saved. If it's over 24 hours, only the part before the first midnight is listed or can be decided.
 - The window that a log ends in gets no time. Work past midnight goes on the next day. A change of the clocks takes effect at the first `window`, `idle` or `active` line that has the new offset.
 - A save is hers if the title in front shows its file, or if it's a picture or a PDF that's named after that document or made from an export dialog. An autosave of the document in front therefore shows its owner, but never adds time.
-- A file with exactly the name of the one in front is never an export, so it's a background save if the title shows another folder. A title only shows a file without its extension if it shows no other artwork, so "logo (1).pdf" doesn't show logo.ai.
+- A title shows the file whose name starts it, or follows the app's name. So neither "heron - logo.ai" nor "logo (1).pdf" shows logo.ai. If the title has folders, they have to be the file's, and ~ stands only for a folder in Users or home.
+- A file in the format of the one in front is never an export, so a save of "brief 2.pdf" behind "brief.pdf" is in the background.
 - If two clients' files of the same name are saved in one sitting and the title doesn't tell them apart, the window is doubtful. If only one is saved, it's taken to be the one in front, since the log can't show otherwise.
 - Names match in whole words, ignoring case and punctuation. A folder has to match as a whole, ignoring case. A window that points to two clients is doubtful.
 - A distinctive word has four or more bytes, has no digit, and isn't a common one such as "logo" or "final". A file is only followed into other windows if its name has one.

@@ -27,7 +27,7 @@ pub fn kind_of(window: Window, personal: [Text]) -> Kind? {
   if app.any(word => message_apps.has(word)) { return :distraction }
 
   // A site's name has to be a whole part of the title, so that youtube-banner.ai is still work.
-  parts = names.documents(window.title).map(part => names.words(part).join(" "))
+  parts = names.mentions(window.title).map(part => names.words(part).join(" "))
   if parts.any(part => distracting_sites.has(part)) { :distraction } else { none }
 }
 

@@ -6,6 +6,15 @@ const separators = ascii_set("/\\")
 // What apps put between the parts of a title, as in "logo.ai* @ 200% (RGB) - Illustrator".
 const title_marks: [Str] = [" - ", " – ", " — ", " | ", " @ ", " (", "[", "]", "*"]
 
+pub const export_formats: [Str] = [
+  "png", "jpg", "jpeg", "gif", "webp", "avif", "tif", "tiff", "ico", "svg", "eps", "pdf",
+]
+
+const document_formats: [Str] = [
+  "ai", "psd", "psb", "indd", "xd", "sketch", "fig", "afdesign", "afphoto", "afpub", "cdr", "xcf",
+  "doc", "docx", "pages", "rtf", "txt", "ppt", "pptx", "key", "xls", "xlsx", "numbers", "csv",
+]
+
 // Returns the runs of letters and digits, in lower case, so "Acme_Co" and "acme co" are the same.
 pub fn words(text: Str) -> List<Text> {
   key = unicode.name_key(text)
@@ -49,12 +58,35 @@ pub fn file_key(path: Str) -> Text { unicode.name_key(last_name(path)) }
 
 pub fn stem(file_name: Str) -> Str { file_name.cut_last('.').0 }
 
-// Says whether two paths may lead to the same folder, if either leaves out the outer folders.
+pub fn extension(file_name: Str) -> Text { file_name.cut_last('.').1?.lower_ascii() else "" }
+
+// Not every ending is a format, as in "logo - Paint.NET".
+pub fn has_known_format(file_name: Str) -> Bool {
+  format = extension(file_name)
+  export_formats.has(format) or document_formats.has(format)
+}
+
+// Says whether two paths may lead to the same folder. Either may leave out the outer folders, or
+// have ~ for a home folder.
 pub fn folders_agree(first: Str, second: Str) -> Bool {
-  (left, right) = (folders(first).reversed(), folders(second).reversed())
-  every at in 0..min(left.size, right.size) {
-    left[at] == "~" or right[at] == "~" or unicode.name_key(left[at]) == unicode.name_key(right[at])
+  var left = folder_keys(first), right = folder_keys(second)
+  while not left.is_empty() and left.last() == right.last() {
+    _ = left.pop()
+    _ = right.pop()
   }
+
+  match (left, right) {
+    ([], _) | (_, []) => true
+    (["~"], [.., "users" | "home", _]) | ([.., "users" | "home", _], ["~"]) => true
+    else => false
+  }
+}
+
+// The root counts as a folder, so that nothing can come before it.
+fn folder_keys(path: Str) -> List<Text> {
+  var keys = folders(path).map(unicode.name_key)
+  if path.starts_with("/") { keys.insert(0, "/") }
+  keys
 }
 
 // Drops what an editor adds to a document's name as she works, as in "logo.ai* @ 200% (RGB)".
@@ -68,23 +100,58 @@ pub fn without_zoom(title: Str) -> Str {
   }
 }
 
-// Returns each piece of a title that may be a document's name or path. Those are the parts between
-// its marks, and all that comes before each mark, since a name may have marks of its own.
-pub fn documents(title: Str) -> List<Str> {
-  var found = List<Str>(), start = 0
+// Returns where each part of a title starts and ends. The parts are what lies between its marks.
+fn part_bounds(title: Str) -> List<(Int, Int)> {
+  var found = List<(Int, Int)>(), start = 0
   for (at, _) in unicode.char_indices(title) {
     if at < start { continue }
     mark = title_marks.first_where(each => title[at..].starts_with(each)) else continue
-    found.extend([title[..at], title[start..at]])
+    found.push((start, at))
     start = at + mark.size
   }
 
-  found.extend([title, title[start..]])
-  found.dedup()
-  found.filter(document => not document.is_blank())
+  found.push((start, title.size))
+  found
 }
 
-expect documents("a - b.ai* @ 50%")
+// Returns each piece of a title that may mention a file or a site. Those are its parts, and all
+// that comes before each mark, since a name may have marks of its own.
+pub fn mentions(title: Str) -> List<Str> {
+  var found = List<Str>()
+  for (start, end) in part_bounds(title) { found.extend([title[..end], title[start..end]]) }
+  found.dedup()
+  found.filter(mention => not mention.is_blank())
+}
+
+// Returns what the window's own document may be called. Its name or path follows the app's name, or
+// starts the title. Both are possible in "Sketch 2 - heron".
+pub fn documents(title: Str, app: Str) -> List<Str> {
+  bounds = part_bounds(title).filter(((start, end)) => not title[start..end].is_blank())
+  after_app = bounds.find_where(((_, end)) => not is_app_name(title[..end], app)) else 0
+  found = names_from(title, bounds[after_app..])
+  if after_app == 0 { found } else { found + names_from(title, bounds) }
+}
+
+// Returns the names that start with the first of these parts. Unless a format shows where the name
+// ends, it may end with any of them.
+fn names_from(title: Str, bounds: [(Int, Int)]) -> List<Str> {
+  found = bounds.map(((_, end)) => title[bounds[0].0..end].trim())
+  if found.last_where(has_known_format) is some(whole) { [whole] } else { found }
+}
+
+// A title may give the app's name in full, as in "Adobe Illustrator CC 2019 (64-bit)".
+fn is_app_name(text: Str, app: Str) -> Bool {
+  (shown, own) = (words(text), words(app))
+  shown.any(word => own.has(word))
+    and shown.all(word => own.has(word) or word is "adobe" | "cc" | "bit" or word[0].is_digit())
+}
+
+expect documents("*a - b.ai - Paint.NET", "Paint") == ["a - b.ai"]
+
+expect documents("Sketch - a - b", "Sketch")
+  == ["a", "a - b", "Sketch", "Sketch - a", "Sketch - a - b"]
+
+expect mentions("a - b.ai* @ 50%")
   == ["a", "a - b.ai", "b.ai", "a - b.ai*", "a - b.ai* @ 50%", "50%"]
 
 expect without_zoom("logo.ai* @ 66,67 % (RGB/Preview)") == "logo.ai"

@@ -94,7 +94,7 @@ fn possible_holders(visit: Visit, path: Str, namesakes: Namesakes, known: Client
   if known.holding(path).is_empty() { return [] }
   paths = namesakes.get((visit.window.app, names.file_key(path)))
     else panic("a visit's saves are among its sitting's")
-  fitting = paths.keys().filter(each => saves.fits(visit.window.title, each))
+  fitting = paths.keys().filter(each => saves.fits(visit.window, each))
   fitting.flat_map(each => known.holding(each))
 }
 
@@ -129,7 +129,7 @@ fn follow_files(edit sitting: List<Stretch>) {
   for edit stretch in sitting {
     if not stretch.is_unclear() { continue }
     var owners = List<Text>()
-    for name in names.documents(stretch.window.title).map(names.file_key) {
+    for name in names.mentions(stretch.window.title).map(names.file_key) {
       owners.extend(files.get(:name(name)) else files.get(:stem(name, stretch.window.app)) else [])
     }
 

@@ -24,6 +24,6 @@ pub fn Vocabulary.learn(edit self, stretch: Stretch) {
 }
 
 pub fn Vocabulary.hints_in(self, title: Str) -> List<Hint> {
-  terms = Set.of(keywords.of(title) + names.documents(title).map(names.file_key))
+  terms = Set.of(keywords.of(title) + names.mentions(title).map(names.file_key))
   terms.filter_map(term => copy @by_term.get(term))
 }
