@@ -82,3 +82,28 @@ test "an export is followed even if she didn't save the document again first" {
     "09:35,idle,,",
   ])[3] == :assigned("Acme", :same_file)
 }
+
+test "a file in another folder, or with a longer name, isn't the one that she saved" {
+  expect verdicts([
+    "09:00,window,Illustrator,heron.ai",
+    "09:20,save,Illustrator,~/Clients/Acme/heron.ai",
+    "09:30,window,Illustrator,{each("~/Personal/heron.ai", "heron - tattoo.psd")}",
+    "10:00,window,Figma,Birch",
+    "10:30,idle,,",
+  ])[1] == :doubtful(:near(["Acme", "Birch"]))
+}
+
+test "a picture that she exported for two clients goes to neither" {
+  expect verdicts([
+    "09:00,window,Illustrator,heron.ai",
+    "09:01,save,Illustrator,Acme/heron.ai",
+    "09:02,save,Illustrator,Desktop/heron-dark.png",
+    "09:10,window,Illustrator,heron-dark.ai",
+    "09:11,save,Illustrator,Birch/heron-dark.ai",
+    "09:15,window,Slack,random",
+    "09:16,window,Illustrator,heron-dark.ai",
+    "09:17,save,Illustrator,Desktop/heron-dark.png",
+    "09:20,window,Preview,heron-dark.png",
+    "10:00,idle,,",
+  ])[4] == :doubtful(:contested(["Acme", "Birch"]))
+}
