@@ -107,3 +107,46 @@ test "a picture that she exported for two clients goes to neither" {
     "10:00,idle,,",
   ])[4] == :doubtful(:contested(["Acme", "Birch"]))
 }
+
+test "a window is followed to a file exactly if saving that file from it would have counted" {
+  folder = each("", "Acme/", "~/", "~/Clients/Acme/", "~/Personal/")
+  stem = each("heron", "heron (1)", "heron - tattoo", "wheat - heron")
+  title = "{folder}{stem}{each("", ".ai", ".psd", ".ai.pdf")}{each("", " - Illustrator")}"
+  (shown, save) = ("window,Illustrator,{title}", "save,Illustrator,~/Clients/Acme/heron.ai")
+  saving = verdicts(["09:00,{shown}", "09:10,{save}", "09:30,idle,,"])
+  looking = verdicts([
+    "09:00,window,Illustrator,heron.ai",
+    "09:10,{save}",
+    "09:15,window,Slack,random",
+    "09:20,{shown}",
+    "09:30,idle,,",
+  ])
+
+  expect (looking[2] is :assigned("Acme", :named | :same_file))
+    == (saving[0] is :assigned("Acme", :named | :saved))
+}
+
+// She saves a client's document, and exports it to each format in turn. Each export but the last is
+// opened to make the next.
+fn exports(hour: Int, client: Str, formats: [Str]) -> List<Text> {
+  document = "heron.{formats[0]}"
+  var lines: List<Text> = [
+    "{hour}:00,window,Illustrator,{document}",
+    "{hour}:01,save,Illustrator,{client}/{document}",
+  ]
+
+  for step in 1..formats.size {
+    lines.push("{hour}:{step}0,window,Illustrator,heron.{formats[step - 1]}")
+    lines.push("{hour}:{step}1,save,Illustrator,Desktop/heron.{formats[step]}")
+  }
+
+  lines
+}
+
+test "a picture belongs to each client that it came from, by however many exports" {
+  (first, second) = (["ai", "eps", "pdf", "png"], ["psd", "tif", "jpg", "png"])
+  lines = exports(10, "Acme", first[each(0..3)..])
+    + exports(11, "Birch", second[each(0..3)..])
+    + ["12:00,window,Preview,heron.png", "12:30,idle,,"]
+  expect verdicts(lines.map(line => line[..])).last() is some(:doubtful(:contested([_, _])))
+}
