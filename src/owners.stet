@@ -1,5 +1,5 @@
 // Finds the stretches that have a clear owner.
-import ./activity { Save, saves_in_order }
+import ./activity { Save, Window, saves_in_order }
 import ./attention { Visit }
 import ./clients { Clients }
 import ./interruptions
@@ -38,9 +38,7 @@ pub fn judge(
     found.push(Stretch { span: visit.span, window: visit.window, verdict, saved })
   }
 
-  // The second round follows what she exported from the windows that the first round found.
-  for _ in 0..2 { follow_files(edit found) }
-  found
+  follow_files(found)
 }
 
 pub spec fn are_judgments_of(sitting: [Visit], found: [Stretch]) -> Bool {
@@ -98,41 +96,68 @@ fn possible_holders(visit: Visit, path: Str, namesakes: Namesakes, known: Client
   fitting.flat_map(each => known.holding(each))
 }
 
-// How a title may show a file. A stem could be any word, so it counts only in the app that saved.
-type FileMention = name(Text) | stem(Text, app: Text)
-
 // She doesn't save each time that she looks at a file, and she checks her exports in other apps.
-// Names like logo.ai aren't followed, since the next client's may be called that too.
-fn follow_files(edit sitting: List<Stretch>) {
-  claim sitting.size == (old sitting).size
-  claim every at, before in old sitting {
-    sitting[at].span == before.span
+fn follow_files(sitting: [Stretch]) -> List<Stretch> {
+  claim result.size == sitting.size
+  claim every at, before in sitting {
+    result[at].span == before.span
       and if before.is_unclear() {
-        sitting[at].verdict is :assigned(_, :same_file) | :doubtful(:contested(_) | :no_clue)
+        result[at].verdict is :assigned(_, :same_file) | :doubtful(:contested(_) | :no_clue)
       } else {
-        sitting[at].verdict == before.verdict
+        result[at].verdict == before.verdict
       }
   }
 
-  var files = Map<FileMention, List<Text>>()
+  // Each round follows what she exported from the windows that the last round found.
+  var followed: List<Stretch> = copy sitting, files = Files {}
+  while files.learn(followed) {
+    for at, stretch in sitting {
+      if stretch.is_unclear() {
+        followed[at].verdict = verdict_for(files.owners_shown_in(stretch.window), :same_file)
+      }
+    }
+  }
+
+  followed
+}
+
+data File { path: Text, app: Text, owner: Text }
+
+// The files that she saved for clients, under their names with and without an extension.
+data Files { by_name: Map<Text, Set<File>> = Map() }
+
+// Returns whether anything was new. Names like logo.ai are left out, since the next client's may be
+// called that too.
+fn Files.learn(edit self, sitting: [Stretch]) -> Bool {
+  var has_grown = false
   for stretch in sitting {
     for path in stretch.saved {
       if keywords.of_file(path).is_empty() { continue }
       name = names.file_key(path)
       for owner in stretch.possible_owners() {
-        files.get_or_insert(:name(name), []).push_unique(owner)
-        files.get_or_insert(:stem(names.stem(name), stretch.window.app), []).push_unique(owner)
+        file = File { path, app: stretch.window.app, owner }
+        for key in [name[..], names.stem(name)] {
+          if @by_name.get_or_insert(key, Set()).add(file) { has_grown = true }
+        }
       }
     }
   }
 
-  for edit stretch in sitting {
-    if not stretch.is_unclear() { continue }
-    var owners = List<Text>()
-    for name in names.mentions(stretch.window.title).map(names.file_key) {
-      owners.extend(files.get(:name(name)) else files.get(:stem(name, stretch.window.app)) else [])
-    }
+  has_grown
+}
 
-    stretch.verdict = verdict_for(owners, :same_file)
+// A name without its extension could be any word, so it counts only in the app that saved the file.
+fn Files.owners_shown_in(self, window: Window) -> List<Text> {
+  var owners = List<Text>()
+  for name in names.documents(window.title, window.app).map(names.file_key) {
+    namesakes = @by_name.get(name) else continue
+    for file in namesakes {
+      if (file.app == window.app or names.file_key(file.path) == name)
+          and saves.shows(window, file.path) {
+        owners.push(file.owner)
+      }
+    }
   }
+
+  owners
 }
