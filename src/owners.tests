@@ -38,6 +38,15 @@ test "an autosave of another client's file of the same name can't take the windo
   ]) == [:doubtful(:contested(["Birch", "Acme"])), :assigned("Acme", :saved)]
 }
 
+test "nor can it take the window from a file of her own" {
+  expect verdicts([
+    "09:00,window,Illustrator,logo.ai",
+    "09:20,save,Illustrator,~/Personal/logo.ai",
+    "09:30,save,Illustrator,Birch/logo.ai",
+    "10:00,idle,,",
+  ]) is [:doubtful(_)]
+}
+
 test "a client's file is followed through the sitting, and so is its export" {
   expect verdicts([
     "09:00,window,Sketch,heron — Edited",
