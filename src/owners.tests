@@ -47,6 +47,37 @@ test "nor can it take the window from a file of her own" {
   ]) is [:doubtful(_)]
 }
 
+table Folder  | path: Str {
+  acme        | "Acme"
+  acme_drafts | "Acme/drafts"
+  birch       | "Birch"
+  desktop     | "~/Desktop"
+}
+
+// Cedar's work is on both sides, to show that a doubt doesn't turn into a guess.
+test "logo.ai is billed exactly if each logo.ai that was saved is one client's" (
+  others: List<(Folder, Bool)>,
+) {
+  var lines: List<Text> = [
+    "09:00,window,Figma,Cedar",
+    "09:10,window,Illustrator,logo.ai",
+    "09:11,save,Illustrator,Acme/logo.ai",
+    "09:20,window,Figma,Cedar",
+    "09:30,idle,,",
+  ]
+
+  for (folder, is_later) in others {
+    lines.push("09:{if is_later { 25 } else { 15 }},save,Illustrator,{folder.path}/logo.ai")
+  }
+
+  verdict = verdicts(lines.map(line => line[..]))[1]
+  if others.any(((folder, _)) => folder is :birch | :desktop) {
+    expect verdict is :doubtful(_)
+  } else {
+    expect verdict == :assigned("Acme", :saved)
+  }
+}
+
 test "a client's file is followed through the sitting, and so is its export" {
   expect verdicts([
     "09:00,window,Sketch,heron — Edited",
