@@ -22,10 +22,10 @@
 - A save is hers if the title in front shows its file, or if it's a picture or a PDF that's named after that document or made from an export dialog. An autosave of the document in front therefore shows its owner, but never adds time.
 - A title shows the file whose name starts it, or follows the app's name. So neither "heron - logo.ai" nor "logo (1).pdf" shows logo.ai. If the title has folders, they have to be the file's, and ~ stands only for a folder in Users or home.
 - A file in the format of the one in front is never an export, so a save of "brief 2.pdf" behind "brief.pdf" is in the background.
-- If two clients' files of the same name are saved in one sitting and the title doesn't tell them apart, the window is doubtful. If only one is saved, it's taken to be the one in front, since the log can't show otherwise.
+- If two clients' files of the same name are saved in one sitting and the title doesn't tell them apart, the window is doubtful. So it is if one of the two is in no client's folder, unless the name has a distinctive word or the title names the client. If only one is saved, it's taken to be the one in front, since the log can't show otherwise.
 - Names match in whole words, ignoring case and punctuation. A folder has to match as a whole, ignoring case. A window that points to two clients is doubtful.
 - A distinctive word has four or more bytes, has no digit, and isn't a common one such as "logo" or "final". A file is only followed into other windows if its name has one.
-- A window is related to a client if it shares a distinctive word with their name or the files that she saved for them, or shows such a file's name, and no other client has that too. One that shares such a term only with other clients is doubtful. The terms of a window that's in doubt, because it points to two clients or looks personal, can rule a guess out but never support one.
+- A window is related to a client if it shares a distinctive word with their name or the files that she saved for them, or shows such a file's name, and no other client has that too. One that shares such a term only with other clients is doubtful. The terms of a window that's in doubt, because it points to two clients or may be personal, can rule a guess out but never support one.
 - A short gap is at most 20 minutes from one piece of a client's clear work to the next, including pauses and interruptions, which aren't billed.
 - Under 30 seconds in one client's window, within a short gap in another's work, is an interruption.
 - Music and video apps are never work. A `--personal` window that points to a client is doubtful. The built-in lists of apps, sites, dialogs and common words are in English.

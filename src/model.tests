@@ -185,7 +185,7 @@ fn outcome_of(verdict: Verdict) -> Outcome {
     :assigned(client, :related(_) | :surrounded) => :guessed(client)
     :assigned(client, :decided) => :decided(client)
     :doubtful(:near(_) | :no_clue) => :unclear
-    :doubtful(:contested(_) | :maybe_personal(_)) => :disputed
+    :doubtful(:contested(_) | :maybe_personal(_) | :maybe_her_own(_)) => :disputed
     :doubtful(:silent) => :silent
     :apart(:interruption) => :interruption
     :apart(:glance) => :glance

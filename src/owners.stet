@@ -61,9 +61,16 @@ fn verdict_on(
 
   if visit.is_silent { return :doubtful(:silent) }
 
-  holders = saved.flat_map(path => possible_holders(visit, path, namesakes, known))
-  evidence: Evidence = if holders.is_empty() { :named } else { :saved }
-  verdict = verdict_for(known.named_in(visit.window.title) + holders, evidence)
+  named = known.named_in(visit.window.title)
+  files = possible_files(visit.window, saved, namesakes, known)
+  holders = files.flat_map(path => known.holding(path))
+  var verdict = verdict_for(named + holders, if holders.is_empty() { :named } else { :saved })
+  if verdict is :assigned(client, _)
+      and named.is_empty()
+      and files.any(path => may_be_her_own(visit.window, path, known)) {
+    verdict = :doubtful(:maybe_her_own(client))
+  }
+
   kind = interruptions.kind_of(visit.window, personal) else return verdict
   match (kind, verdict) {
     (:leisure, _) | (_, :doubtful(:no_clue)) => :apart(:interruption)
@@ -86,14 +93,25 @@ fn verdict_for(candidates: [Text], evidence: Evidence) -> Verdict {
   }
 }
 
-// If two clients each have a logo.ai open and the title shows no folder, her save of one looks just
-// like an autosave of the other. Then the window may belong to either.
-fn possible_holders(visit: Visit, path: Str, namesakes: Namesakes, known: Clients) -> List<Text> {
-  if known.holding(path).is_empty() { return [] }
-  paths = namesakes.get((visit.window.app, names.file_key(path)))
-    else panic("a visit's saves are among its sitting's")
-  fitting = paths.keys().filter(each => saves.fits(visit.window, each))
-  fitting.flat_map(each => known.holding(each))
+// If two files called logo.ai are open and the title shows no folder, her save of one looks just
+// like an autosave of the other. So this returns the clients' files that the window seemed to save,
+// along with each namesake that it could have saved instead.
+fn possible_files(
+  window: Window,
+  saved: [Text],
+  namesakes: Namesakes,
+  known: Clients,
+) -> List<Text> {
+  for_clients = saved.filter(path => not known.holding(path).is_empty())
+  Set.of(for_clients.map(path => names.file_key(path))).keys().flat_map(name => {
+    paths = namesakes.get((window.app, name)) else panic("a visit's saves are among its sitting's")
+    paths.keys().filter(path => saves.fits(window, path))
+  })
+}
+
+// A heron.ai on her desktop is a copy of the client's, but a logo.ai there could be anything.
+fn may_be_her_own(window: Window, path: Str, known: Clients) -> Bool {
+  known.holding(path).is_empty() and keywords.of_file(path).is_empty() and saves.shows(window, path)
 }
 
 // She doesn't save each time that she looks at a file, and she checks her exports in other apps.

@@ -78,6 +78,17 @@ test "logo.ai is billed exactly if each logo.ai that was saved is one client's" 
   }
 }
 
+test "a copy on her desktop raises no doubt if it's an export, or if its name is telling" {
+  (title, name) =
+    each(("logo.ai", "logo.png"), ("heron.ai", "heron.ai"), ("logo.ai - Acme", "logo.ai"))
+  expect verdicts([
+    "09:00,window,Illustrator,{title}",
+    "09:20,save,Illustrator,~/Desktop/{name}",
+    "09:30,save,Illustrator,Acme/{name}",
+    "10:00,idle,,",
+  ]) == [:assigned("Acme", :saved)]
+}
+
 test "a client's file is followed through the sitting, and so is its export" {
   expect verdicts([
     "09:00,window,Sketch,heron — Edited",

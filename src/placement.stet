@@ -181,7 +181,8 @@ spec fn is_change_of_client(sitting: [Stretch], first: Int, last: Int) -> Bool {
 
 // A landmark points to a client by itself. Even a doubtful one ends the work that came before it.
 fn is_landmark(stretch: Stretch) -> Bool {
-  stretch.verdict is :assigned(_, _) | :doubtful(:contested(_) | :maybe_personal(_))
+  stretch.verdict is :assigned(_, _)
+    | :doubtful(:contested(_) | :maybe_personal(_) | :maybe_her_own(_))
 }
 
 fn next_landmark(sitting: [Stretch], from: Size) -> Size {

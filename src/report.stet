@@ -163,6 +163,7 @@ fn doubt_text(doubt: Doubt) -> Text {
     :silent => "the log is silent, so you may have been away"
     :contested(clients) => "it points to {clients.join(" and ")}"
     :maybe_personal(client) => "it points to {client}, but looks personal"
+    :maybe_her_own(client) => "it may be {client}'s file, or your own of the same name"
     :near([client]) => "next to work for {client}, but not tied to it"
     :near(clients) => "amid work for {clients.join(" and ")}"
     :no_clue => "nothing points to one client"

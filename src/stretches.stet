@@ -28,6 +28,7 @@ pub type Doubt =
   | silent                          // She may have been away.
   | contested(clients: List<Text>)  // It points to several clients.
   | maybe_personal(client: Text)    // It points to a client, and has one of her personal words.
+  | maybe_her_own(client: Text)     // It may show the client's file, or her own of the same name.
   | near(clients: List<Text>)       // Their work is next to it, which isn't enough to place it.
   | no_clue
 
@@ -42,7 +43,7 @@ pub fn Stretch.is_unclear(self) -> Bool { @verdict is :doubtful(:no_clue) }
 
 pub fn Stretch.possible_owners(self) -> List<Text> {
   match @verdict {
-    :assigned(client, _) | :doubtful(:maybe_personal(client)) => [client]
+    :assigned(client, _) | :doubtful(:maybe_personal(client) | :maybe_her_own(client)) => [client]
     :doubtful(:contested(clients)) => clients
     :doubtful(_) | :apart(_) => []
   }
