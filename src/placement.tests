@@ -132,3 +132,12 @@ test "a guess is withdrawn if a decision leaves it between two clients" {
 test "deciding part of a doubt doesn't decide the rest" {
   expect two_pages_until("Birch", "09:15-09:20 Acme") is [_, :doubtful(_), :assigned("Acme", _), _]
 }
+
+test "a rate in a title doesn't hide that the page is personal" {
+  expect verdicts([
+    "09:00,window,Figma,Acme",
+    "09:10,window,Safari,Savings @ 4.5% - My Bank",
+    "09:25,window,Figma,Acme",
+    "10:00,idle,,",
+  ])[1] == :apart(:interruption)
+}
