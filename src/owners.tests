@@ -201,3 +201,11 @@ test "a picture belongs to each client that it came from, by however many export
     + ["12:00,window,Preview,heron.png", "12:30,idle,,"]
   expect verdicts(lines.map(line => line[..])).last() is some(:doubtful(:contested([_, _])))
 }
+
+test "a percentage hides nothing that the rest of a title says" {
+  start = each("Deposit", "Acme deposit", "Acme quote.pdf")
+  rest = each(" - WORD", " for WORD", ": WORD", " (WORD)", " (RGB/8) - WORD (UK)")
+    .replace("WORD", each("Birch", "bank", "YouTube"))
+  expect verdicts(["09:00,window,Safari,{start} @ 50%{rest}", "09:30,idle,,"])
+    == verdicts(["09:00,window,Safari,{start}{rest}", "09:30,idle,,"])
+}
