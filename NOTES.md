@@ -19,6 +19,7 @@
 - More than 15 minutes away ends a sitting. Work in another sitting is never "next to" a stretch.
 - If more than 2 hours pass with no `window`, `idle` or `active` line, all of that time is doubtful, whatever was saved. If it's over 24 hours, only the part before the first midnight is listed or can be decided.
 - The window that a log ends in gets no time. Work past midnight goes on the next day. A change of the clocks takes effect at the first `window`, `idle` or `active` line that has the new offset.
+- A zoom level and view, as in " @ 200% (RGB/Preview)", are left out of a title. The rest of it counts.
 - A save is hers if the title in front shows its file, or if it's a picture or a PDF that's named after that document or made from an export dialog. An autosave of the document in front therefore shows its owner, but never adds time.
 - A title shows the file whose name starts it, or follows the app's name. So neither "heron - logo.ai" nor "logo (1).pdf" shows logo.ai. If the title has folders, they have to be the file's, and ~ stands only for a folder in Users or home.
 - A file in the format of the one in front is never an export, so a save of "brief 2.pdf" behind "brief.pdf" is in the background.

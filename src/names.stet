@@ -90,14 +90,18 @@ fn folder_keys(path: Str) -> List<Text> {
 }
 
 // Drops what an editor adds to a document's name as she works, as in "logo.ai* @ 200% (RGB)".
-pub fn without_zoom(title: Str) -> Str {
+pub fn without_zoom(title: Str) -> Text {
   (document, some(rest)) = title.cut_text(" @ ") else return title
-  (zoom, some(_)) = rest.cut('%') else return title
-  if unicode.trim(zoom).replace(",", ".").to_float() is none {
-    title
-  } else {
-    document.trim_suffix("*")
-  }
+  (zoom, some(ending)) = rest.cut('%') else return title
+  if unicode.trim(zoom).replace(",", ".").to_float() is none { return title }
+  document.trim_suffix("*") + without_view(ending).trim_suffix(" *")
+}
+
+// Drops a color mode and view from the start, such as " (RGB/Outline)" or " (Layer 1, CMYK/8)".
+fn without_view(text: Str) -> Str {
+  (before, some(after)) = text.cut('/') else return text
+  (_, some(rest)) = after.cut(')') else return text
+  if before.starts_with(" (") and before.count("(") > before.count(")") { rest } else { text }
 }
 
 // Returns where each part of a title starts and ends. The parts are what lies between its marks.
@@ -155,6 +159,8 @@ expect mentions("a - b.ai* @ 50%")
   == ["a", "a - b.ai", "b.ai", "a - b.ai*", "a - b.ai* @ 50%", "50%"]
 
 expect without_zoom("logo.ai* @ 66,67 % (RGB/Preview)") == "logo.ai"
+expect without_zoom("logo.psd @ 50% (Layer (2), RGB/8#) *") == "logo.psd"
+expect without_zoom("Illustrator - [logo.ai @ 50% (RVB/Aperçu)]") == "Illustrator - [logo.ai]"
 expect without_zoom("Jo @ Acme: 50% deposit") == "Jo @ Acme: 50% deposit"
 expect stem("logo.v2.ai") == "logo.v2" and stem("logo") == "logo"
 expect words("Re: ACME_Cafe\u{301} logo@2x") == ["re", "acme", "café", "logo", "2x"]
