@@ -18,3 +18,14 @@ test "a cover that she's making for a site isn't a visit to it" {
     "10:00,idle,,",
   ])[2] == :assigned("Acme", :same_file)
 }
+
+test "each site is an interruption in any style of title, and never in a file's name" {
+  (site, unread) = (each(distracting_sites), each("", "(3) ", "(20+) "))
+  title = each("SITE", "Cats - SITE", "Cats | SITE", "SITE - Cats", "Re: cats.pdf - SITE")
+    .replace("SITE", site)
+  page = "{unread}{title}{each("", " — Mozilla Firefox")}"
+  expect kind_of(Window { app: "Firefox", title: page }, []) == :distraction
+
+  file = "{title}{each(".psd", " (1).png", " - cover.psd", " [final].psd - Photoshop")}"
+  expect kind_of(Window { app: "Photoshop", title: file }, []) is none
+}
