@@ -24,11 +24,24 @@ pub fn kind_of(window: Window, personal: [Text]) -> Kind? {
     if names.has_phrase(app, phrase) or names.has_phrase(title, phrase) { return :personal }
   }
 
-  if app.any(word => message_apps.has(word)) { return :distraction }
+  if app.any(word => message_apps.has(word)) or shows_site(window) { :distraction } else { none }
+}
 
-  // A site's name has to be a whole part of the title, so that youtube-banner.ai is still work.
-  parts = names.mentions(window.title).map(part => names.words(part).join(" "))
-  if parts.any(part => distracting_sites.has(part)) { :distraction } else { none }
+// A site's name has to be a whole part of the title, and outside the name of any file that it
+// shows. So youtube-banner.ai and "Facebook - cover.psd" are still work.
+fn shows_site(window: Window) -> Bool {
+  var rest = without_unread_count(window.title)
+  if names.documents(rest, window.app).first_where(names.has_known_format) is some(file) {
+    rest = rest.cut_text(file).1 else panic("a document is a piece of its title")
+  }
+
+  names.mentions(rest).any(part => distracting_sites.has(names.words(part).join(" ")))
+}
+
+// Sites put it first, as in "(20+) Facebook".
+fn without_unread_count(title: Str) -> Str {
+  (count, some(rest)) = (title.strip_prefix("(") else return title).cut(')') else return title
+  if count.trim_suffix("+").to_u64() is none { title } else { rest }
 }
 
 expect kind_of(Window { app: "Safari", title: "Cats - YouTube" }, []) == :distraction
