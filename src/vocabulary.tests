@@ -1,0 +1,26 @@
+import ./activity
+import ./clients { Clients }
+import ./decisions { Decisions }
+import ./sheet { Settings }
+import ./stretches { Verdict }
+
+// Returns the verdict on a window in a short gap in Acme's work. `next_day` is a later title.
+fn amid_acme(title: Str, next_day: Str = "Untitled") -> Verdict {
+  log = activity.parse("""
+    time,event,app,detail
+    2027-01-05 09:00,window,Figma,Acme Bakery
+    2027-01-05 09:10,window,Figma,{title}
+    2027-01-05 09:25,window,Figma,Acme Bakery
+    2027-01-05 10:00,idle,,
+    2027-01-06 09:00,active,,
+    2027-01-06 09:00,window,Figma,{next_day}
+    2027-01-06 10:00,idle,,
+    """)
+  known = Clients(["Acme Bakery", "Birch Bakery", "Cedar Books"])
+  settings = Settings { clients: known, personal: [], decisions: Decisions(), step: 900 }
+  sheet.draft(log, settings).days[0].stretches[1].verdict
+}
+
+test "a word from another client's name stops a guess, though the log has no work of theirs" {
+  expect amid_acme("Birch moodboard") == :doubtful(:near(["Acme Bakery"]))
+}
