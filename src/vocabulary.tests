@@ -24,3 +24,10 @@ fn amid_acme(title: Str, next_day: Str = "Untitled") -> Verdict {
 test "a word from another client's name stops a guess, though the log has no work of theirs" {
   expect amid_acme("Birch moodboard") == :doubtful(:near(["Acme Bakery"]))
 }
+
+test "each word of a name points to the clients who have it, whoever else she works for" {
+  next_day = each("Untitled", "Birch Bakery", "Cedar Books", "Birch Bakery and Cedar Books")
+  expect amid_acme("Acme", next_day) == :assigned("Acme Bakery", :related("acme"))
+  expect amid_acme("Bakery", next_day) == :assigned("Acme Bakery", :surrounded)
+  expect amid_acme(each("Birch", "Cedar", "Books"), next_day) == :doubtful(:near(["Acme Bakery"]))
+}
