@@ -39,6 +39,8 @@ fn Clients.add(edit self, name: Str, client: Str) {
   @names.push(Name { client, key: unicode.name_key(name), words })
 }
 
+pub fn Clients.all(self) -> List<Text> { Set.of(@names.map(name => name.client)).keys() }
+
 // Returns the client that has this name, whatever its case.
 pub fn Clients.find(self, name: Str) -> Text? {
   key = unicode.name_key(name)

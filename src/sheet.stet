@@ -138,7 +138,7 @@ fn classify(visits: [Visit], all_saves: [Save], settings: Settings) -> List<Stre
   claim every stretch in result { settings.decisions.agree_with(stretch) }
 
   sittings = attention.sittings(visits)
-  var judged = List<List<Stretch>>(), terms = Vocabulary()
+  var judged = List<List<Stretch>>(), terms = Vocabulary(settings.clients)
   for at, sitting in sittings {
     invariant judged.size == at
       and every done, found in judged { owners.are_judgments_of(sittings[done], found) }

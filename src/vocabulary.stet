@@ -1,17 +1,27 @@
 // Learns which words and file names go with which client, to recognize related browsing.
+import ./clients { Clients }
 import ./keywords
 import ./names
 import ./stretches { Hint, Stretch }
 
 pub type Vocabulary { by_term: Map<Text, Hint> }
 
-pub fn Vocabulary.new() -> Vocabulary { Vocabulary { by_term: Map() } }
+// It starts with the words in each client's name, whether or not she has worked for them.
+pub fn Vocabulary.new(known: Clients) -> Vocabulary {
+  var by_term = Map<Text, Hint>()
+  for client in known.all() {
+    for term in keywords.of(client) {
+      by_term.get_or_insert(term, Hint { term, clients: [] }).clients.push_unique(client)
+    }
+  }
+
+  Vocabulary { by_term }
+}
 
 // Pass only stretches that haven't been placed, so that one guess never supports another.
 pub fn Vocabulary.learn(edit self, stretch: Stretch) {
   for client in stretch.possible_owners() {
-    terms = keywords.of(client)
-      + stretch.saved.flat_map(path => keywords.of_file(path))
+    terms = stretch.saved.flat_map(path => keywords.of_file(path))
       + stretch.saved.map(path => names.file_key(path))
     for term in terms {
       edit hint = @by_term.get_or_insert(term, Hint { term, clients: [] })

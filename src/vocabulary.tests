@@ -1,5 +1,4 @@
 import ./activity
-import ./clients { Clients }
 import ./decisions { Decisions }
 import ./sheet { Settings }
 import ./stretches { Verdict }
