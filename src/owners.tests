@@ -20,6 +20,44 @@ test "background saves neither take a window nor add time" {
   ]) is [:assigned("Acme", :named), :doubtful(_)]
 }
 
+test "a save counts if she leaves in the same minute or second" {
+  expect verdicts([
+    "09:00,window,Illustrator,heron.ai",
+    "10:00,save,Illustrator,Acme/heron.ai",
+    "10:00,{each("idle,,", "window,Slack,random")}",
+  ]) == [:assigned("Acme", :saved)]
+}
+
+test "an autosave doesn't count because she arrives in the same minute or second" {
+  expect verdicts([
+    "09:00,window,Illustrator,logo.ai",
+    "09:00,idle,,",
+    "10:00,save,Illustrator,Birch/logo.ai",
+    "10:00,active,,",
+    "11:00,idle,,",
+  ]) == [:doubtful(:no_clue)]
+}
+
+test "a save from a dialog counts for the document that comes forward at the same time" {
+  (dialog, name) = each(("Save As", "logo.ai"), ("Untitled-1", "logo.ai"), ("Export", "logo.png"))
+  expect verdicts([
+    "09:00,window,Illustrator,{dialog}",
+    "09:00,save,Illustrator,Acme/{name}",
+    "09:00,window,Illustrator,logo.ai",
+    "10:00,idle,,",
+  ]) == [:assigned("Acme", :saved)]
+}
+
+test "a save from one document doesn't count for the next" {
+  expect verdicts([
+    "09:00,window,Illustrator,Acme/logo.ai",
+    "10:00,save,Illustrator,Acme/logo.ai",
+    "10:00,window,Illustrator,logo.ai",
+    "11:00,window,Figma,Birch",
+    "11:30,idle,,",
+  ])[1] == :doubtful(:near(["Acme", "Birch"]))
+}
+
 test "a title and a save that disagree are doubtful" {
   expect verdicts([
     "09:00,window,Illustrator,acme.ai",
