@@ -1,6 +1,6 @@
 // Checks long logs, from their text to the finished sheet, against a slow model of the rules in
 // NOTES.md. The model calls none of the program's code, and has its own copy of each limit.
-import ./long_logs { Front, Move, Story, busy_story, date_text, story_of }
+import ./long_logs { Front, Line, Move, Story, busy_story, date_text, story_of }
 import ./samples
 import ./sheet { Sheet }
 import ./stretches { Verdict }
@@ -70,14 +70,20 @@ fn sittings(all: [Period]) -> List<List<Period>> {
   found
 }
 
-fn is_on_heron(all: [Period], second: Int) -> Bool {
-  all.any(visit => {
-    visit.front == :heron and visit.outcome != :silent and visit.start <= second < visit.end
-  })
+// Says whether she's in heron.ai for a save that's logged at `second`, right after `earlier`.
+fn is_on_heron(earlier: [Line], all: [Period], second: Int) -> Bool {
+  past = earlier.map(line => line.act)
+  past.last_where(act => act is :open(_)) == :open(:heron)
+    and past.last_where(act => act is :leave | :come_back) != :leave
+    and all.any(visit => {
+      visit.front == :heron and visit.outcome != :silent and visit.start <= second <= visit.end
+    })
 }
 
 fn saves_heron(story: Story, all: [Period]) -> Bool {
-  story.lines.any(line => line.act == :save_heron and is_on_heron(all, line.at))
+  any at, line in story.lines {
+    line.act == :save_heron and is_on_heron(story.lines[..at], all, line.at)
+  }
 }
 
 fn by_itself(visit: Period, is_heron_saved: Bool) -> Outcome {
@@ -243,7 +249,10 @@ test "busy logs reach every outcome, and work through midnight and a change of t
 // Returns a row for a save at the time of each line, apart from those when she's in heron.ai.
 fn behind_other_windows(story: Story, save: Str) -> Text {
   all = visits(story)
-  lines = story.lines.filter(line => not is_on_heron(all, line.at))
+  lines = story.lines.filter(line => {
+    not is_on_heron(story.lines.filter(earlier => earlier.at <= line.at), all, line.at)
+  })
+
   lines.map(line => line.with_cells("save,{save}")).join("")
 }
 
