@@ -21,6 +21,7 @@
 - The window that a log ends in gets no time. Work past midnight goes on the next day. A change of the clocks takes effect at the first `window`, `idle` or `active` line that has the new offset.
 - A zoom level and view, as in " @ 200% (RGB/Preview)", are left out of a title. The rest of it counts.
 - A save is hers if the title in front shows its file, or if it's a picture or a PDF that's named after that document or made from an export dialog. An autosave of the document in front therefore shows its owner, but never adds time.
+- A save that has the same time as a change of window belongs to the window whose line is before it. If that's an export dialog, or another window of the same app that can't have made it, such as "Save As", it can count for the window that follows.
 - A title shows the file whose name starts it, or follows the app's name. So neither "heron - logo.ai" nor "logo (1).pdf" shows logo.ai. If the title has folders, they have to be the file's, and ~ stands only for a folder in Users or home.
 - A file in the format of the one in front is never an export, so a save of "brief 2.pdf" behind "brief.pdf" is in the background.
 - If two clients' files of the same name are saved in one sitting and the title doesn't tell them apart, the window is doubtful. So it is if one of the two is in no client's folder, unless the name has a distinctive word or the title names the client. If only one is saved, it's taken to be the one in front, since the log can't show otherwise.

@@ -50,7 +50,7 @@ Then draft again:
 
 ## The log
 
-It's a CSV in UTF-8, and its lines are put in order of time for you.
+It's a CSV in UTF-8, and its lines are put in order of time for you. Lines with the same time have to be in the order that they happened.
 
     time,event,app,detail
     2027-01-05 09:25,window,Illustrator,heron.ai @ 200%

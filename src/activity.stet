@@ -1,6 +1,7 @@
 // Reads the designer's log: a CSV with the columns time, event, app and detail.
 import csv
 import time
+import ./names
 import ./spans { Second, Stamp }
 
 pub data Window { app: Text, title: Text }
@@ -10,7 +11,8 @@ pub type Change = window(Window) | idle | active
 
 pub data Signal { at: Second, offset: time.Offset, change: Change }
 
-pub data Save { at: Second, app: Text, path: Text }
+// `front` is the window that she was in when the save was logged, or none if she was idle.
+pub data Save { at: Second, app: Text, path: Text, front: Window? = none }
 
 // Both lists are in order of time. Lines with the same time keep the order that they had.
 pub type Activity { pub readonly signals: List<Signal>, pub readonly saves: List<Save> }
@@ -28,8 +30,14 @@ pub spec fn saves_in_order(all: [Save]) -> Bool {
   }
 }
 
-// The lines in the order that they were written.
-data Rows { signals: List<Signal> = [], saves: List<Save> = [] }
+type Row = signal(Signal) | save(Save)
+
+fn Row.at(self) -> Second {
+  match self {
+    :signal(signal) => signal.at
+    :save(save) => save.at
+  }
+}
 
 // A mistake in one of her files.
 pub data BadLine { line: Int, message: Text }
@@ -39,13 +47,34 @@ pub fn parse(text: Str) -> Activity {
     fail BadLine { line: e.line, message: "{e.kind.message()}" }
   }
 
-  rows.signals.sort_by(signal => signal.at)
-  rows.saves.sort_by(save => save.at)
-  Activity { signals: rows.signals, saves: rows.saves }
+  // A save often has the same time as her next move, so only the rows' order tells where she was.
+  rows.sort_by(row => row.at())
+  var signals = List<Signal>(), saves = List<Save>()
+  var window: Window? = none, is_idle = false
+  for done, row in rows {
+    invariant signals_in_order(signals) and saves_in_order(saves)
+    invariant done == rows.size or every signal in signals { signal.at <= rows[done].at() }
+    invariant done == rows.size or every save in saves { save.at <= rows[done].at() }
+
+    match row {
+      :save(save) => saves.push(Save { ..save, front: if is_idle { none } else { window } })
+      :signal(signal) => {
+        match signal.change {
+          :window(front) => window = front
+          :idle => is_idle = true
+          :active => is_idle = false
+        }
+
+        signals.push(signal)
+      }
+    }
+  }
+
+  Activity { signals, saves }
 }
 
-fn read_rows(text: Str) -> Rows {
-  var reader = csv.named_reader(text, ','), rows = Rows {}
+fn read_rows(text: Str) -> List<Row> {
+  var reader = csv.named_reader(text, ','), rows = List<Row>()
   reader.rename_columns(name => name.trim().lower_ascii())
   if not ["time", "event", "app", "detail"].all(name => reader.names.has(name)) {
     fail BadLine { line: 1, message: "expected the header time,event,app,detail" }
@@ -63,30 +92,27 @@ fn read_rows(text: Str) -> Rows {
     }
 
     has_offsets = stamp.offset is not none
-    rows.add(stamp, reader)
+    rows.push(read_row(stamp, reader))
   }
 
   rows
 }
 
-fn Rows.add(edit self, stamp: Stamp, row: csv.Reader) {
+fn read_row(stamp: Stamp, row: csv.Reader) -> Row {
   (app, detail) = (cell(row, "app"), cell(row, "detail"))
   change: Change = match cell(row, "event").lower_ascii() {
     "idle" => :idle
     "active" => :active
     "window" if app.is_empty() => fail BadLine { line: row.line, message: "a window needs an app" }
-    "window" => :window(Window { app, title: detail })
+    "window" => :window(Window { app, title: names.without_zoom(detail) })
     "save" if app.is_empty() or detail.is_empty() => {
       fail BadLine { line: row.line, message: "a save needs an app and a path" }
     }
-    "save" => {
-      @saves.push(Save { at: stamp.at, app, path: detail })
-      return
-    }
+    "save" => return :save(Save { at: stamp.at, app, path: detail })
     else => fail BadLine { line: row.line, message: "expected window, save, idle or active" }
   }
 
-  @signals.push(Signal { at: stamp.at, offset: stamp.offset else 0, change })
+  :signal(Signal { at: stamp.at, offset: stamp.offset else 0, change })
 }
 
 fn cell(row: csv.Reader, column: Str) -> Text {

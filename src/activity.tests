@@ -9,9 +9,10 @@ test "lines are put in order of time, and saves are kept apart" {
       """
   )
 
-  expect activity.saves == [Save { at: 60, app: "Illustrator", path: "Acme/logo.ai" }]
+  front = Window { app: "Mail", title: "Hello, Mia" }
+  expect activity.saves == [Save { at: 60, app: "Illustrator", path: "Acme/logo.ai", front }]
   expect activity.signals == [
-    Signal { at: 0, offset: 0, change: :window(Window { app: "Mail", title: "Hello, Mia" }) },
+    Signal { at: 0, offset: 0, change: :window(front) },
     Signal { at: 120, offset: 0, change: :idle },
   ]
 }

@@ -1,7 +1,6 @@
 // Works out when the designer was at the computer, and which window was in front. This module is
 // never given a save, so no save can add to that time.
 import ./activity { Signal, Window, signals_in_order }
-import ./names
 import ./spans { Second, Span, seconds_per_day }
 
 // If the log says nothing for longer than this, the logger may have stopped or the laptop slept.
@@ -91,7 +90,7 @@ pub fn follow(signals: [Signal]) -> Attention {
       :active => is_idle = false
       :window(front) => {
         // A window can come forward by itself, so this doesn't end an idle period.
-        window = Window { ..front, title: names.without_zoom(front.title) }
+        window = front
         if is_idle { attention.windows_while_idle += 1 }
       }
     }

@@ -13,42 +13,59 @@ const export_dialogs: [Str] = [
   "save for web legacy",
 ]
 
+// Includes the saves at the very end, since she may have made them just before she left.
 pub fn during(all: [Save], span: Span) -> [Save] {
   proved require saves_in_order(all)
-  claim result == all.filter(save => span.start <= save.at < span.end)
+  claim result == all.filter(save => span.start <= save.at <= span.end)
 
   rest = all[all.partition_point(save => save.at < span.start)..]
-  rest[..rest.partition_point(save => save.at < span.end)]
+  rest[..rest.partition_point(save => save.at <= span.end)]
 }
 
 // Returns the saves that say something about a visit. All others are background saves.
 pub fn in_front(visit: Visit, all: [Save]) -> List<Save> {
   proved require saves_in_order(all)
 
-  // Nothing counts that was saved by another app, or while she was away or in another window.
+  // Nothing counts that was saved by another app, or while she was away or in another app.
   claim every save in result {
-    visit.span.start <= save.at < visit.span.end
+    visit.span.start <= save.at <= visit.span.end
       and not visit.is_silent
       and save.app == visit.window.app
+      and save.front?.app == save.app
   }
+
+  // Nor does a save that was logged after she had left the window.
+  claim every save in result { save.at < visit.span.end or save.front == visit.window }
 
   // Nor does the same app's save of a document that the title doesn't show.
   claim every save in result { not is_behind(visit.window, save.path) }
 
-  // A save counts exactly if the window could have made it, whatever else was saved.
+  // A save from this window counts exactly if the window could have made it, whatever else was
+  // saved.
   claim every save in result { all.has(save) and fits(visit.window, save.path) }
   claim every save in all {
-    if visit.span.start <= save.at < visit.span.end
+    if visit.span.start <= save.at <= visit.span.end
         and not visit.is_silent
-        and save.app == visit.window.app {
+        and save.app == visit.window.app
+        and save.front == visit.window {
       result.has(save) == fits(visit.window, save.path)
     }
   }
 
   if visit.is_silent { return [] }
   during(all, visit.span).filter(save => {
-    save.app == visit.window.app and fits(visit.window, save.path)
+    save.app == visit.window.app
+      and (save.front == visit.window or is_from_dialog(visit, save))
+      and fits(visit.window, save.path)
   })
+}
+
+// "Save As" and "Export" write their file just before the document comes forward again.
+fn is_from_dialog(visit: Visit, save: Save) -> Bool {
+  front = save.front else return false
+  save.at < visit.span.end
+    and front.app == save.app
+    and (is_export_dialog(front) or not fits(front, save.path))
 }
 
 // Says that this file isn't the window's document, and can't be its export either: it's neither a
@@ -95,8 +112,12 @@ fn is_export(window: Window, path: Str) -> Bool {
   shown = names.documents(window.title, window.app).map(names.file_key)
   if shown.any(document => names.extension(document) == format) { return false }
 
-  export_dialogs.has(names.words(window.title).join(" "))
+  is_export_dialog(window)
     or names.begins_with(names.words(names.stem(name)), names.words(document_stem(shown)))
+}
+
+fn is_export_dialog(window: Window) -> Bool {
+  export_dialogs.has(names.words(window.title).join(" "))
 }
 
 // Of the names that a document may have, takes the shortest with an extension, or else the

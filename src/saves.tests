@@ -2,7 +2,7 @@ import ./activity { Window }
 
 fn counts(title: Str, path: Str, app: Str = "Illustrator", at: Int = 30) -> Bool {
   visit = Visit { span: Span { start: 0, end: 60 }, window: Window { app: "Illustrator", title } }
-  not in_front(visit, [Save { at, app, path }]).is_empty()
+  not in_front(visit, [Save { at, app, path, front: visit.window }]).is_empty()
 }
 
 test "a save counts if the title shows its file" {
@@ -19,7 +19,15 @@ test "a save counts if the title shows its file" {
 
 test "a save by another app, or at another time, is in the background" {
   expect not counts("logo.ai", "Acme/logo.ai", app: "Dropbox")
-  expect not counts("logo.ai", "Acme/logo.ai", at: each(-1, 60))
+  expect not counts("logo.ai", "Acme/logo.ai", at: each(-1, 61))
+}
+
+test "a save at the end of a visit counts only if she hadn't left yet" {
+  window = Window { app: "Illustrator", title: "logo.ai" }
+  front: Window? = each(none, some(window), some(Window { ..window, title: "Export" }))
+  save = Save { at: 60, app: "Illustrator", path: "Acme/logo.ai", front }
+  counted = in_front(Visit { span: Span { start: 0, end: 60 }, window }, [save])
+  expect counted.has(save) == (front == window)
 }
 
 test "so is a save of another document by the app in front" {

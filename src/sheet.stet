@@ -94,10 +94,10 @@ pub fn draft(log: Activity, settings: Settings) -> Sheet {
   followed = attention.follow(log.signals)
   entered = Ledger.of(classify(followed.visits, log.saves, settings))
 
-  own_saves = followed.visits.sum(visit => saves.in_front(visit, log.saves).size)
+  own_saves = Set.of(followed.visits.flat_map(visit => saves.in_front(visit, log.saves)))
   Sheet {
     days: days_in(entered, settings.step),
-    background_saves: log.saves.size - own_saves,
+    background_saves: log.saves.count(save => not own_saves.has(save)),
     windows_while_idle: followed.windows_while_idle,
     ends_while_active: followed.ends_while_active,
     unused_decisions: settings.decisions.unused_lines(followed.visits.map(visit => visit.span)),
