@@ -76,6 +76,12 @@ test "between two clients, related browsing is only a hint" {
   expect day.stretches[1].hints == [Hint { term: "heron", clients: ["Acme"] }]
 }
 
+test "related browsing is still between two clients if the second's window stays for hours" {
+  (title, decided) = each(("Birch", ""), ("Untitled", "2027-01-05 10:00-12:01 Birch"))
+  lines = heron + ["09:30,window,Safari,Heron", "10:00,window,Figma,{title}", "12:01,idle,,"]
+  expect tuesday(lines, decided).stretches[1].verdict == :doubtful(:near(["Acme", "Birch"]))
+}
+
 test "a gap isn't bridged if it looks like another client's work" {
   expect verdicts(
     heron + [
