@@ -1,6 +1,6 @@
 // Checks long logs, from their text to the finished sheet, against a slow model of the rules in
 // NOTES.md. The model calls none of the program's code, and has its own copy of each limit.
-import ./long_logs { Front, Line, Move, Story, busy_story, date_text, story_of }
+import ./long_logs { Act, Front, Line, Move, Story, Wait, busy_story, date_text, story_of }
 import ./samples
 import ./sheet { Sheet }
 import ./stretches { Verdict }
@@ -163,11 +163,40 @@ fn settle(story: Story, sitting: [Period], is_heron_known: Bool) -> List<Period>
   })
 }
 
+// Walks away from a guess, a `step` at a time. Says whether it comes to a silence that points to
+// another client, before it comes to a break or to any other window that points to one.
+fn meets_rival(all: [Period], settled: [Period], from: Int, step: Int) -> Bool {
+  :guessed(client) = settled[from].outcome else return false
+  var at = from
+  loop {
+    next = settled.get(at + step) else return false
+    if max(next.start - settled[at].end, settled[at].start - next.end) > 900 { return false }
+    if all.any(visit => visit.outcome == :silent and visit.start <= next.start < visit.end) {
+      return next.front == :invoices
+        or (next.front == :bank and client != "Cedar")
+        or (next.front.named != "" and next.front.named != client)
+        or (next.outcome is :decided(other) and other != client)
+    }
+
+    if points_to_client(next) { return false }
+    at += step
+  }
+}
+
 fn modeled(story: Story) -> List<Period> {
   all = visits(story)
   is_heron_known = saves_heron(story, all)
+  settled = sittings(all).flat_map(sitting => settle(story, sitting, is_heron_known))
+  checked = with_outcomes(settled, at => {
+    if [-1, 1].any(step => meets_rival(all, settled, at, step)) {
+      :unclear
+    } else {
+      settled[at].outcome
+    }
+  })
+
   var found = List<Period>()
-  for period in sittings(all).flat_map(sitting => settle(story, sitting, is_heron_known)) {
+  for period in checked {
     minute = period.start / 60 * 60
     is_taken = period.outcome.client() is some(client) and found.any(earlier => {
       earlier.end > minute and earlier.outcome.client() is some(other) and other != client
@@ -225,6 +254,36 @@ fn check_against_model(story: Story) {
 test "any log agrees with the model" (moves: List<Move>) { check_against_model(story_of(moves)) }
 
 test "a busy log agrees with the model" (seed: u64) { check_against_model(busy_story(seed)) }
+
+test "browsing beside any silence agrees with the model, whatever she decides" {
+  silence: List<Move> = [
+    Move { wait: :no_time, act: :open(each(Front.all)) },
+    Move {
+      wait: :no_time,
+      act: each(
+        Act.come_back,
+        Act.decide(:acme, :silence),
+        Act.decide(:birch, :silence),
+        Act.decide(:birch, :minute),
+        Act.decide(:nobody, :silence),
+      ),
+    },
+    Move { wait: :silence, act: :come_back },
+  ]
+  pause: List<Move> = [
+    Move { wait: :no_time, act: :leave },
+    Move { wait: each(Wait.no_time, Wait.pause, Wait.short_break), act: :come_back },
+  ]
+  page: List<Move> = [
+    Move { wait: :no_time, act: :open(:heron_page) },
+    Move { wait: :spell, act: :come_back },
+  ]
+  work: List<Move> = [
+    Move { wait: :no_time, act: :open(:heron) },
+    Move { wait: :spell, act: :save_heron },
+  ]
+  check_against_model(story_of(silence + pause + page + work + page + pause + silence))
+}
 
 test "busy logs reach every outcome, and work through midnight and a change of the clocks" {
   var outcomes = Set<Outcome>(), clock_changes = Set<Int>(), passes_midnight = false
