@@ -16,7 +16,7 @@
 5. Time when I was away is never billed, and none of my time at the computer goes missing.
 
 ## Other rules
-- More than 15 minutes away ends a sitting. Work in another sitting is never "next to" a stretch.
+- More than 15 minutes away ends a sitting. So does a silence. Work in another sitting is never "next to" a stretch, except that a guess is withdrawn if it borders on a silence whose title, or her decision, points to another client.
 - If more than 2 hours pass with no `window`, `idle` or `active` line, all of that time is doubtful, whatever was saved. If it's over 24 hours, only the part before the first midnight is listed or can be decided.
 - The window that a log ends in gets no time. Work past midnight goes on the next day. A change of the clocks takes effect at the first `window`, `idle` or `active` line that has the new offset.
 - A zoom level and view, as in " @ 200% (RGB/Preview)", are left out of a title. The rest of it counts.

@@ -8,8 +8,11 @@ const longest_bridge = 20 * 60
 // A shorter look at one client's window, amid another's work, is an interruption.
 const shortest_look = 30
 
+// The clients that a silence points to, if the sitting starts or ends at one.
+pub data Edges { before: List<Text>, after: List<Text> }
+
 // Returns the sitting as it goes into the ledger: placed, cut at her decisions, and reconsidered.
-pub fn settle(sitting: [Stretch], decided: Decisions) -> List<Stretch> {
+pub fn settle(sitting: [Stretch], decided: Decisions, edges: Edges) -> List<Stretch> {
   // It has the same time as before, and follows her decisions.
   claim every second: Int {
     times_listed(result, second) == times_listed(sitting, second)
@@ -26,7 +29,7 @@ pub fn settle(sitting: [Stretch], decided: Decisions) -> List<Stretch> {
     any at in 0..sitting.size { may_become(sitting, at, piece) }
   }
 
-  claim guesses_are_safe(result)
+  claim guesses_are_safe(result) and guesses_respect(edges, result)
 
   placed = place(sitting)
   var pieces = List<Stretch>()
@@ -47,7 +50,7 @@ pub fn settle(sitting: [Stretch], decided: Decisions) -> List<Stretch> {
     pieces += decided.apply(stretch)
   }
 
-  reconsider(pieces)
+  withdraw_at(edges, reconsider(pieces))
 }
 
 // Without a decision, a client gets only their own clear work, and guesses at unclear work.
@@ -128,6 +131,52 @@ fn reconsider(sitting: [Stretch]) -> List<Stretch> {
 
   again = place(cleared)
   List.filled_by(sitting.size, at => if is_guess(sitting[at]) { again[at] } else { sitting[at] })
+}
+
+// A silence never supports a guess, since she may have been away. But she may also have been
+// working for another client, and then the guess is between the two.
+fn withdraw_at(edges: Edges, sitting: [Stretch]) -> List<Stretch> {
+  claim result.size == sitting.size
+  claim every at in 0..sitting.size {
+    result[at].span == sitting[at].span
+      and (result[at].verdict == sitting[at].verdict
+        or (is_guess(sitting[at]) and result[at].verdict is :doubtful(_)))
+  }
+
+  claim if guesses_are_safe(sitting) { guesses_are_safe(result) }
+  claim guesses_respect(edges, result)
+
+  first = sitting.find_where(is_firm) else sitting.size
+  last = sitting.find_last_where(is_firm) else -1
+  List.filled_by(sitting.size, at => {
+    amid(
+      if at < first { edges.before } else { [] },
+      sitting[at],
+      if at > last { edges.after } else { [] },
+    )
+  })
+}
+
+fn amid(before: [Text], stretch: Stretch, after: [Text]) -> Stretch {
+  :assigned(client, _) = stretch.verdict else return stretch
+  if before.all(each => each == client) and after.all(each => each == client) { return stretch }
+  Stretch { ..stretch, verdict: :doubtful(:near(Set.of(before + [client] + after).keys())) }
+}
+
+fn is_firm(stretch: Stretch) -> Bool {
+  stretch.verdict is :assigned(_, _) and not is_guess(stretch)
+}
+
+// On a side with no clear or decided work, a guess has no silence that points to another client.
+spec fn guesses_respect(edges: Edges, sitting: [Stretch]) -> Bool {
+  every at, stretch in sitting {
+    if is_guess(stretch) and stretch.verdict is :assigned(client, _) {
+      (edges.before.all(each => each == client)
+          or any other in 0..at { firm_owner(sitting[other]) is not none })
+        and (edges.after.all(each => each == client)
+          or any other in at + 1..sitting.size { firm_owner(sitting[other]) is not none })
+    }
+  }
 }
 
 // Each guess is for the client whose clear or decided work is nearest, on each side that has any.

@@ -6,9 +6,10 @@ import ./clients { Clients }
 import ./decisions { Decisions }
 import ./ledger { Ledger, takes_minute }
 import ./owners
-import ./placement
+import ./placement { Edges }
 import ./rounding { Share, Step, is_fair, rounds_up_in_turn, rounds_up_when_it_can }
 import ./saves
+import ./spans { Second, Span }
 import ./stretches { Stretch, in_order, times_listed }
 import ./vocabulary { Vocabulary }
 
@@ -168,7 +169,7 @@ fn classify(visits: [Visit], all_saves: [Save], settings: Settings) -> List<Stre
       times_listed(hinted, second) == times_visited(sitting, second)
     }
 
-    pieces = placement.settle(hinted, settings.decisions)
+    pieces = placement.settle(hinted, settings.decisions, edges_of(sittings, at, settings))
     prove accounts_for(pieces, sitting)
     proof accounts_join(settled, visits[..done], pieces, sitting)
     settled += pieces
@@ -176,6 +177,37 @@ fn classify(visits: [Visit], all_saves: [Save], settings: Settings) -> List<Stre
   }
 
   settled
+}
+
+fn edges_of(sittings: [[Visit]], at: Int, settings: Settings) -> Edges {
+  var edges = Edges { before: [], after: [] }
+  if sittings.get(at - 1)?.last() is some(silence)
+      and silence.is_silent
+      and sittings[at].first() is some(first)
+      and not attention.is_break_between(silence.span, first.span) {
+    edges.before = clients_in(silence, silence.span.end - 1, settings)
+  }
+
+  if sittings.get(at + 1)?.first() is some(silence)
+      and silence.is_silent
+      and sittings[at].last() is some(last)
+      and not attention.is_break_between(last.span, silence.span) {
+    edges.after = clients_in(silence, silence.span.start, settings)
+  }
+
+  edges
+}
+
+// Returns the clients that one second of a silence points to, by its title or by her decision. The
+// title counts even if she overrules it, so that a decision settles no doubt outside its own times.
+fn clients_in(silence: Visit, second: Second, settings: Settings) -> List<Text> {
+  visit = Visit {
+    span: Span { ..silence.span, start: second, end: second + 1 },
+    window: silence.window,
+  }
+
+  judged = owners.judge([visit], [], settings.clients, settings.personal)
+  (judged + settings.decisions.apply(judged[0])).flat_map(stretch => stretch.possible_owners())
 }
 
 fn with_hints(take sitting: List<Stretch>, terms: Vocabulary) -> List<Stretch> {
