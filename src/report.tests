@@ -69,3 +69,19 @@ test "on one clock, the questions cover exactly the doubtful time" (seed: u64) {
     == seconds_where(before, each => each.verdict is :doubtful(_))
   expect seconds_where(after, each => each.verdict is :doubtful(_)) == 0
 }
+
+test "an answer about one pass through a repeated hour leaves the other alone" {
+  log = """
+    time,event,app,detail
+    2027-10-31 02:00+02:00,window,Figma,Acme
+    2027-10-31 02:00+01:00,window,Safari,Serif fonts
+    2027-10-31 02:30+01:00,window,Figma,Birch
+    2027-10-31 03:00+01:00,idle,,
+    """
+  asked = questions(samples.draft(log, ""), 0)
+  day = samples.draft(log, asked.replace(" ?\n", " Birch\n")).days[0]
+  expect day.shares == [
+    Share { client: "Acme", worked: 3600, billed: 3600 },
+    Share { client: "Birch", worked: 3600, billed: 3600 },
+  ]
+}
