@@ -59,10 +59,12 @@ test "the questions cover all of the doubtful time" (seed: u64) {
   }
 }
 
-// If the clocks repeat an hour, an answer covers both passes.
-test "on one clock, the questions cover exactly the doubtful time" (seed: u64) {
+test "the questions cover exactly the doubtful time, even if the clocks change" (seed: u64) {
   var story = busy_story(seed)
-  for edit row in story.lines { row.shift = 3600 }
+  if each(false, true) {
+    for edit row in story.lines { row.shift = 3600 }
+  }
+
   (before, after) = (samples.draft(story.log_text(), ""), answered(story))
 
   expect seconds_where(after, each => each.verdict == :apart(:decided))
