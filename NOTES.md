@@ -18,7 +18,7 @@
 ## Other rules
 - More than 15 minutes away ends a sitting. So does a silence. Work in another sitting is never "next to" a stretch, except that a guess is withdrawn if it borders on a silence whose title, or her decision, points to another client.
 - If more than 2 hours pass with no `window`, `idle` or `active` line, all of that time is doubtful, whatever was saved. If it's over 24 hours, only the part before the first midnight is listed or can be decided.
-- The window that a log ends in gets no time. Work past midnight goes on the next day. A change of the clocks takes effect at the first `window`, `idle` or `active` line that has the new offset.
+- The window that a log ends in gets no time. Work past midnight goes on the next day. A change of the clocks takes effect at the first `window`, `idle` or `active` line that has the new offset, and starts a new entry or question.
 - A zoom level and view, as in " @ 200% (RGB/Preview)", are left out of a title. The rest of it counts.
 - A save is hers if the title in front shows its file, or if it's a picture or a PDF that's named after that document or made from an export dialog. An autosave of the document in front therefore shows its owner, but never adds time.
 - A save that has the same time as a change of window belongs to the window whose line is before it. If that's an export dialog, or another window of the same app that can't have made it, such as "Save As", it can count for the window that follows.
@@ -32,6 +32,6 @@
 - Under 30 seconds in one client's window, within a short gap in another's work, is an interruption.
 - Music and video apps are never work. A site such as YouTube is treated like mail or chat if its name is a whole part of the title, apart from a count of unread messages, and isn't in a file's name. A `--personal` window that points to a client is doubtful. The built-in lists of apps, sites, dialogs and common words are in English.
 - When clients compete to be rounded up, the one nearest to the next step wins, and in a tie, the one who came first that day.
-- A decision never bills idle time or a minute that another client has. Decisions that disagree are refused. In an hour that the clocks repeat, a decision covers both passes.
+- A decision never bills idle time or a minute that another client has. Decisions that disagree are refused. In an hour that the clocks repeat, a decision with no offset covers both passes.
 - A decision can change or withdraw a guess next to it, but never settles a doubt outside its own times.
 - The draft names each line of her decisions that covers no time at the computer, whatever the other lines say.

@@ -44,6 +44,8 @@ In that file, replace each `?` with a client, or with `-` to bill nobody. You ca
     2027-01-05 13:50-14:15 Birch
     2027-01-06 11:05-11:20 -
 
+On a day when your clock changes, a time may come twice. So that day's questions also say which clock they mean, as in `2027-10-31 UTC+01:00 02:00-02:30 ?`.
+
 Then draft again:
 
     tmp/timesheet demo/week.csv Acme Birch --decisions tmp/decisions.txt

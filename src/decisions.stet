@@ -8,11 +8,29 @@ import ./stretches { Stretch, Verdict, in_order, times_listed }
 pub const undecided = "?"
 pub const nobody = "-"
 
-// `start` and `end` are by her own clock. With no client, the time isn't to be billed.
-data Decision { start: Second, end: Second, client: Text?, line: Int } where start < end
+// `start` and `end` are by her own clock. With an `offset`, they apply only while her clock has it.
+// With no client, the time isn't to be billed.
+data Decision { start: Second, end: Second, offset: time.Offset?, client: Text?, line: Int }
+  where start < end
 
-// `all` says the same as `written`, in order of time and with no overlaps.
-pub type Decisions { written: List<Decision>, all: List<Decision> }
+// Each offset that she names has a timeline of its own, and any other has the `usual` one.
+pub type Decisions {
+  written: List<Decision>,
+  usual: Timeline,
+  by_offset: Map<time.Offset, Timeline>,
+}
+  claim @usual.written == @written.filter(each => each.offset is none)
+  claim every offset: time.Offset {
+    if @by_offset.get(offset) is some(timeline) {
+      timeline.written == @written.filter(each => each.offset is none or each.offset == offset)
+    } else {
+      every each in @written { each.offset != offset }
+    }
+  }
+
+// The decisions that apply on one clock. `all` says the same as `written`, in order of time and
+// with no overlaps.
+type Timeline { written: List<Decision>, all: List<Decision> }
   claim are_separate(@all) and is_said_by(@all, @written) and is_said_by(@written, @all)
 
 spec fn are_separate(all: [Decision]) -> Bool {
@@ -35,12 +53,12 @@ spec fn gives(all: [Decision], second: Int, client: Text?) -> Bool {
 }
 
 // Says that none of her lines names any of this time.
-pub spec fn Decisions.leave_open(self, span: Span) -> Bool {
+spec fn Timeline.leave_open(self, span: Span) -> Bool {
   every decision in @written { not decision.overlaps(span) }
 }
 
 // Says that her lines name all of this time, and that each gives it to `client`, or to nobody.
-pub spec fn Decisions.give(self, span: Span, client: Text?) -> Bool {
+spec fn Timeline.give(self, span: Span, client: Text?) -> Bool {
   shift = span.offset * 60
   (every second in span.start + shift..span.end + shift { gives(@written, second, client) })
     and every decision in @written { not decision.overlaps(span) or decision.client == client }
@@ -51,7 +69,7 @@ spec fn Decision.overlaps(self, span: Span) -> Bool {
 }
 
 // A stretch is marked as decided exactly if she decided it, and then it has her answer.
-pub spec fn Decisions.agree_with(self, stretch: Stretch) -> Bool {
+spec fn Timeline.agrees_with(self, stretch: Stretch) -> Bool {
   match stretch.verdict {
     :assigned(client, :decided) => @give(stretch.span, client)
     :apart(:decided) => @give(stretch.span, none)
@@ -59,9 +77,24 @@ pub spec fn Decisions.agree_with(self, stretch: Stretch) -> Bool {
   }
 }
 
-pub fn Decisions.new() -> Decisions { Decisions { written: [], all: [] } }
+pub spec fn Decisions.give(self, span: Span, client: Text?) -> Bool {
+  @on_clock(span.offset).give(span, client)
+}
 
-// Reads lines such as "2027-01-05 14:00-14:12,14:14-14:30 Acme".
+pub spec fn Decisions.agree_with(self, stretch: Stretch) -> Bool {
+  @on_clock(stretch.span.offset).agrees_with(stretch)
+}
+
+fn Decisions.on_clock(self, offset: time.Offset) -> read Timeline {
+  @by_offset.get(offset) else @usual
+}
+
+pub fn Decisions.new() -> Decisions {
+  Decisions { written: [], usual: Timeline { written: [], all: [] }, by_offset: Map() }
+}
+
+// Reads lines such as "2027-01-05 14:00-14:12,14:14-14:30 Acme". An offset such as UTC+01:00 may
+// follow the date.
 pub fn parse(text: Str, known: Clients) -> Decisions {
   var written = List<Decision>()
   for at, whole in text.trim_prefix("\u{feff}").lines() {
@@ -72,13 +105,36 @@ pub fn parse(text: Str, known: Clients) -> Decisions {
   }
 
   written.sort_by(decision => decision.start)
-  Decisions { all: without_overlaps(written), written }
+  usual = Timeline(written.filter(each => each.offset is none))
+  var by_offset = Map<time.Offset, Timeline>()
+  for decision in written {
+    if decision.offset is some(offset) and not by_offset.has(offset) {
+      by_offset[offset] =
+        Timeline(written.filter(each => each.offset is none or each.offset == offset))
+    }
+  }
+
+  Decisions { written, usual, by_offset }
+}
+
+fn Timeline.new(written: [Decision]) -> Timeline {
+  proved require starts_in_order(written)
+  claim if succeeds { result.written == written }
+
+  Timeline { written, all: without_overlaps(written) }
+}
+
+spec fn starts_in_order(all: [Decision]) -> Bool {
+  every later in 0..all.size {
+    every earlier in 0..later { all[earlier].start <= all[later].start }
+  }
 }
 
 fn parse_line(text: Str, line: Int, known: Clients) -> List<Decision> {
   malformed = BadLine { line, message: "expected a line such as 2027-01-05 14:00-14:30 Acme" }
   (day, rest) = cut_word(text)
-  (ranges, name) = cut_word(rest)
+  (offset, answer) = cut_offset(rest)
+  (ranges, name) = cut_word(answer)
   if name.is_empty() { fail malformed }
   if name == undecided { return [] }
 
@@ -97,6 +153,7 @@ fn parse_line(text: Str, line: Int, known: Clients) -> List<Decision> {
   times.map(((start, end)) => Decision {
     start: midnight + start,
     end: midnight + end,
+    offset,
     client,
     line,
   })
@@ -109,6 +166,15 @@ fn cut_word(text: Str) -> (Str, Str) {
   (text[..end], text[end..].trim_start())
 }
 
+fn cut_offset(text: Str) -> (time.Offset?, Str) {
+  (word, rest) = cut_word(text)
+  if word.strip_prefix("UTC") is some(zone) and spans.parse_offset(zone) is some(offset) {
+    (offset, rest)
+  } else {
+    (none, text)
+  }
+}
+
 // Returns seconds since midnight.
 fn parse_range(text: Str) -> (Int, Int)? {
   (from, some(to)) = text.cut('-') else return none
@@ -118,10 +184,7 @@ fn parse_range(text: Str) -> (Int, Int)? {
 
 // She may say the same thing twice, but not two things about the same time.
 fn without_overlaps(written: [Decision]) -> List<Decision> {
-  proved require every later in 0..written.size {
-    every earlier in 0..later { written[earlier].start <= written[later].start }
-  }
-
+  proved require starts_in_order(written)
   claim if succeeds {
     are_separate(result) and is_said_by(result, written) and is_said_by(written, result)
   }
@@ -162,6 +225,10 @@ fn without_overlaps(written: [Decision]) -> List<Decision> {
 
 // Cuts a stretch wherever a decision starts or ends, and gives each decided piece her verdict.
 pub fn Decisions.apply(self, stretch: Stretch) -> List<Stretch> {
+  @on_clock(stretch.span.offset).apply(stretch)
+}
+
+fn Timeline.apply(self, stretch: Stretch) -> List<Stretch> {
   // A decision neither adds time nor loses any.
   claim result.sum(piece => piece.span.seconds()) == stretch.span.seconds()
   claim every second: Int {
@@ -171,7 +238,7 @@ pub fn Decisions.apply(self, stretch: Stretch) -> List<Stretch> {
   claim in_order(result) and every piece in result { piece.span.is_part_of(stretch.span) }
 
   // Each piece has her answer for its time, or else the verdict that it had.
-  claim every piece in result { stretch.is_decided() or @agree_with(piece) }
+  claim every piece in result { stretch.is_decided() or @agrees_with(piece) }
   claim every piece in result { piece.is_decided() or piece.verdict == stretch.verdict }
 
   span = stretch.span
@@ -202,7 +269,7 @@ pub fn Decisions.apply(self, stretch: Stretch) -> List<Stretch> {
   pieces
 }
 
-proof fn Decisions.gap_is_open(self, span: Span) {
+proof fn Timeline.gap_is_open(self, span: Span) {
   require every decision in @all { not decision.overlaps(span) }
   claim @leave_open(span)
 
@@ -212,7 +279,7 @@ proof fn Decisions.gap_is_open(self, span: Span) {
   }
 }
 
-proof fn Decisions.part_is_given(self, kept: Decision, span: Span) {
+proof fn Timeline.part_is_given(self, kept: Decision, span: Span) {
   require @all.has(kept)
   require kept.start <= span.start + span.offset * 60, span.end + span.offset * 60 <= kept.end
   claim @give(span, kept.client)
@@ -224,34 +291,25 @@ proof fn Decisions.part_is_given(self, kept: Decision, span: Span) {
 
 // Returns the lines that decide nothing, because she wasn't at the computer at any of their times.
 pub fn Decisions.unused_lines(self, present: [Span]) -> List<Int> {
-  times = clock_times(present)
-  used = @written.filter(decision => {
+  var used = Set<Int>()
+  for offset, own in present.group_by(span => span.offset) {
+    used.add_all(@on_clock(offset).used_lines(own))
+  }
+
+  lines_of(@written).difference(used).keys().sorted()
+}
+
+fn Timeline.used_lines(self, present: [Span]) -> Set<Int> {
+  times = present.map(span => (span.start + span.offset * 60, span.end + span.offset * 60)).sorted()
+  lines_of(@written.filter(decision => {
     next = times.get(times.partition_point(((_, end)) => end <= decision.start))
     next is some((start, _)) and start < decision.end
-  })
-
-  lines_of(@written).difference(lines_of(used)).keys().sorted()
+  }))
 }
 
 fn lines_of(decisions: [Decision]) -> Set<Int> { Set.of(decisions.map(decision => decision.line)) }
 
-// Returns when the spans start and end by her clock, in order. Those that touch are joined, as are
-// those that overlap because the clocks went back.
-fn clock_times(present: [Span]) -> List<(Int, Int)> {
-  var times = List<(Int, Int)>()
-  shifted = present.map(span => (span.start + span.offset * 60, span.end + span.offset * 60))
-  for (start, end) in shifted.sorted() {
-    if edit times.last() is some(last) and start <= last.1 {
-      last.1 = max(last.1, end)
-    } else {
-      times.push((start, end))
-    }
-  }
-
-  times
-}
-
-fn Decisions.touching(self, span: Span) -> [Decision] {
+fn Timeline.touching(self, span: Span) -> [Decision] {
   claim are_separate(result)
   claim every decision in result { decision.overlaps(span) and @all.has(decision) }
   claim every decision in @all { not decision.overlaps(span) or result.has(decision) }

@@ -46,6 +46,8 @@ test "a mistake is refused with its line" {
     "1970-01-01 23:00-01:00 Birch",
     "1970-01-01 23:00-23:00 Birch",
     "1970-01-01 23:00 Birch",
+    "1970-01-01 UTC+25:00 23:00-23:40 Birch",
+    "1970-01-01 UTC+01:00 Birch",
     "Thursday 23:00-23:40 Birch",
   )
 
@@ -72,4 +74,17 @@ test "a line is used by either pass through an hour that the clocks repeat" {
   text = "1970-01-01 23:10-23:20 Birch\n1970-01-01 23:20-23:30 -\n1970-01-01 23:30-23:40 Birch"
   expect read(text).unused_lines([Span { ..hour, start: hour.start + 1800 }, again]) == [2]
   expect read(text).unused_lines([hour, again]).is_empty()
+}
+
+test "a line with an offset applies only on that clock" {
+  text = """
+    1970-01-01 UTC+00:00 23:00-23:30 Acme Labs
+    1970-01-01 UTC+01:00 23:00-23:30 Birch
+    1970-01-01 23:30-24:00 -
+    """
+
+  expect applied(text)
+    == [("23:00-23:30", :assigned("Birch", :decided)), ("23:30-24:00", :apart(:decided))]
+  expect read(text).unused_lines([hour]) == [1]
+  expect read("{text}\n1970-01-01 23:10-23:20 Birch") fails BadLine { line: 4, .. }
 }

@@ -23,9 +23,7 @@ pub fn Stamp.parse(text: Str) -> Stamp? {
   local = midnight_of(date) + (try parse_time_of_day(rest[..zone_at].trim_end()))
   if zone_at == rest.size { return Stamp { at: local, offset: none } }
 
-  (_, offset) = time.Timestamp.parse_zoned("2000-01-01T00:00:00{rest[zone_at..]}") catch _ {
-    return none
-  }
+  offset = try parse_offset(rest[zone_at..])
 
   // This time may be shown by another line's offset, which mustn't take it past the last date.
   at = local - offset * 60
@@ -33,6 +31,17 @@ pub fn Stamp.parse(text: Str) -> Stamp? {
 }
 
 const zone_marks = ascii_set("Z+-")
+
+// Reads Z, or an offset such as +01:00.
+pub fn parse_offset(text: Str) -> time.Offset? {
+  if text.find_in(zone_marks) != 0 { return none }
+  (_, offset) = time.Timestamp.parse_zoned("2000-01-01T00:00:00{text}") catch _ { return none }
+  offset
+}
+
+pub fn offset_text(offset: time.Offset) -> Text {
+  (if offset < 0 { "-" } else { "+" }) + time_text(offset.abs() * 60)
+}
 
 // Returns the seconds since midnight.
 pub fn parse_time_of_day(text: Str) -> Int? {

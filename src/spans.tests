@@ -27,3 +27,7 @@ test "lengths are exact" {
   expect [0, 59, 60, 150, 3900, 90_001].map(length_text)
     == ["0m", "59s", "1m", "2m 30s", "1h 05m", "25h 00m 01s"]
 }
+
+test "an offset is read as it was written" (offset: time.Offset) {
+  expect parse_offset(offset_text(offset)) == offset
+}
