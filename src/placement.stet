@@ -53,11 +53,15 @@ pub fn settle(sitting: [Stretch], decided: Decisions, edges: Edges) -> List<Stre
   withdraw_at(edges, reconsider(pieces))
 }
 
-// Without a decision, a client gets only their own clear work, and guesses at unclear work.
+// Without a decision, a client gets only their own clear work, and guesses at unclear work. They
+// keep all of their clear work that's longer than a glance.
 spec fn may_become(sitting: [Stretch], at: Int, piece: Stretch) -> Bool {
   whole = sitting.get(at) else return false
   if not piece.span.is_part_of(whole.span) { return false }
-  if piece.is_decided() or piece.verdict is not :assigned(_, _) { return true }
+  if piece.is_decided() { return true }
+  if piece.verdict is not :assigned(_, _) {
+    return firm_owner(whole) is none or whole.span.seconds() < 30
+  }
 
   not is_between_clients(sitting, at)
     and if whole.is_unclear() or is_guess(whole) {
@@ -71,10 +75,10 @@ fn place(sitting: [Stretch]) -> List<Stretch> {
   claim result.size == sitting.size
   claim every at in 0..sitting.size { result[at].span == sitting[at].span }
 
-  // Clear work is never moved to another client.
+  // Clear work is never moved to another client, and is only set apart if it's brief.
   claim every at in 0..sitting.size {
     sitting[at].is_unclear()
-      or result[at].verdict is :apart(:glance)
+      or (result[at].verdict is :apart(:glance) and sitting[at].span.seconds() < 30)
       or result[at].verdict == sitting[at].verdict
   }
 
