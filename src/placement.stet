@@ -150,6 +150,7 @@ fn withdraw_at(edges: Edges, sitting: [Stretch]) -> List<Stretch> {
   claim if guesses_are_safe(sitting) { guesses_are_safe(result) }
   claim guesses_respect(edges, result)
 
+  // Only guesses are assigned before the first of these, or after the last.
   first = sitting.find_where(is_firm) else sitting.size
   last = sitting.find_last_where(is_firm) else -1
   List.filled_by(sitting.size, at => {
@@ -161,6 +162,7 @@ fn withdraw_at(edges: Edges, sitting: [Stretch]) -> List<Stretch> {
   })
 }
 
+// Puts a stretch in doubt if a client on either side isn't its own.
 fn amid(before: [Text], stretch: Stretch, after: [Text]) -> Stretch {
   :assigned(client, _) = stretch.verdict else return stretch
   if before.all(each => each == client) and after.all(each => each == client) { return stretch }

@@ -87,3 +87,23 @@ test "an answer about one pass through a repeated hour leaves the other alone" {
     Share { client: "Birch", worked: 3600, billed: 3600 },
   ]
 }
+
+const fragments: [Str] = [
+  "heron", "é", "Acme", "Sketch", "YouTube", "Export", "3", ".ai", ".png", ".", "/", "~", " ",
+  " - ", " — ", " @ ", "%", " (", "(", ")", "[", "]", "*",
+]
+
+test "titles and paths with any marks are drafted, and lose no time" (
+  rows: List<(Bool, List<u8>)>,
+) {
+  var log = "time,event,app,detail\n2027-01-05 09:00,active,,\n2027-01-05 10:00,idle,,\n"
+  for at, (is_save, picks) in rows {
+    detail = picks.map(pick => fragments[Int(pick) % fragments.size]).join("")
+    cells = if is_save { "save,Sketch,Birch/{detail}" } else { "window,Sketch,{detail}" }
+    log += "2027-01-05 09:{(at / 2 % 60).zero_pad(2)},{cells}\n"
+  }
+
+  draft = samples.draft(log, "")
+  expect seconds_where(draft, _ => true) == 3600
+  expect text(draft, 0).starts_with("Tuesday 2027-01-05")
+}

@@ -120,8 +120,7 @@ fn is_export_dialog(window: Window) -> Bool {
   export_dialogs.has(names.words(window.title).join(" "))
 }
 
-// Of the names that a document may have, takes the shortest with an extension, or else the
-// shortest.
+// Of the names that a document may have, takes the first with an extension, or else the first.
 fn document_stem(shown: [Text]) -> Text {
   names.stem(shown.first_where(has_extension) else shown.first() else "")
 }
