@@ -7,6 +7,11 @@
 - **Who gets a minute in which she changes clients?** We read "no minute" as a minute on the clock. The first client keeps its seconds, and the second starts at the next full minute.
 - **What is "the time worked" that rounding can't exceed?** We take the strictest reading: only the time that's assigned to clients that day, without doubtful stretches or interruptions.
 - **Should a save count if the log can't tell it from an autosave?** We say yes, or saves would hardly ever show an owner. So rule 3 can fail if the app in front autosaves another client's file that fits the title, and nothing else points to the real owner: their logo.ai behind "logo.ai", or their logo-old.pdf, which looks like its export. The entry lists the saved path, and a decision overrules it. A log that marked autosaves would settle this.
+- **Is an afternoon in one document a silence?** After 2 hours with no change of window we say yes, even if she saved it for a client every few minutes, and the question names no client. It could show those saves as a hint.
+- **Should the rest of a silence of over 24 hours be listed?** We leave it out, with no note. So if the log says nothing from Friday 17:00 to Monday 11:00, she can't claim Monday morning. Listing it would mean a question for each day of a holiday.
+- **Was she away before an `active` that has no `idle`?** We say no, since a logger may repeat it, so up to 2 hours with a sleeping laptop can be billed. That time could be doubtful instead.
+- **Is a client's folder known by its last name alone?** We say yes, so Acme/Brand and Birch/Brand become one client called Brand, and with `--alias Jo=Birch`, all of /Users/jo is Birch's. Matching whole paths would stop that, but would miss an archive or a second disk.
+- **Is it a glance if the work around it is only glances too?** We say yes, so when she flips between two clients every 20 seconds, that time is set apart with no question. It could be doubtful instead.
 
 ## Rules that must always hold
 1. No minute of mine is billed to two clients.
@@ -30,7 +35,7 @@
 - A window is related to a client if it shares a distinctive word with their name or the files that she saved for them, or shows such a file's name, and no other client has that too. One that shares such a term only with other clients is doubtful. The terms of a window that's in doubt, because it points to two clients or may be personal, can rule a guess out but never support one.
 - A short gap is at most 20 minutes from one piece of a client's clear work to the next, including pauses and interruptions, which aren't billed.
 - Under 30 seconds in one client's window, within a short gap in another's work, is an interruption.
-- Music and video apps are never work. A site such as YouTube is treated like mail or chat if its name is a whole part of the title, apart from a count of unread messages, and isn't in a file's name. A `--personal` window that points to a client is doubtful. The built-in lists of apps, sites, dialogs and common words are in English.
+- Music and video apps are never work. A site such as YouTube is treated like mail or chat if its name is a whole part of the title, apart from a count of unread messages, and isn't in a file's name. A `--personal` window that points to a client is doubtful, and a phrase with no letter or digit matches nothing. The built-in lists of apps, sites, dialogs and common words are in English.
 - When clients compete to be rounded up, the one nearest to the next step wins, and in a tie, the one who came first that day.
 - A decision never bills idle time or a minute that another client has. Decisions that disagree are refused. In an hour that the clocks repeat, a decision with no offset covers both passes.
 - A decision can change or withdraw a guess next to it, but never settles a doubt outside its own times.

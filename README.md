@@ -90,10 +90,10 @@ Proved of the finished sheet (`draft` and `Day` in src/sheet.stet):
 
 Proved of one step each. Only tests check that the right sittings, saves and verdicts pass from one to the next.
 - Sittings end exactly at breaks and silences (`attention.sittings`).
-- Unclear work whose nearest clear work in the sitting, before and after it, is for two different clients is only assigned by your decision. After your decisions, each guess is for the client whose clear or decided work is nearest, on each side that has any. Only a decision moves clear work to another client (`placement.settle`). Telling which work is clear, and whose, is only tested.
+- Unclear work whose nearest clear work in the sitting, before and after it, is for two different clients is only assigned by your decision. After your decisions, each guess is for the client whose clear or decided work is nearest, on each side that has any. On a side that has none, the guess doesn't border on a silence that points to another client. Only a decision moves clear work to another client, or takes away a stretch of it that lasts 30 seconds or more (`placement.settle`). Telling which work is clear, and whom it or a silence points to, is only tested.
 - After that, no verdict changes except to set a shared minute apart (`Ledger.of`, `sheet.days_in`).
-- A save counts as your own only if the app in front made it, during that visit to the window, and either a part of the title has the file's name, perhaps without its extension, and no other folder, or it's a picture or a PDF that doesn't have the name of the document in front (`saves.in_front`). Taking titles and paths apart, and which of those pictures are exports, are only tested.
+- A save counts as your own only if you were at the computer and in the app that made it, during that visit to the window. It has to be the window's document, by its name and any folders that the title gives, or else a picture or a PDF in another format (`saves.in_front`). Working out where you were when it was logged, taking titles and paths apart, and telling which of those pictures are exports, are only tested.
 
-Only tested: reading your files and options, recognizing clients and interruptions, that work which can be placed is, that a tie in rounding goes to whoever came first that day, the notes at the end, and printing. So is the effect of background saves on the sheet: they change nothing, except that a second client's file of the same name can put a window in doubt, along with the guesses that rested on it. That may also change who gets a glance or a shared minute nearby.
+Only tested: reading your files and options, recognizing clients and interruptions, that work which can be placed is, that a tie in rounding goes to whoever came first that day, the notes at the end, and printing. So is the effect of background saves on the sheet: they change nothing, except that a second file of the same name can put a window in doubt, along with the guesses that rested on it. That may also change who gets a glance or a shared minute nearby. An autosave that looks just like your own save or export counts as yours, as NOTES.md explains.
 
 Generated logs are checked from their text to the sheet against two models. One goes second by second through a quarter of an hour. The other covers several days and three clients, with breaks, long gaps, silences, midnights, changes of the clocks and decisions.
