@@ -52,6 +52,7 @@ pub fn parse(text: Str) -> Activity {
   var signals = List<Signal>(), saves = List<Save>()
   var window: Window? = none, is_idle = false
   for done, row in rows {
+    // Both lists stay in order, since nothing in them is later than the next row.
     invariant signals_in_order(signals) and saves_in_order(saves)
     invariant done == rows.size or every signal in signals { signal.at <= rows[done].at() }
     invariant done == rows.size or every save in saves { save.at <= rows[done].at() }

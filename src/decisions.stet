@@ -283,10 +283,6 @@ proof fn Timeline.part_is_given(self, kept: Decision, span: Span) {
   require @all.has(kept)
   require kept.start <= span.start + span.offset * 60, span.end + span.offset * 60 <= kept.end
   claim @give(span, kept.client)
-
-  prove every decision in @written {
-    if decision.overlaps(span) { decision.client == kept.client }
-  }
 }
 
 // Returns the lines that decide nothing, because she wasn't at the computer at any of their times.
