@@ -125,3 +125,84 @@ test "she fills in the questions, and the draft follows her answers" with scenar
       == CommandResult { exit_code: 1, stderr: message }
   })
 }
+
+test "her save in a silence is shown, and puts the browsing before it in doubt" with scenarios {
+  lines = [
+    "09:00,window,Illustrator,heron.ai",
+    "09:30,save,Illustrator,~/Clients/Acme/heron.ai",
+    "10:00,window,Safari,heron and grain photos",
+    "10:30,window,Illustrator,wheat.ai",
+    "11:30,save,Illustrator,~/Clients/Birch/wheat.ai",
+    "12:00,save,Illustrator,~/Clients/Acme/heron.ai",
+    "13:00,idle,,",
+  ]
+
+  expected = """
+    Tuesday 2027-01-05
+      Acme   1h 00m to bill  1h 00m worked
+      Total  1h 00m to bill  1h 00m worked
+
+      09:00-10:00  Acme  1h 00m
+        09:00-10:00  1h 00m  Illustrator: heron.ai [saved in the client's folder]
+                               saved ~/Clients/Acme/heron.ai
+
+    All days
+      Acme   1h 00m to bill  1h 00m worked
+      Total  1h 00m to bill  1h 00m worked
+
+    Doubtful, and not billed  3h 00m
+
+      2027-01-05 10:00-10:30  30m  amid work for Acme and Birch
+        10:00-10:30  30m  Safari: heron and grain photos [shares "heron" with Acme]
+
+      2027-01-05 10:30-13:00  2h 30m  the log is silent, so you may have been away
+        10:30-13:00  2h 30m  Illustrator: wheat.ai
+                               saved ~/Clients/Birch/wheat.ai
+
+    Note: 1 background save was ignored.
+
+    """
+
+  with_log(lines, () => {
+    expect run_command("log Acme Birch") == CommandResult { stdout: expected }
+  })
+}
+
+test "a background save in a silence is still ignored" with scenarios {
+  lines = [
+    "09:00,window,Illustrator,heron.ai",
+    "09:30,save,Illustrator,~/Clients/Acme/heron.ai",
+    "10:00,window,Safari,heron and grain photos",
+    "10:30,window,Illustrator,wheat.ai",
+    "11:30,save,Dropbox,~/Clients/Birch/wheat.ai",
+    "12:00,save,Illustrator,~/Clients/Birch/loaf.ai",
+    "13:00,idle,,",
+  ]
+
+  expected = """
+    Tuesday 2027-01-05
+      Acme   1h 30m to bill  1h 30m worked
+      Total  1h 30m to bill  1h 30m worked
+
+      09:00-10:30  Acme  1h 30m
+        09:00-10:00  1h 00m  Illustrator: heron.ai [saved in the client's folder]
+                               saved ~/Clients/Acme/heron.ai
+        10:00-10:30     30m  Safari: heron and grain photos [shares "heron" with the client's work]
+
+    All days
+      Acme   1h 30m to bill  1h 30m worked
+      Total  1h 30m to bill  1h 30m worked
+
+    Doubtful, and not billed  2h 30m
+
+      2027-01-05 10:30-13:00  2h 30m  the log is silent, so you may have been away
+        10:30-13:00  2h 30m  Illustrator: wheat.ai
+
+    Note: 2 background saves were ignored.
+
+    """
+
+  with_log(lines, () => {
+    expect run_command("log Acme Birch") == CommandResult { stdout: expected }
+  })
+}
