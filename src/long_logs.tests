@@ -10,10 +10,17 @@ pub table Front | cells: Str                    | named: Str {
   invoices      | "Numbers,Acme and Birch"      | ""
   bank          | "Safari,Cedar - my bank"      | ""
   heron         | "Illustrator,heron.ai @ 50%"  | ""
+  wheat         | "Illustrator,wheat.ai"        | ""
   heron_page    | "Safari,Heron - Wikipedia"    | ""
   page          | "Safari,Serif fonts"          | ""
   brief         | "Preview,~/Desktop/brief.pdf" | ""
   music         | "Spotify,Acme"                | ""
+}
+
+// `front` is the window that shows it.
+pub table File | path: Str | front: Front | owner: Str {
+  heron | "Acme/heron.ai" | :heron | "Acme"
+  wheat | "Birch/wheat.ai" | :wheat | "Birch"
 }
 
 // Most are on one side or the other of a limit in NOTES.md.
@@ -44,7 +51,7 @@ pub type Act =
   | open(Front)
   | leave
   | come_back
-  | save_heron            // Illustrator saves Acme's heron.ai, whether or not it's in front.
+  | save(File)            // Illustrator saves it, whether or not it's in front.
   | change_clocks         // They go back an hour, or forward again.
   | decide(Answer, Wait)  // She later decides the time that starts now.
 
@@ -89,9 +96,10 @@ pub fn busy_story(seed: u64) -> Story {
       0..=11 if is_away => :come_back
       0 => :leave
       1 | 2 => :come_back
-      3 | 4 => :save_heron
+      3 | 4 => :save(:heron)
       5 if rng.below(2) == 0 => :change_clocks
       6 => :decide(Answer.all[rng.below(3)], Wait.all[rng.below(8)])
+      7 => :save(:wheat)
       else => :open(if rng.below(3) == 0 { :acme } else { Front.all[rng.below(Front.all.size)] })
     }
 
@@ -107,7 +115,7 @@ pub fn Story.log_text(self) -> Text {
       :open(front) => "window,{front.cells}"
       :leave => "idle,,"
       :come_back => "active,,"
-      :save_heron => "save,Illustrator,Acme/heron.ai"
+      :save(file) => "save,Illustrator,{file.path}"
       :change_clocks | :decide(_, _) => panic("these aren't lines of the log")
     })
   })

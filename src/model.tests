@@ -1,6 +1,6 @@
 // Checks long logs, from their text to the finished sheet, against a slow model of the rules in
 // NOTES.md. The model calls none of the program's code, and has its own copy of each limit.
-import ./long_logs { Act, Front, Line, Move, Story, Wait, busy_story, date_text, story_of }
+import ./long_logs { Act, File, Front, Line, Move, Story, Wait, busy_story, date_text, story_of }
 import ./samples
 import ./sheet { Sheet }
 import ./stretches { Verdict }
@@ -27,7 +27,7 @@ fn Outcome.client(self) -> Text? {
 
 // Returns her visits, each of which is either unclear or silent.
 fn visits(story: Story) -> List<Period> {
-  lines = story.lines.filter(line => line.act != :save_heron)
+  lines = story.lines.filter(line => line.act is not :save(_))
   var found = List<Period>()
   for at in 1..lines.size {
     past = lines[..at].map(line => line.act)
@@ -70,29 +70,35 @@ fn sittings(all: [Period]) -> List<List<Period>> {
   found
 }
 
-// Says whether she's in heron.ai for a save that's logged at `second`, right after `earlier`.
-fn is_on_heron(earlier: [Line], all: [Period], second: Int) -> Bool {
+// Says whether she's in a file's window for a save that's logged at `second`, right after
+// `earlier`.
+fn is_on(file: File, earlier: [Line], all: [Period], second: Int) -> Bool {
   past = earlier.map(line => line.act)
-  past.last_where(act => act is :open(_)) == :open(:heron)
+  past.last_where(act => act is :open(_)) == :open(file.front)
     and past.last_where(act => act is :leave | :come_back) != :leave
-    and all.any(visit => {
-      visit.front == :heron and visit.outcome != :silent and visit.start <= second <= visit.end
-    })
+    and all.any(visit => visit.front == file.front and visit.start <= second <= visit.end)
 }
 
-fn saves_heron(story: Story, all: [Period]) -> Bool {
-  any at, line in story.lines {
-    line.act == :save_heron and is_on_heron(story.lines[..at], all, line.at)
+// Returns the file of each save that she made herself in one of these visits.
+fn saved_in(story: Story, all: [Period]) -> List<File> {
+  var found = List<File>()
+  for at, line in story.lines {
+    if line.act is :save(file) and is_on(file, story.lines[..at], all, line.at) { found.push(file) }
   }
+
+  found
 }
 
-fn by_itself(visit: Period, is_heron_saved: Bool) -> Outcome {
+fn by_itself(visit: Period, saved: [File]) -> Outcome {
   if visit.outcome == :silent { return :silent }
+  if saved.first_where(file => file.front == visit.front) is some(file) {
+    return :clear(file.owner)
+  }
+
   match visit.front {
     :acme | :birch | :cedar => :clear(visit.front.named)
     :invoices | :bank => :disputed
-    :heron if is_heron_saved => :clear("Acme")
-    :heron | :heron_page | :page | :brief => :unclear
+    :heron | :wheat | :heron_page | :page | :brief => :unclear
     :music => :interruption
   }
 }
@@ -110,10 +116,11 @@ fn points_to_client(period: Period) -> Bool {
   period.outcome is :clear(_) | :decided(_) | :disputed
 }
 
-fn guess(sitting: [Period], at: Int, is_heron_known: Bool) -> Outcome {
+fn guess(sitting: [Period], at: Int, known: [File]) -> Outcome {
   (client, is_short_gap) = neighbor(sitting, at) else return :unclear
-  is_about_heron = is_heron_known and sitting[at].front is :heron | :heron_page
-  is_theirs = if is_about_heron { client == "Acme" } else { is_short_gap }
+  subject: Front = if sitting[at].front == :heron_page { :heron } else { sitting[at].front }
+  about = known.first_where(file => file.front == subject)
+  is_theirs = if about is some(file) { client == file.owner } else { is_short_gap }
   if is_theirs { :guessed(client) } else { :unclear }
 }
 
@@ -145,34 +152,44 @@ fn decide(story: Story, visit: Period) -> List<Period> {
   })
 }
 
-fn settle(story: Story, sitting: [Period], is_heron_known: Bool) -> List<Period> {
-  is_heron_saved = saves_heron(story, sitting)
-  judged = with_outcomes(sitting, at => by_itself(sitting[at], is_heron_saved))
+fn settle(story: Story, sitting: [Period], known: [File]) -> List<Period> {
+  saved = saved_in(story, sitting)
+  judged = with_outcomes(sitting, at => by_itself(sitting[at], saved))
   placed = with_outcomes(judged, at => {
-    if judged[at].outcome == :unclear { return guess(judged, at, is_heron_known) }
+    if judged[at].outcome == :unclear { return guess(judged, at, known) }
     if is_glance(judged, at) { :glance } else { judged[at].outcome }
   })
 
   pieces = placed.flat_map(visit => decide(story, visit))
   with_outcomes(pieces, at => {
-    if pieces[at].outcome is :guessed(_) {
-      guess(pieces, at, is_heron_known)
-    } else {
-      pieces[at].outcome
-    }
+    if pieces[at].outcome is :guessed(_) { guess(pieces, at, known) } else { pieces[at].outcome }
   })
+}
+
+// Returns the silent visits that follow on from one in the same window, a `step` at a time.
+fn silence_from(all: [Period], at: Int, step: Int) -> List<Period> {
+  if all.get(at + step) is some(next)
+      and next.outcome == :silent
+      and next.front == all[at].front
+      and (next.start == all[at].end or next.end == all[at].start) {
+    return silence_from(all, at + step, step) + [all[at]]
+  }
+
+  [all[at]]
 }
 
 // Walks away from a guess, a `step` at a time. Says whether it comes to a silence that points to
 // another client, before it comes to a break or to any other window that points to one.
-fn meets_rival(all: [Period], settled: [Period], from: Int, step: Int) -> Bool {
+fn meets_rival(story: Story, all: [Period], settled: [Period], from: Int, step: Int) -> Bool {
   :guessed(client) = settled[from].outcome else return false
   var at = from
   loop {
     next = settled.get(at + step) else return false
     if max(next.start - settled[at].end, settled[at].start - next.end) > 900 { return false }
-    if all.any(visit => visit.outcome == :silent and visit.start <= next.start < visit.end) {
-      return next.front == :invoices
+    visit = all.find_where(each => next.start < each.end) else panic("it's part of a visit")
+    if all[visit].outcome == :silent {
+      return saved_in(story, silence_from(all, visit, step)).any(file => file.owner != client)
+        or next.front == :invoices
         or (next.front == :bank and client != "Cedar")
         or (next.front.named != "" and next.front.named != client)
         or (next.outcome is :decided(other) and other != client)
@@ -185,10 +202,10 @@ fn meets_rival(all: [Period], settled: [Period], from: Int, step: Int) -> Bool {
 
 fn modeled(story: Story) -> List<Period> {
   all = visits(story)
-  is_heron_known = saves_heron(story, all)
-  settled = sittings(all).flat_map(sitting => settle(story, sitting, is_heron_known))
+  known = saved_in(story, all.filter(visit => visit.outcome != :silent))
+  settled = sittings(all).flat_map(sitting => settle(story, sitting, known))
   checked = with_outcomes(settled, at => {
-    if [-1, 1].any(step => meets_rival(all, settled, at, step)) {
+    if [-1, 1].any(step => meets_rival(story, all, settled, at, step)) {
       :unclear
     } else {
       settled[at].outcome
@@ -229,9 +246,22 @@ fn outcome_of(verdict: Verdict) -> Outcome {
   }
 }
 
+// Each of her own saves is shown with its visit, and all the others are counted.
+fn check_saves(story: Story, draft: Sheet) {
+  all = visits(story)
+  for stretch in draft.days.flat_map(day => day.stretches) {
+    own = saved_in(story, all.filter(visit => visit.start <= stretch.span.start < visit.end))
+    expect stretch.saved == Set.of(own.map(file => "{file.path}")).keys()
+  }
+
+  expect draft.background_saves
+    == story.lines.count(line => line.act is :save(_)) - saved_in(story, all).size
+}
+
 fn check_against_model(story: Story) {
   expected = modeled(story).group_by(period => period.date())
-  days = drafted(story).days
+  draft = drafted(story)
+  days = draft.days
   expect days.map(day => "{day.date}") == expected.keys()
   for at, periods in expected.values() {
     listed: List<(Int, Int, Outcome)> = days[at].stretches.map(stretch => {
@@ -249,11 +279,30 @@ fn check_against_model(story: Story) {
     expect days[at].shares.map(share => share.client) == worked.keys()
     expect days[at].shares.map(share => Int(share.worked)) == worked.values()
   }
+
+  check_saves(story, draft)
 }
 
 test "any log agrees with the model" (moves: List<Move>) { check_against_model(story_of(moves)) }
 
 test "a busy log agrees with the model" (seed: u64) { check_against_model(busy_story(seed)) }
+
+// She saves Acme's heron.ai, with related browsing and then `beside` on each side of it.
+fn browsing_beside(beside: List<Move>) -> Story {
+  pause: List<Move> = [
+    Move { wait: :no_time, act: :leave },
+    Move { wait: each(Wait.no_time, Wait.pause, Wait.short_break), act: :come_back },
+  ]
+  page: List<Move> = [
+    Move { wait: :no_time, act: :open(:heron_page) },
+    Move { wait: :spell, act: :come_back },
+  ]
+  work: List<Move> = [
+    Move { wait: :no_time, act: :open(:heron) },
+    Move { wait: :spell, act: :save(:heron) },
+  ]
+  story_of(beside + pause + page + work + page + pause + beside)
+}
 
 test "browsing beside any silence agrees with the model, whatever she decides" {
   silence: List<Move> = [
@@ -270,19 +319,31 @@ test "browsing beside any silence agrees with the model, whatever she decides" {
     },
     Move { wait: :silence, act: :come_back },
   ]
-  pause: List<Move> = [
-    Move { wait: :no_time, act: :leave },
-    Move { wait: each(Wait.no_time, Wait.pause, Wait.short_break), act: :come_back },
+  check_against_model(browsing_beside(silence))
+}
+
+// The silences pass midnight, and the save falls at their start, on either day or at their end.
+test "browsing beside any silence agrees with the model, whatever she saves in it and when" {
+  waits = [Wait.no_time, Wait.minute, Wait.silence, Wait.day]
+  check_against_model(browsing_beside([
+    Move { wait: :no_time, act: :open(each(Front.heron, Front.wheat)) },
+    Move { wait: each(waits), act: :save(each(File.all)) },
+    Move { wait: each(waits), act: :open(:page) },
+  ]))
+}
+
+test "silences in a row point to a client together, so long as she stays in the window" {
+  saving: List<Move> = [
+    Move { wait: :no_time, act: :open(:wheat) },
+    Move { wait: :minute, act: :save(:wheat) },
+    Move { wait: :silence, act: :come_back },
   ]
-  page: List<Move> = [
-    Move { wait: :no_time, act: :open(:heron_page) },
-    Move { wait: :spell, act: :come_back },
+  other: List<Move> = [
+    Move { wait: :no_time, act: each(Act.change_clocks, Act.come_back) },
+    Move { wait: :no_time, act: :open(each(Front.wheat, Front.page)) },
+    Move { wait: :day, act: :come_back },
   ]
-  work: List<Move> = [
-    Move { wait: :no_time, act: :open(:heron) },
-    Move { wait: :spell, act: :save_heron },
-  ]
-  check_against_model(story_of(silence + pause + page + work + page + pause + silence))
+  check_against_model(browsing_beside(other + saving + other))
 }
 
 test "busy logs reach every outcome, and work through midnight and a change of the clocks" {
@@ -309,7 +370,7 @@ test "busy logs reach every outcome, and work through midnight and a change of t
 fn behind_other_windows(story: Story, save: Str) -> Text {
   all = visits(story)
   lines = story.lines.filter(line => {
-    not is_on_heron(story.lines.filter(earlier => earlier.at <= line.at), all, line.at)
+    not is_on(:heron, story.lines.filter(earlier => earlier.at <= line.at), all, line.at)
   })
 
   lines.map(line => line.with_cells("save,{save}")).join("")
