@@ -18,9 +18,9 @@ pub table Front | cells: Str                    | named: Str {
 }
 
 // `front` is the window that shows it.
-pub table File | path: Str | front: Front | owner: Str {
-  heron | "Acme/heron.ai" | :heron | "Acme"
-  wheat | "Birch/wheat.ai" | :wheat | "Birch"
+pub table File | path: Str        | front: Front | owner: Str {
+  heron        | "Acme/heron.ai"  | :heron       | "Acme"
+  wheat        | "Birch/wheat.ai" | :wheat       | "Birch"
 }
 
 // Most are on one side or the other of a limit in NOTES.md.

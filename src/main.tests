@@ -165,6 +165,8 @@ test "her save in a silence is shown, and puts the browsing before it in doubt" 
 
   with_log(lines, () => {
     expect run_command("log Acme Birch") == CommandResult { stdout: expected }
+    expect run_command("log Acme Birch --questions").stdout
+      .ends_with("saved ~/Clients/Birch/wheat.ai\n2027-01-05 10:30-13:00 ?\n")
   })
 }
 

@@ -71,12 +71,16 @@ fn sittings(all: [Period]) -> List<List<Period>> {
 }
 
 // Says whether she's in a file's window for a save that's logged at `second`, right after
-// `earlier`.
+// `earlier`. One from the app's other window counts if the file's comes forward in that second.
 fn is_on(file: File, earlier: [Line], all: [Period], second: Int) -> Bool {
   past = earlier.map(line => line.act)
-  past.last_where(act => act is :open(_)) == :open(file.front)
+  some(:open(front)) = past.last_where(act => act is :open(_)) else panic("a window comes first")
+  front is :heron | :wheat
     and past.last_where(act => act is :leave | :come_back) != :leave
-    and all.any(visit => visit.front == file.front and visit.start <= second <= visit.end)
+    and all.any(visit => {
+      visit.front == file.front
+        and (visit.start <= second < visit.end or (second == visit.end and front == file.front))
+    })
 }
 
 // Returns the file of each save that she made herself in one of these visits.

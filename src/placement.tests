@@ -147,3 +147,14 @@ test "a rate in a title doesn't hide that the page is personal" {
     "10:00,idle,,",
   ])[1] == :apart(:interruption)
 }
+
+test "her save in a silence neither bills it nor supports a guess" {
+  expect verdicts(
+    heron + [
+      "12:00,window,Safari,Heron",
+      "12:10,window,Sketch,heron",
+      "12:20,window,Figma,Acme",
+      "12:30,idle,,",
+    ]
+  ) is [:doubtful(:silent), :doubtful(:near(_)), :doubtful(:near(_)), :assigned("Acme", :named)]
+}

@@ -29,7 +29,6 @@ pub fn in_front(visit: Visit, all: [Save]) -> List<Save> {
   // Nothing counts that was saved by another app, or while she was away or in another app.
   claim every save in result {
     visit.span.start <= save.at <= visit.span.end
-      and not visit.is_silent
       and save.app == visit.window.app
       and save.front?.app == save.app
   }
@@ -45,14 +44,12 @@ pub fn in_front(visit: Visit, all: [Save]) -> List<Save> {
   claim every save in result { all.has(save) and fits(visit.window, save.path) }
   claim every save in all {
     if visit.span.start <= save.at <= visit.span.end
-        and not visit.is_silent
         and save.app == visit.window.app
         and save.front == visit.window {
       result.has(save) == fits(visit.window, save.path)
     }
   }
 
-  if visit.is_silent { return [] }
   during(all, visit.span).filter(save => {
     save.app == visit.window.app
       and (save.front == visit.window or is_from_dialog(visit, save))
