@@ -208,3 +208,33 @@ test "a background save in a silence is still ignored" with scenarios {
     expect run_command("log Acme Birch") == CommandResult { stdout: expected }
   })
 }
+
+test "the time before an active that ends no idle period is a silence" with scenarios {
+  lines = ["09:00,window,Figma,Acme deck", "09:15,active,,", "11:00,active,,", "11:30,idle,,"]
+
+  expected = """
+    Tuesday 2027-01-05
+      Acme   45m to bill  45m worked
+      Total  45m to bill  45m worked
+
+      09:00-09:15  Acme  15m
+        09:00-09:15  15m  Figma: Acme deck [the title names the client]
+
+      11:00-11:30  Acme  30m
+        11:00-11:30  30m  Figma: Acme deck [the title names the client]
+
+    All days
+      Acme   45m to bill  45m worked
+      Total  45m to bill  45m worked
+
+    Doubtful, and not billed  1h 45m
+
+      2027-01-05 09:15-11:00  1h 45m  the log is silent, so you may have been away
+        09:15-11:00  1h 45m  Figma: Acme deck
+
+    """
+
+  with_log(lines, () => {
+    expect run_command("log Acme Birch") == CommandResult { stdout: expected }
+  })
+}
