@@ -29,7 +29,7 @@ pub spec fn presence(signals: [Signal], second: Int) -> Presence {
   if ends_idle(signals[..latest + 1]) { return :away }
 
   Signal { at, offset, .. } = signals[latest]
-  if next.at - at <= 2 * 3600 { return :there }
+  if next.at - at <= (if next.change is :active { 15 * 60 } else { 2 * 3600 }) { return :there }
   is_same_day = (second + offset * 60).floor_div(86_400) == (at + offset * 60).floor_div(86_400)
   if next.at - at <= 86_400 or is_same_day { :silence } else { :away }
 }

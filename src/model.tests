@@ -35,7 +35,8 @@ fn visits(story: Story) -> List<Period> {
     some(:open(front)) = past.last_where(act => act is :open(_)) else panic("a window comes first")
 
     (from, until, shift) = (lines[at - 1].at, lines[at].at, lines[at - 1].shift)
-    outcome: Outcome = if until - from > 7200 { :silent } else { :unclear }
+    has_slept = lines[at].act == :come_back and until - from > 900
+    outcome: Outcome = if has_slept or until - from > 7200 { :silent } else { :unclear }
     midnight = from + 86_400 - (from + shift) % 86_400
     listed_until = if until - from > 86_400 { midnight } else { until }
     for (start, end) in [(from, min(until, midnight)), (midnight, listed_until)] {
@@ -324,6 +325,18 @@ test "browsing beside any silence agrees with the model, whatever she decides" {
     Move { wait: :silence, act: :come_back },
   ]
   check_against_model(browsing_beside(silence))
+}
+
+test "a gap of any length agrees with the model, whichever lines are around it" {
+  acts = [Act.open(:birch), Act.leave, Act.come_back, Act.save(:heron)]
+  gap = each(Wait.pause, Wait.short_break, Wait.quiet, Wait.silence)
+  check_against_model(story_of([
+    Move { wait: :minute, act: each(acts) },
+    Move { wait: :minute, act: each(acts) },
+    Move { wait: gap, act: each(acts) },
+    Move { wait: :no_time, act: :come_back },
+    Move { wait: :minute, act: :leave },
+  ]))
 }
 
 // The silences pass midnight, and the save falls at their start, on either day or at their end.
