@@ -64,6 +64,7 @@ It's a CSV in UTF-8, and its lines are put in order of time for you. Lines with 
 - `window` says that a window came to the front, and gives its title.
 - `save` says that an app saved or exported a file. Spell the app as in its `window` lines.
 - `idle` says that you left, and lasts until `active`. End the log with one.
+- A **silence** is over 2 hours with no `window`, `idle` or `active` line while you aren't idle. Over 15 minutes is enough if it ends with `active`, as when a laptop wakes. A sleep of up to 2 hours that ends any other way can't be seen, and counts as time in the window that was in front.
 - Times are by your own clock. If they all have an offset, as in `2027-01-05T09:25:00+01:00`, work across a change of the clocks is counted correctly too.
 
 ## How it places your time
@@ -82,7 +83,7 @@ The proofs start at the lines that were read from your log and your decisions, a
 
 Proved of the finished sheet (`draft` and `Day` in src/sheet.stet):
 - Each second at the computer is on it exactly once, under its own date, and no idle second is on it. Time before the first or after the last `window`, `idle` or `active` line is left out, and so is a silence of over 24 hours, from its first midnight on. No save adds any time.
-- A silence of over 2 hours is billed only where you decide so.
+- A silence is billed only where you decide so, whatever was saved in it.
 - No minute is billed to two clients.
 - Each client's time worked is exactly the time that's assigned to them that day, and a day's bills never add up to more than those times.
 - Bills are whole steps, at most half a step over a client's time and less than a step under. Nobody is left half a step or more short if the day can pay for another step, and whoever is nearest to it goes first.

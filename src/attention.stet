@@ -6,6 +6,9 @@ import ./spans { Second, Span, seconds_per_day }
 // If the log says nothing for longer than this, the logger may have stopped or the laptop slept.
 const longest_silence = 2 * 3600
 
+// A logger may repeat `active`. After a longer gap, it means that she left without an `idle`.
+const longest_repeat = 15 * 60
+
 // After a longer break, what she did before says nothing about what she does next.
 const longest_pause = 15 * 60
 
@@ -97,7 +100,9 @@ pub fn follow(signals: [Signal]) -> Attention {
 
     if not is_idle and signals.get(at + 1) is some(next) and signal.at < next.at {
       span = Span { start: signal.at, end: next.at, offset: signal.offset }
-      add_by_days(edit attention.visits, span, window)
+      is_silent = span.seconds()
+        > if next.change is :active { longest_repeat } else { longest_silence }
+      add_by_days(edit attention.visits, span, window, is_silent)
     }
   }
 
@@ -105,8 +110,7 @@ pub fn follow(signals: [Signal]) -> Attention {
   attention
 }
 
-fn add_by_days(edit visits: List<Visit>, span: Span, window: Window) {
-  is_silent = span.seconds() > longest_silence
+fn add_by_days(edit visits: List<Visit>, span: Span, window: Window, is_silent: Bool) {
   midnight = span.day_end()
   add(edit visits, Visit { span: Span { ..span, end: min(span.end, midnight) }, window, is_silent })
 
