@@ -238,3 +238,44 @@ test "the time before an active that ends no idle period is a silence" with scen
     expect run_command("log Acme Birch") == CommandResult { stdout: expected }
   })
 }
+
+test "her home folder isn't a client's because an alias has her name" with scenarios {
+  lines = [
+    "09:00,window,Illustrator,heron.ai",
+    "09:30,save,Illustrator,/Users/jo/Clients/Acme/heron.ai",
+    "10:00,window,Illustrator,/Users/jo/Desktop/tattoo.ai",
+    "10:30,save,Illustrator,/Users/jo/Desktop/tattoo.ai",
+    "11:00,window,Zoom,Call with Jo",
+    "11:30,idle,,",
+  ]
+
+  expected = """
+    Tuesday 2027-01-05
+      Acme   1h 00m to bill  1h 00m worked
+      Birch     30m to bill     30m worked
+      Total  1h 30m to bill  1h 30m worked
+
+      09:00-10:00  Acme  1h 00m
+        09:00-10:00  1h 00m  Illustrator: heron.ai [saved in the client's folder]
+                               saved /Users/jo/Clients/Acme/heron.ai
+
+      11:00-11:30  Birch  30m
+        11:00-11:30  30m  Zoom: Call with Jo [the title names the client]
+
+    All days
+      Acme   1h 00m to bill  1h 00m worked
+      Birch     30m to bill     30m worked
+      Total  1h 30m to bill  1h 30m worked
+
+    Doubtful, and not billed  1h 00m
+
+      2027-01-05 10:00-11:00  1h 00m  amid work for Acme and Birch
+        10:00-11:00  1h 00m  Illustrator: /Users/jo/Desktop/tattoo.ai
+                               saved /Users/jo/Desktop/tattoo.ai
+
+    """
+
+  with_log(lines, () => {
+    expect run_command("log Acme Birch --alias Jo=Birch") == CommandResult { stdout: expected }
+  })
+}
