@@ -1,3 +1,8 @@
+import ./activity
+import ./decisions { Decisions }
+import ./sheet { Settings }
+import ./stretches { Verdict }
+
 fn studio() -> Clients {
   Clients(["~/Clients/Acme/", "Acme Labs", "Birch", "BIRCH"], [("Jo Park", "birch")])
 }
@@ -24,4 +29,84 @@ test "a name has to mean just one client" {
   expect Clients([each("", "/", "?", "-")]) fails BadName { .. }
   expect Clients(["Acme"], [("Jo", "Birch")]) fails BadName { .. }
   expect Clients(["Acme", "Birch"], [("acme", "Birch")]) fails BadName { .. }
+}
+
+// Her account may have a client's name, an alias, or a word that's in a client's name or files.
+const accounts: [Str] = ["acme", "Birch", "Jo Park", "jo.park", "cedar", "heron"]
+
+const homes: [Str] = [
+  "/Users/NAME",
+  "/home/NAME",
+  "/USERS/NAME",
+  `C:\Users\NAME`,
+  "d:/users/NAME",
+  `\\?\C:\Users\NAME`,
+  "file:///Users/NAME",
+]
+
+const title_styles: [Str] = [
+  "PATH",
+  "*PATH - Illustrator",
+  "Illustrator - [PATH]",
+  "PATH — Birch",
+  "Birch (PATH)",
+  "Opening “PATH”",
+  "mac:PATH",
+]
+
+// Returns the verdicts on a day in which she has a window with this title, and saves this path.
+fn verdicts_with(title: Str, path: Str) -> List<Verdict> {
+  log = activity.parse("""
+    time,event,app,detail
+    2027-01-05 09:00,window,Illustrator,heron.ai
+    2027-01-05 09:05,save,Illustrator,Acme/heron.ai
+    2027-01-05 09:10,window,Illustrator,{title}
+    2027-01-05 09:15,save,Illustrator,{path}
+    2027-01-05 09:25,window,Figma,Acme
+    2027-01-05 09:30,idle,,
+    """)
+  known = Clients(["Acme", "Birch", "Cedar Books", "Users", "Home", "C"], [("Jo Park", "Birch")])
+  settings = Settings { clients: known, personal: [], decisions: Decisions(), step: 900 }
+  sheet.draft(log, settings).days[0].stretches.map(stretch => stretch.verdict)
+}
+
+test "a home folder gets the same verdicts as ~, whatever her account is called" {
+  (home, style) = (each(homes), each(title_styles + ["tattoo.ai"]))
+  for rest in ["", "/tattoo.ai", "/Birch/tattoo.ai", "/Acme/Users/Birch/tattoo.ai"] {
+    expected = verdicts_with(style.replace("PATH", "~{rest}"), "~{rest}")
+    for account in accounts {
+      path = home.replace("NAME", account) + rest
+
+      // Without a slash after it, only a Windows account's name can have a blank.
+      if rest == "" and account.has(' ') and home.contains("/") { continue }
+      expect verdicts_with(style.replace("PATH", path), path) == expected
+    }
+  }
+}
+
+test "a folder that's only called Users or home is like any other" {
+  path = each(
+    "Users/Acme",
+    "~/home/Acme",
+    "./Users/Acme",
+    "/Volumes/Work/Users/Acme",
+    "Work (old)/home/Acme",
+    "/homes/Acme",
+    `D:\home\Acme`,
+    "D:/home/Acme",
+    `\\home\Acme`,
+    "https://example.com/users/acme",
+    "https://home/acme",
+  )
+
+  expect studio().holding("{path}/logo.ai") == ["Acme"]
+  expect studio().named_in("Finder - {path}") == ["Acme"]
+}
+
+test "an account's name ends where its path does, and the words around it stay apart" {
+  expect studio().named_in(each("/Users/birch to Acme", `C:\Users\Jo Park - Acme`)) == ["Acme"]
+  expect studio().named_in("/Users/birch - Acme/Birch") == ["Acme", "Birch"]
+  expect studio().named_in(`C:\Users\Jo (Birch)\logo.ai`).is_empty()
+  expect studio().named_in("Copy /home/birch/a.ai to /home/birch/Acme") == ["Acme"]
+  expect studio().named_in("Acme /Users/jo/Labs") == ["Acme"]
 }
