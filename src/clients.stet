@@ -1,5 +1,6 @@
 // The designer's clients, and how to recognize them in a path or a window's title.
 import unicode
+import ./homes
 import ./names
 
 // A name that a client goes by, which is its folder's or an alias.
@@ -47,15 +48,18 @@ pub fn Clients.find(self, name: Str) -> Text? {
   @names.first_where(known => known.key == key)?.client
 }
 
-// Returns the clients whose folders a file is in, at any depth.
+// Returns the clients whose folders a file is in, at any depth. Her home folder isn't one.
 pub fn Clients.holding(self, path: Str) -> List<Text> {
-  Set.of(names.folders(path).filter_map(folder => @find(folder))).keys()
+  Set.of(names.folders(homes.rest_of_path(path)).filter_map(folder => @find(folder))).keys()
 }
 
-// Returns the clients that a title names in whole words. A name that's only part of a longer one
-// doesn't count, so "Acme Labs" doesn't also name Acme.
+// Returns the clients that a title names in whole words, outside the name of her home folder.
 pub fn Clients.named_in(self, title: Str) -> List<Text> {
-  words = names.words(title)
+  Set.of(homes.rest_of_title(title).flat_map(piece => @named_by(names.words(piece)))).keys()
+}
+
+// A name that's only part of a longer one doesn't count, so "Acme Labs" doesn't also name Acme.
+fn Clients.named_by(self, words: [Text]) -> List<Text> {
   var found = List<Text>(), named_until = 0
   for at in 0..words.size {
     here = @names.filter(name => names.begins_with(words[at..], name.words))
@@ -64,7 +68,7 @@ pub fn Clients.named_in(self, title: Str) -> List<Text> {
 
     named_until = at + longest
     for name in here {
-      if name.words.size == longest { found.push_unique(name.client) }
+      if name.words.size == longest { found.push(name.client) }
     }
   }
 

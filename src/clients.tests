@@ -34,7 +34,7 @@ test "a name has to mean just one client" {
 // Her account may have a client's name, an alias, or a word that's in a client's name or files.
 const accounts: [Str] = ["acme", "Birch", "Jo Park", "jo.park", "cedar", "heron"]
 
-const homes: [Str] = [
+const home_folders: [Str] = [
   "/Users/NAME",
   "/home/NAME",
   "/USERS/NAME",
@@ -54,6 +54,10 @@ const title_styles: [Str] = [
   "mac:PATH",
 ]
 
+fn namesakes() -> Clients {
+  Clients(["Acme", "Birch", "Cedar Books", "Users", "Home", "C"], [("Jo Park", "Birch")])
+}
+
 // Returns the verdicts on a day in which she has a window with this title, and saves this path.
 fn verdicts_with(title: Str, path: Str) -> List<Verdict> {
   log = activity.parse("""
@@ -65,21 +69,25 @@ fn verdicts_with(title: Str, path: Str) -> List<Verdict> {
     2027-01-05 09:25,window,Figma,Acme
     2027-01-05 09:30,idle,,
     """)
-  known = Clients(["Acme", "Birch", "Cedar Books", "Users", "Home", "C"], [("Jo Park", "Birch")])
-  settings = Settings { clients: known, personal: [], decisions: Decisions(), step: 900 }
+  settings = Settings { clients: namesakes(), personal: [], decisions: Decisions(), step: 900 }
   sheet.draft(log, settings).days[0].stretches.map(stretch => stretch.verdict)
 }
 
-test "a home folder gets the same verdicts as ~, whatever her account is called" {
-  (home, style) = (each(homes), each(title_styles + ["tattoo.ai"]))
+test "a home folder names no more clients than ~, and her account's name changes no verdict" {
+  (home, style) = (each(home_folders), each(title_styles + ["tattoo.ai"]))
+  known = namesakes()
   for rest in ["", "/tattoo.ai", "/Birch/tattoo.ai", "/Acme/Users/Birch/tattoo.ai"] {
-    expected = verdicts_with(style.replace("PATH", "~{rest}"), "~{rest}")
+    plain = home.replace("NAME", "mia") + rest
+    expected = verdicts_with(style.replace("PATH", plain), plain)
     for account in accounts {
       path = home.replace("NAME", account) + rest
 
       // Without a slash after it, only a Windows account's name can have a blank.
       if rest == "" and account.has(' ') and home.contains("/") { continue }
-      expect verdicts_with(style.replace("PATH", path), path) == expected
+      title = style.replace("PATH", path)
+      expect known.holding(path) == known.holding("~{rest}")
+      expect known.named_in(title) == known.named_in(style.replace("PATH", "~{rest}"))
+      expect verdicts_with(title, path) == expected
     }
   }
 }

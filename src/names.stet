@@ -1,7 +1,7 @@
 // Takes apart the titles and paths in a log. They may come from any system, and are never opened.
 import unicode
 
-const separators = ascii_set("/\\")
+pub const separators = ascii_set("/\\")
 
 // What apps put between the parts of a title, as in "logo.ai* @ 200% (RGB) - Illustrator".
 const title_marks: [Str] = [" - ", " – ", " — ", " | ", " @ ", " (", "[", "]", "*"]
@@ -117,6 +117,8 @@ fn part_bounds(title: Str) -> List<(Int, Int)> {
   found.push((start, title.size))
   found
 }
+
+pub fn first_part(title: Str) -> Str { title[..part_bounds(title)[0].1] }
 
 // Returns each piece of a title that may mention a file or a site. Those are its parts, and all
 // that comes before each mark, since a name may have marks of its own.

@@ -1,5 +1,6 @@
 // Learns which words and file names go with which client, to recognize related browsing.
 import ./clients { Clients }
+import ./homes
 import ./keywords
 import ./names
 import ./stretches { Hint, Stretch }
@@ -34,6 +35,8 @@ pub fn Vocabulary.learn(edit self, stretch: Stretch) {
 }
 
 pub fn Vocabulary.hints_in(self, title: Str) -> List<Hint> {
-  terms = Set.of(keywords.of(title) + names.mentions(title).map(names.file_key))
+  pieces = homes.rest_of_title(title)
+  mentions = pieces.flat_map(piece => names.mentions(piece).map(names.file_key))
+  terms = Set.of(pieces.flat_map(piece => keywords.of(piece)) + mentions)
   terms.filter_map(term => copy @by_term.get(term))
 }
