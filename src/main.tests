@@ -279,3 +279,20 @@ test "her home folder isn't a client's because an alias has her name" with scena
     expect run_command("log Acme Birch --alias Jo=Birch") == CommandResult { stdout: expected }
   })
 }
+
+test "two clients' folders with the same name are refused" with scenarios {
+  lines = [
+    "09:00,window,Illustrator,heron.ai",
+    "09:30,save,Illustrator,~/Clients/Acme/Brand/heron.ai",
+    "10:00,window,Illustrator,wheat.ai",
+    "10:30,save,Illustrator,~/Clients/Birch/Brand/wheat.ai",
+    "11:00,idle,,",
+  ]
+
+  message = `timesheet: "Clients/Acme/Brand" and "Clients/Birch/Brand" end with the same name, `
+    + "so their work can't be told apart\n"
+  with_log(lines, () => {
+    expect run_command("log Clients/Acme/Brand Clients/Birch/Brand")
+      == CommandResult { exit_code: 2, stderr: message }
+  })
+}
