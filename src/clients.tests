@@ -118,3 +118,33 @@ test "an account's name ends where its path does, and the words around it stay a
   expect studio().named_in("Copy /home/birch/a.ai to /home/birch/Acme") == ["Acme"]
   expect studio().named_in("Acme /Users/jo/Labs") == ["Acme"]
 }
+
+// `place` says which folder it is, and is 0 for a bare name, which could be any of them.
+table Argument  | typed: Str               | client: Str | place: Int {
+  bare          | "Brand"                  | "Brand"     | 0
+  bare_closed   | "brand/"                 | "Brand"     | 0
+  acme          | "Clients/Acme/Brand"     | "Brand"     | 1
+  acme_closed   | `clients\ACME\brand\`    | "Brand"     | 1
+  birch         | "Clients/Birch/Brand"    | "Brand"     | 2
+  archived      | "Old/Clients/Acme/Brand" | "Brand"     | 3
+  rooted        | "/Clients/Acme/Brand"    | "Brand"     | 4
+  rooted_closed | `\Clients\Acme\Brand/`   | "Brand"     | 4
+  top           | "/Brand"                 | "Brand"     | 5
+  cedar         | "Clients/Cedar"          | "Cedar"     | 6
+}
+
+fn are_confused(one: Argument, other: Argument) -> Bool {
+  one.client == other.client and one.place != other.place and one.place > 0 and other.place > 0
+}
+
+test "folders are refused exactly if two different ones would be one client, in any order" {
+  given = [each(Argument.all), each(Argument.all), each(Argument.all)]
+  known = Clients(given.map(argument => "{argument.typed}")) catch e {
+    named = given.filter(argument => e.message.contains("\"{argument.typed}\""))
+    expect named.any(one => named.any(other => are_confused(one, other)))
+    return
+  }
+
+  expect not given.any(one => given.any(other => are_confused(one, other)))
+  expect known.all().size == Set.of(given.map(argument => argument.client)).size
+}
