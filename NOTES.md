@@ -8,7 +8,6 @@
 - **What is "the time worked" that rounding can't exceed?** We take the strictest reading: only the time that's assigned to clients that day, without doubtful stretches or interruptions.
 - **Should a save count if the log can't tell it from an autosave?** We say yes, or saves would hardly ever show an owner. So rule 3 can fail if the app in front autosaves another client's file that fits the title, and nothing else points to the real owner: their logo.ai behind "logo.ai", or their logo-old.pdf, which looks like its export. The entry lists the saved path, and a decision overrules it. A log that marked autosaves would settle this.
 - **Should the rest of a silence of over 24 hours be listed?** We leave it out, with no note. So if the log says nothing from Friday 17:00 to Monday 11:00, she can't claim Monday morning. Listing it would mean a question for each day of a holiday.
-- **Is a client's folder known by its last name alone?** We say yes, so Acme/Brand and Birch/Brand become one client called Brand. Matching whole paths would stop that, but would miss an archive or a second disk.
 - **Is it a glance if the work around it is only glances too?** We say yes, so when she flips between two clients every 20 seconds, that time is set apart with no question. It could be doubtful instead.
 
 ## Rules that must always hold
@@ -32,6 +31,7 @@
 - A file in the format of the one in front is never an export, so a save of "brief 2.pdf" behind "brief.pdf" is in the background.
 - If two clients' files of the same name are saved in one sitting and the title doesn't tell them apart, the window is doubtful. So it is if one of the two is in no client's folder, unless the name has a distinctive word or the title names the client. If only one is saved, it's taken to be the one in front, since the log can't show otherwise.
 - Names match in whole words, ignoring case and punctuation. A folder has to match as a whole, ignoring case. A window that points to two clients is doubtful.
+- A client's folder is known by its last name, on any disk, and an alias matches a folder too. So two client arguments with the same last name are refused if the folders before it differ, ignoring case, the kind of slash and a closing slash. They're compared as typed, so Clients/Acme, /Clients/Acme and ~/Clients/Acme all differ. A bare name agrees with any path.
 - If a path starts with /Users/NAME, /home/NAME or a drive's \Users\NAME, in any case, that start names no client and shares no word with one. In a title, a path starts after a blank, an opening quote or bracket, or a mark such as a colon. NAME ends at the next slash, or at a mark such as " - " if the path stops there. With no slash after it, only a Windows name can have a blank.
 - A distinctive word has four or more bytes, has no digit, and isn't a common one such as "logo" or "final". A file is only followed into other windows if its name has one.
 - A window is related to a client if it shares a distinctive word with their name or the files that she saved for them, or shows such a file's name, and no other client has that too. One that shares such a term only with other clients is doubtful. The terms of a window that's in doubt, because it points to two clients or may be personal, can rule a guess out but never support one.

@@ -5,7 +5,7 @@ Rebuilds a designer's billable work from her own log of windows, saved files and
     stet build -o tmp/timesheet
     tmp/timesheet demo/week.csv Acme Birch
 
-After the log come your clients' folders, by name or by path, so `~/Clients/*` works too. Part of the draft looks like this:
+After the log come your clients' folders, by name or by path, so `~/Clients/*` works too. A client is known by the last name in the path, so Acme/Brand and Birch/Brand are refused together. Part of the draft looks like this:
 
     Tuesday 2027-01-05
       Acme   3h 15m to bill  3h 20m worked

@@ -18,6 +18,7 @@ pub fn Clients.new(folders: [Text], aliases: [(Text, Text)] = []) -> Clients {
     if clients.find(name) is none { clients.add(name, name) }
   }
 
+  refuse_namesakes(folders)
   for (alias, meant) in aliases {
     client = clients.find(meant)
       else fail BadName { message: "\"{meant}\" has an alias, but isn't one of the clients" }
@@ -30,6 +31,21 @@ pub fn Clients.new(folders: [Text], aliases: [(Text, Text)] = []) -> Clients {
 
   clients
 }
+
+// A client is known by the last name in their path, so two different folders can't share one. A
+// bare name may stand for any folder.
+fn refuse_namesakes(folders: [Text]) {
+  paths = folders.filter(folder => not place_of(folder).is_empty())
+  for _, namesakes in paths.group_by(folder => names.file_key(folder)) {
+    first = namesakes[0]
+    other = namesakes.first_where(folder => place_of(folder) != place_of(first)) else continue
+    fail BadName {
+      message: "\"{first}\" and \"{other}\" end with the same name, so their work can't be told apart",
+    }
+  }
+}
+
+fn place_of(folder: Str) -> List<Text> { names.folder_keys(folder.replace("\\", "/")) }
 
 fn Clients.add(edit self, name: Str, client: Str) {
   words = names.words(name)

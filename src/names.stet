@@ -83,7 +83,7 @@ pub fn folders_agree(first: Str, second: Str) -> Bool {
 }
 
 // The root counts as a folder, so that nothing can come before it.
-fn folder_keys(path: Str) -> List<Text> {
+pub fn folder_keys(path: Str) -> List<Text> {
   var keys = folders(path).map(unicode.name_key)
   if path.starts_with("/") { keys.insert(0, "/") }
   keys
