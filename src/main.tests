@@ -296,3 +296,42 @@ test "two clients' folders with the same name are refused" with scenarios {
       == CommandResult { exit_code: 2, stderr: message }
   })
 }
+
+test "a silence of over a day gets a note, but not among the questions" with scenarios {
+  log = """
+    time,event,app,detail
+    2027-01-08 17:00,window,Figma,Acme
+    2027-01-11 11:00,window,Figma,Birch
+    2027-01-11 12:00,idle,,
+    """
+
+  expected = """
+    Friday 2027-01-08
+      Total  0m to bill  0m worked
+
+    Monday 2027-01-11
+      Birch  1h 00m to bill  1h 00m worked
+      Total  1h 00m to bill  1h 00m worked
+
+      11:00-12:00  Birch  1h 00m
+        11:00-12:00  1h 00m  Figma: Birch [the title names the client]
+
+    All days
+      Birch  1h 00m to bill  1h 00m worked
+      Total  1h 00m to bill  1h 00m worked
+
+    Doubtful, and not billed  7h 00m
+
+      2027-01-08 17:00-24:00  7h 00m  the log is silent, so you may have been away
+        17:00-24:00  7h 00m  Figma: Acme
+
+    Note: the log is silent from 2027-01-08 17:00 to 2027-01-11 11:00, and only the first day of that is listed.
+
+    """
+
+  scenarios.run(main, autostart: false, () => {
+    write_file("log", log)
+    expect run_command("log Acme Birch") == CommandResult { stdout: expected }
+    expect run_command("log Acme Birch --questions").stdout.ends_with("17:00-24:00 ?\n")
+  })
+}
