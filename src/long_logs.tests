@@ -142,7 +142,7 @@ pub fn Story.decisions_text(self) -> Text {
 
 pub fn date_text(local: Int) -> Text { "{time.Date.from_day_number(local / 86_400)}" }
 
-fn clock_text(second: Int) -> Text {
+pub fn clock_text(second: Int) -> Text {
   if second == 86_400 { return "24:00" }
   "{(second / 3600).zero_pad(2)}:{(second / 60 % 60).zero_pad(2)}:{(second % 60).zero_pad(2)}"
 }

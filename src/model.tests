@@ -1,6 +1,9 @@
 // Checks long logs, from their text to the finished sheet, against a slow model of the rules in
 // NOTES.md. The model calls none of the program's code, and has its own copy of each limit.
-import ./long_logs { Act, File, Front, Line, Move, Story, Wait, busy_story, date_text, story_of }
+import ./long_logs {
+  Act, File, Front, Line, Move, Story, Wait, busy_story, clock_text, date_text, story_of,
+}
+import ./report
 import ./samples
 import ./sheet { Sheet }
 import ./stretches { Verdict }
@@ -25,13 +28,17 @@ fn Outcome.client(self) -> Text? {
   if self is :clear(client) | :guessed(client) | :decided(client) { client } else { none }
 }
 
+fn is_idle_after(lines: [Line]) -> Bool {
+  lines.last_where(line => line.act is :leave | :come_back)?.act == :leave
+}
+
 // Returns her visits, each of which is either unclear or silent.
 fn visits(story: Story) -> List<Period> {
   lines = story.lines.filter(line => line.act is not :save(_))
   var found = List<Period>()
   for at in 1..lines.size {
     past = lines[..at].map(line => line.act)
-    if past.last_where(act => act is :leave | :come_back) == :leave { continue }
+    if is_idle_after(lines[..at]) { continue }
     some(:open(front)) = past.last_where(act => act is :open(_)) else panic("a window comes first")
 
     (from, until, shift) = (lines[at - 1].at, lines[at].at, lines[at - 1].shift)
@@ -76,12 +83,10 @@ fn sittings(all: [Period]) -> List<List<Period>> {
 fn is_on(file: File, earlier: [Line], all: [Period], second: Int) -> Bool {
   past = earlier.map(line => line.act)
   some(:open(front)) = past.last_where(act => act is :open(_)) else panic("a window comes first")
-  front is :heron | :wheat
-    and past.last_where(act => act is :leave | :come_back) != :leave
-    and all.any(visit => {
-      visit.front == file.front
-        and (visit.start <= second < visit.end or (second == visit.end and front == file.front))
-    })
+  front is :heron | :wheat and not is_idle_after(earlier) and all.any(visit => {
+    visit.front == file.front
+      and (visit.start <= second < visit.end or (second == visit.end and front == file.front))
+  })
 }
 
 // Returns the file of each save that she made herself in one of these visits.
@@ -263,6 +268,25 @@ fn check_saves(story: Story, draft: Sheet) {
     == story.lines.count(line => line.act is :save(_)) - saved_in(story, all).size
 }
 
+fn time_text(line: Line) -> Text {
+  local = line.at + line.shift
+  "{date_text(local)} {clock_text(local % 86_400).trim_suffix(":00")}"
+}
+
+// The draft ends with a note on each silence of over a day, and has no other such note.
+fn check_notes(story: Story, draft: Sheet) {
+  lines = story.lines.filter(line => line.act is not :save(_))
+  var notes = List<Text>()
+  for at in 1..lines.size {
+    if is_idle_after(lines[..at]) or lines[at].at - lines[at - 1].at <= 86_400 { continue }
+    times = "from {time_text(lines[at - 1])} to {time_text(lines[at])}"
+    notes.push("\nNote: the log is silent {times}, and only the first day of that is listed.\n")
+  }
+
+  printed = report.text(draft, 60)
+  expect printed.ends_with(notes.join("")) and printed.count("silent from") == notes.size
+}
+
 fn check_against_model(story: Story) {
   expected = modeled(story).group_by(period => period.date())
   draft = drafted(story)
@@ -286,6 +310,7 @@ fn check_against_model(story: Story) {
   }
 
   check_saves(story, draft)
+  check_notes(story, draft)
 }
 
 test "any log agrees with the model" (moves: List<Move>) { check_against_model(story_of(moves)) }
@@ -336,6 +361,15 @@ test "a gap of any length agrees with the model, whichever lines are around it" 
     Move { wait: gap, act: each(acts) },
     Move { wait: :no_time, act: :come_back },
     Move { wait: :minute, act: :leave },
+  ]))
+}
+
+test "days of silence agree with the model, even in a row and when the clocks change" {
+  check_against_model(story_of([
+    Move { wait: each(Wait.no_time, Wait.second), act: each(Act.come_back, Act.leave) },
+    Move { wait: :no_time, act: each(Act.change_clocks, Act.save(:heron)) },
+    Move { wait: each(Wait.day, Wait.holiday), act: each(Act.come_back, Act.open(:birch)) },
+    Move { wait: :holiday, act: each(Act.come_back, Act.leave) },
   ]))
 }
 
