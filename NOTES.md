@@ -7,7 +7,6 @@
 - **Who gets a minute in which she changes clients?** We read "no minute" as a minute on the clock. The first client keeps its seconds, and the second starts at the next full minute.
 - **What is "the time worked" that rounding can't exceed?** We take the strictest reading: only the time that's assigned to clients that day, without doubtful stretches or interruptions.
 - **Should a save count if the log can't tell it from an autosave?** We say yes, or saves would hardly ever show an owner. So rule 3 can fail if the app in front autosaves another client's file that fits the title, and nothing else points to the real owner: their logo.ai behind "logo.ai", or their logo-old.pdf, which looks like its export. The entry lists the saved path, and a decision overrules it. A log that marked autosaves would settle this.
-- **Should the rest of a silence of over 24 hours be listed?** We leave it out, with no note. So if the log says nothing from Friday 17:00 to Monday 11:00, she can't claim Monday morning. Listing it would mean a question for each day of a holiday.
 - **Is it a glance if the work around it is only glances too?** We say yes, so when she flips between two clients every 20 seconds, that time is set apart with no question. It could be doubtful instead.
 
 ## Rules that must always hold
@@ -21,7 +20,7 @@
 
 ## Other rules
 - More than 15 minutes away ends a sitting. So does a silence. Work in another sitting is never "next to" a stretch, except that a guess is withdrawn if it borders on a silence whose title, her saves in it, or her decision for its nearest second, points to another client.
-- A silence is more than 2 hours with no `window`, `idle` or `active` line, or more than 15 minutes if the next is an `active` that ends no idle period. All of it is doubtful, whatever was saved. If it's over 24 hours, only the part before the first midnight is listed or can be decided.
+- A silence is more than 2 hours with no `window`, `idle` or `active` line, or more than 15 minutes if the next is an `active` that ends no idle period. All of it is doubtful, whatever was saved. If it's over 24 hours, only the part before the first midnight is listed or can be decided. The draft then ends with a note for each such silence, in order of time, that gives its start and end by each line's own clock. The questions get no note.
 - Her own saves in a silence's listed time are shown under its window, and point the whole silence to their client, across midnight too. They support no guess, and their files and words aren't followed.
 - The window that a log ends in gets no time. Work past midnight goes on the next day. A change of the clocks takes effect at the first `window`, `idle` or `active` line that has the new offset, and starts a new entry or question.
 - A zoom level and view, as in " @ 200% (RGB/Preview)", are left out of a title. The rest of it counts.

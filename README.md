@@ -64,7 +64,7 @@ It's a CSV in UTF-8, and its lines are put in order of time for you. Lines with 
 - `window` says that a window came to the front, and gives its title.
 - `save` says that an app saved or exported a file. Spell the app as in its `window` lines.
 - `idle` says that you left, and lasts until `active`. End the log with one.
-- A **silence** is over 2 hours with no `window`, `idle` or `active` line while you aren't idle. Over 15 minutes is enough if it ends with `active`, as when a laptop wakes. A sleep of up to 2 hours that ends any other way can't be seen, and counts as time in the window that was in front.
+- A **silence** is over 2 hours with no `window`, `idle` or `active` line while you aren't idle. Over 15 minutes is enough if it ends with `active`, as when a laptop wakes. A sleep of up to 2 hours that ends any other way can't be seen, and counts as time in the window that was in front. Of a silence of over 24 hours, only the first day is listed, and a note says so.
 - Times are by your own clock. If they all have an offset, as in `2027-01-05T09:25:00+01:00`, work across a change of the clocks is counted correctly too.
 
 ## How it places your time

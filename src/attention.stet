@@ -15,8 +15,12 @@ const longest_pause = 15 * 60
 // Unbroken time in one window, within one day. `is_silent` means that she may not have been there.
 pub data Visit { span: Span, window: Window, is_silent: Bool = false }
 
+// The lines on each side of a silence that's only listed until its first midnight.
+pub data LongSilence { from: Signal, to: Signal }
+
 pub data Attention {
   visits: List<Visit> = [],
+  long_silences: List<LongSilence> = [],
   windows_while_idle: Size = 0,
   ends_while_active: Bool = false,
 }
@@ -103,6 +107,9 @@ pub fn follow(signals: [Signal]) -> Attention {
       is_silent = span.seconds()
         > if next.change is :active { longest_repeat } else { longest_silence }
       add_by_days(edit attention.visits, span, window, is_silent)
+      if is_over_a_day(span) {
+        attention.long_silences.push(LongSilence { from: signal, to: next })
+      }
     }
   }
 
@@ -115,10 +122,12 @@ fn add_by_days(edit visits: List<Visit>, span: Span, window: Window, is_silent: 
   add(edit visits, Visit { span: Span { ..span, end: min(span.end, midnight) }, window, is_silent })
 
   // A silence of days, such as a holiday, would otherwise be a question for each of them.
-  if midnight < span.end and span.seconds() <= seconds_per_day {
+  if midnight < span.end and not is_over_a_day(span) {
     add(edit visits, Visit { span: Span { ..span, start: midnight }, window, is_silent })
   }
 }
+
+fn is_over_a_day(span: Span) -> Bool { span.seconds() > seconds_per_day }
 
 // Some loggers repeat the same window every few seconds, which is still one visit.
 fn add(edit visits: List<Visit>, take visit: Visit) {

@@ -198,6 +198,12 @@ fn warnings(draft: Sheet) -> List<Text> {
     found.push("line {number} of your decisions covers no time at the computer.")
   }
 
+  for silence in draft.long_silences {
+    from = spans.date_and_time_text(silence.from.at, silence.from.offset)
+    to = spans.date_and_time_text(silence.to.at, silence.to.offset)
+    found.push("the log is silent from {from} to {to}, and only the first day of that is listed.")
+  }
+
   found
 }
 

@@ -31,7 +31,7 @@ test "each day prints its own bills, and all days print their sums" (seed: u64) 
   var printed = List<Text>()
   for row in text(draft, 60).lines() {
     if row.contains(" to bill ") { printed.push(row.words().list().join(" ")) }
-    if row.cut_text("day ").1 is some(date) { printed.push(date) }
+    if row.cut(' ') is (weekday, some(date)) and weekday.ends_with("day") { printed.push(date) }
   }
 
   expect printed == expected
@@ -106,4 +106,10 @@ test "titles and paths with any marks are drafted, and lose no time" (
   draft = samples.draft(log, "")
   expect seconds_where(draft, _ => true) == 3600
   expect text(draft, 0).starts_with("Tuesday 2027-01-05")
+}
+
+test "the note on a long silence comes last, and can name the first and last dates" {
+  log = "time,event,app,detail\n0000-01-01 00:00:01,active,,\n9999-12-31 23:59,active,,\n"
+  notes = warnings(samples.draft(log, "2027-01-05 09:00-10:00 Acme"))
+  expect notes.size == 3 and notes[2].contains("from 0000-01-01 00:00:01 to 9999-12-31 23:59,")
 }

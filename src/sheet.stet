@@ -1,7 +1,7 @@
 // Puts the steps together, from the designer's activity to a draft timesheet.
 import time
 import ./activity { Activity, Save, saves_in_order }
-import ./attention { Visit, presence, times_visited, visits_in_order }
+import ./attention { LongSilence, Visit, presence, times_visited, visits_in_order }
 import ./clients { Clients }
 import ./decisions { Decisions }
 import ./ledger { Ledger, takes_minute }
@@ -21,6 +21,7 @@ pub data Sheet {
   windows_while_idle: Size,
   ends_while_active: Bool,
   unused_decisions: List<Int>,
+  long_silences: List<LongSilence>,
 }
 
 pub type Day {
@@ -102,6 +103,7 @@ pub fn draft(log: Activity, settings: Settings) -> Sheet {
     windows_while_idle: followed.windows_while_idle,
     ends_while_active: followed.ends_while_active,
     unused_decisions: settings.decisions.unused_lines(followed.visits.map(visit => visit.span)),
+    long_silences: followed.long_silences,
   }
 }
 

@@ -83,6 +83,13 @@ pub fn Span.start_text(self) -> Text { time_text(@start - @day_start()) }
 
 pub fn Span.end_text(self) -> Text { time_text(@end - @day_start()) }
 
+// Writes a time by the clock that has this offset, as in "2027-01-05 09:30".
+pub fn date_and_time_text(at: Second, offset: time.Offset) -> Text {
+  local = at + offset * 60
+  date = time.Date.from_day_number(local.floor_div(seconds_per_day))
+  "{date} {time_text(local.floor_mod(seconds_per_day))}"
+}
+
 fn time_text(since_midnight: Int) -> Text {
   minute = "{(since_midnight / 3600).zero_pad(2)}:{(since_midnight / 60 % 60).zero_pad(2)}"
   if since_midnight % 60 == 0 { minute } else { "{minute}:{(since_midnight % 60).zero_pad(2)}" }
