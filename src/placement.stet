@@ -30,6 +30,7 @@ pub fn settle(sitting: [Stretch], decided: Decisions, edges: Edges) -> List<Stre
   }
 
   claim guesses_are_safe(result) and guesses_respect(edges, result)
+  claim guesses_avoid_disputes(result)
 
   placed = place(sitting)
   var pieces = List<Stretch>()
@@ -89,13 +90,19 @@ fn place(sitting: [Stretch]) -> List<Stretch> {
 
   // Unclear work stays in doubt, or is a guess for the one client whose work is next to it.
   claim every at in 0..sitting.size {
-    if sitting[at].is_unclear() { result[at].verdict is :doubtful(_) or is_guess(result[at]) }
+    if sitting[at].is_unclear() {
+      result[at].verdict is :doubtful(:near(_) | :no_clue) or is_guess(result[at])
+    }
   }
 
   claim sitting.any(is_guess) or every at in 0..sitting.size {
     if sitting[at].is_unclear() and result[at].verdict is :assigned(client, _) {
       is_only_neighbor(sitting, at, client)
     }
+  }
+
+  claim sitting.any(is_guess) or every at in 0..sitting.size {
+    if sitting[at].is_unclear() and is_guess(result[at]) { not is_beside_dispute(sitting, at) }
   }
 
   // `before` and `after` are the nearest landmarks, or are outside the sitting if there's none.
@@ -127,14 +134,21 @@ fn reconsider(sitting: [Stretch]) -> List<Stretch> {
     if is_guess(sitting[at]) { is_guess(result[at]) or result[at].verdict is :doubtful(_) }
   }
 
-  claim guesses_are_safe(result)
+  claim guesses_are_safe(result) and guesses_avoid_disputes(result)
 
   cleared = sitting.map(stretch => {
     if is_guess(stretch) { Stretch { ..stretch, verdict: :doubtful(:no_clue) } } else { stretch }
   })
 
   again = place(cleared)
-  List.filled_by(sitting.size, at => if is_guess(sitting[at]) { again[at] } else { sitting[at] })
+  found =
+    List.filled_by(sitting.size, at => if is_guess(sitting[at]) { again[at] } else { sitting[at] })
+  prove every at in 0..sitting.size { firm_owner(found[at]) == firm_owner(cleared[at]) }
+  prove every at in 0..sitting.size {
+    if is_disputed(found[at]) { is_disputed(cleared[at]) }
+  }
+
+  found
 }
 
 // A silence never supports a guess, since she may have been away. But she may also have been
@@ -148,6 +162,7 @@ fn withdraw_at(edges: Edges, sitting: [Stretch]) -> List<Stretch> {
   }
 
   claim if guesses_are_safe(sitting) { guesses_are_safe(result) }
+  claim if guesses_avoid_disputes(sitting) { guesses_avoid_disputes(result) }
   claim guesses_respect(edges, result)
 
   // Only guesses are assigned before the first of these, or after the last.
@@ -192,6 +207,22 @@ spec fn guesses_are_safe(sitting: [Stretch]) -> Bool {
       is_only_neighbor(sitting, at, client)
     }
   }
+}
+
+// No guess reaches past a window that points to a client but is in doubt.
+spec fn guesses_avoid_disputes(sitting: [Stretch]) -> Bool {
+  every at, stretch in sitting {
+    if is_guess(stretch) { not is_beside_dispute(sitting, at) }
+  }
+}
+
+spec fn is_beside_dispute(sitting: [Stretch], at: Int) -> Bool {
+  any other, stretch in sitting { is_disputed(stretch) and are_neighbors(sitting, at, other) }
+}
+
+// The doubts are written out here, so that a slip in `is_landmark` is caught.
+spec fn is_disputed(stretch: Stretch) -> Bool {
+  stretch.verdict is :doubtful(:contested(_) | :maybe_personal(_) | :maybe_her_own(_))
 }
 
 spec fn is_only_neighbor(sitting: [Stretch], at: Int, client: Text) -> Bool {
