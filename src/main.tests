@@ -367,3 +367,46 @@ test "a window that may be a client's file or her own ends the work before it" w
     expect run_command("log Acme Birch --questions") == CommandResult { stdout: expected }
   })
 }
+
+test "her decision for the end of a silence counts against a guess just after it" with scenarios {
+  lines = [
+    "09:00,window,Illustrator,Untitled-1",
+    "12:00,window,Safari,heron in flight",
+    "12:30,window,Illustrator,heron.ai",
+    "12:45,save,Illustrator,~/Clients/Acme/heron.ai",
+    "13:00,idle,,",
+  ]
+
+  expected = """
+    Tuesday 2027-01-05
+      Birch  1h 00m to bill  1h 00m worked
+      Acme      30m to bill     30m worked
+      Total  1h 30m to bill  1h 30m worked
+
+      11:00-12:00  Birch  1h 00m
+        11:00-12:00  1h 00m  Illustrator: Untitled-1 [you decided]
+
+      12:30-13:00  Acme  30m
+        12:30-13:00  30m  Illustrator: heron.ai [saved in the client's folder]
+                            saved ~/Clients/Acme/heron.ai
+
+    All days
+      Birch  1h 00m to bill  1h 00m worked
+      Acme      30m to bill     30m worked
+      Total  1h 30m to bill  1h 30m worked
+
+    Doubtful, and not billed  2h 30m
+
+      2027-01-05 09:00-11:00  2h 00m  the log is silent, so you may have been away
+        09:00-11:00  2h 00m  Illustrator: Untitled-1
+
+      2027-01-05 12:00-12:30  30m  amid work for Birch and Acme
+        12:00-12:30  30m  Safari: heron in flight [shares "heron" with Acme]
+
+    """
+
+  with_log(lines, () => {
+    write_file("mine", "2027-01-05 11:00-12:00 Birch\n")
+    expect run_command("log Acme Birch --decisions mine") == CommandResult { stdout: expected }
+  })
+}

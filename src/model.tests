@@ -1,7 +1,7 @@
 // Checks long logs, from their text to the finished sheet, against a slow model of the rules in
 // NOTES.md. The model calls none of the program's code, and has its own copy of each limit.
 import ./long_logs {
-  Act, File, Front, Line, Move, Story, Wait, busy_story, clock_text, date_text, story_of,
+  Act, Answer, File, Front, Line, Move, Story, Wait, busy_story, clock_text, date_text, story_of,
 }
 import ./report
 import ./samples
@@ -370,6 +370,16 @@ test "days of silence agree with the model, even in a row and when the clocks ch
     Move { wait: :no_time, act: each(Act.change_clocks, Act.save(:heron)) },
     Move { wait: each(Wait.day, Wait.holiday), act: each(Act.come_back, Act.open(:birch)) },
     Move { wait: :holiday, act: each(Act.come_back, Act.leave) },
+  ]))
+}
+
+test "browsing beside a silence agrees with the model, whichever end of it she decides" {
+  check_against_model(browsing_beside([
+    Move { wait: :no_time, act: :open(:page) },
+    Move { wait: :no_time, act: :decide(each(Answer.all), :second) },
+    Move { wait: :second, act: :decide(each(Answer.all), :quiet) },
+    Move { wait: :quiet, act: :decide(each(Answer.all), :second) },
+    Move { wait: :second, act: :come_back },
   ]))
 }
 
