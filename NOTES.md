@@ -1,13 +1,8 @@
 # Notes
 
 ## Open questions
-- **What does her log look like?** SPEC.md names no tracker, so the log is a CSV of our own, which README.md describes.
-- **Does a new window end an idle period?** We say no, since windows come forward by themselves. Only `active` does, and the draft says how many windows it passed over.
-- **Is related browsing "ambiguous" when it lies between two different clients?** We say yes. A shared word is too weak to choose between them, so it's shown as a hint and she decides. But a client whose work is on the far side of a break doesn't count as one of the two.
-- **Who gets a minute in which she changes clients?** We read "no minute" as a minute on the clock. The first client keeps its seconds, and the second starts at the next full minute.
-- **What is "the time worked" that rounding can't exceed?** We take the strictest reading: only the time that's assigned to clients that day, without doubtful stretches or interruptions.
-- **Should a save count if the log can't tell it from an autosave?** We say yes, or saves would hardly ever show an owner. So rule 3 can fail if the app in front autosaves another client's file that fits the title, and nothing else points to the real owner: their logo.ai behind "logo.ai", or their logo-old.pdf, which looks like its export. The entry lists the saved path, and a decision overrules it. A log that marked autosaves would settle this.
-- **Is it a glance if the work around it is only glances too?** We say yes, so when she flips between two clients every 20 seconds, that time is set apart with no question. It could be doubtful instead.
+- **Is her home folder still hers when a path doesn't start with it?** We say no, since ~/Clients/home/Acme looks the same. So with `--alias Jo=Birch`, /Volumes/Backup/Users/jo and /mnt/c/Users/jo are still Birch's, and rule 7 doesn't reach them. An option that gave her account's name would settle this.
+- **Are silences in a row one silence, if she stays in the same window?** For whom they point to we say yes, as for a title, so a save in the last can withdraw a guess before the first. The limit of 24 hours applies to each by itself.
 
 ## Rules that must always hold
 1. No minute of mine is billed to two clients.
@@ -19,8 +14,14 @@
 7. The name of my account never makes a file a client's.
 
 ## Other rules
+- The log is a CSV of our own, which README.md describes.
+- Only `active` ends an idle period, since windows come forward by themselves. The draft says how many it passed over.
+- Related browsing between two different clients is doubtful, and its shared word is shown as a hint. A client whose work is on the far side of a break isn't one of the two.
+- A minute is one on the clock. If she changes clients in it, the first keeps its seconds, and the second starts at the next full minute.
+- The time worked, which rounding can't exceed, is only what's assigned to clients that day, without doubtful stretches or interruptions.
+- A save that the log can't tell from an autosave counts as hers. That's the limit of rule 3, and README.md describes it.
 - More than 15 minutes away ends a sitting. So does a silence. Work in another sitting is never "next to" a stretch, except that a guess is withdrawn if it borders on a silence whose title, her saves in it, or her decision for its nearest second, points to another client.
-- A silence is more than 2 hours with no `window`, `idle` or `active` line, or more than 15 minutes if the next is an `active` that ends no idle period. All of it is doubtful, whatever was saved. If it's over 24 hours, only the part before the first midnight is listed or can be decided. The draft then ends with a note for each such silence, in order of time, that gives its start and end by each line's own clock. The questions get no note.
+- A silence is more than 2 hours with no `window`, `idle` or `active` line, or more than 15 minutes if the next is an `active` that ends no idle period. All of it is doubtful, whatever was saved. If it's over 24 hours, only the part before the first midnight is listed, can be decided or can withdraw a guess. The draft then ends with a note for each such silence, in order of time, that gives its start and end by each line's own clock. The questions get no note.
 - Her own saves in a silence's listed time are shown under its window, and point the whole silence to their client, across midnight too. They support no guess, and their files and words aren't followed.
 - The window that a log ends in gets no time. Work past midnight goes on the next day. A change of the clocks takes effect at the first `window`, `idle` or `active` line that has the new offset, and starts a new entry or question.
 - A zoom level and view, as in " @ 200% (RGB/Preview)", are left out of a title. The rest of it counts.
@@ -35,7 +36,7 @@
 - A distinctive word has four or more bytes, has no digit, and isn't a common one such as "logo" or "final". A file is only followed into other windows if its name has one.
 - A window is related to a client if it shares a distinctive word with their name or the files that she saved for them, or shows such a file's name, and no other client has that too. One that shares such a term only with other clients is doubtful. The terms of a window that's in doubt, because it points to two clients or may be personal, can rule a guess out but never support one.
 - A short gap is at most 20 minutes from one piece of a client's clear work to the next, including pauses and interruptions, which aren't billed.
-- Under 30 seconds in one client's window, within a short gap in another's work, is an interruption.
+- Under 30 seconds in one client's window, within a short gap in another's work, is an interruption. That holds even if the work around it is only glances too, so flipping between two clients every 20 seconds is set apart with no question.
 - Music and video apps are never work. A site such as YouTube is treated like mail or chat if its name is a whole part of the title, apart from a count of unread messages, and isn't in a file's name. A `--personal` window that points to a client is doubtful, and a phrase with no letter or digit matches nothing. The built-in lists of apps, sites, dialogs and common words are in English.
 - When clients compete to be rounded up, the one nearest to the next step wins, and in a tie, the one who came first that day.
 - A decision never bills idle time or a minute that another client has. Decisions that disagree are refused. In an hour that the clocks repeat, a decision with no offset covers both passes.

@@ -71,9 +71,13 @@ It's a CSV in UTF-8, and its lines are put in order of time for you. Lines with 
 
 1. A window has a **clear owner** if its title names one client, if you saved or exported from it into their folder, or if it shows a file that you saved for them in the same sitting.
 2. Music, and mail or chat that points to no client, are **interruptions**.
-3. Any other window goes to the **client next to it**, if it fills a short gap in their work or shares a distinctive word with it, and no other client is on its other side.
+3. Any other window goes to the **client next to it**, if it fills a short gap in their work or shares a distinctive word with it, and no other client is on its other side. A silence counts as a client's side if its title, your saves in it or your decision point to them.
 4. The rest is **doubtful**, and isn't billed.
 5. Each client's day is rounded to the nearest step, but up only if rounding the others down pays for it.
+
+Your home folder, such as /Users/jo, points to no client when a path starts with it.
+
+The log can't tell an autosave from your own save. So a window can go to the wrong client if the app in front autosaves their file, that file fits the title, and nothing else points to the real owner. It could be their logo.ai behind "logo.ai", or their logo-old.pdf, which looks like its export. The entry lists the saved path, and a decision overrules it.
 
 NOTES.md has the details.
 
@@ -91,10 +95,10 @@ Proved of the finished sheet (`draft` and `Day` in src/sheet.stet):
 
 Proved of one step each. Only tests check that the right sittings, saves and verdicts pass from one to the next.
 - Sittings end exactly at breaks and silences (`attention.sittings`).
-- Unclear work whose nearest clear work in the sitting, before and after it, is for two different clients is only assigned by your decision. After your decisions, each guess is for the client whose clear or decided work is nearest, on each side that has any. On a side that has none, the guess doesn't border on a silence that points to another client. Only a decision moves clear work to another client, or takes away a stretch of it that lasts 30 seconds or more (`placement.settle`). Telling which work is clear, and whom it or a silence points to, is only tested.
+- Unclear work whose nearest clear work in the sitting, before and after it, is for two different clients is only assigned by your decision. After your decisions, each guess is for the client whose clear or decided work is nearest, on each side that has any. On a side that has none, the guess doesn't border on a silence that points to another client. No guess reaches past a window that's in doubt because it points to two clients, looks personal or may be your own file. Only a decision moves clear work to another client, or takes away a stretch of it that lasts 30 seconds or more (`placement.settle`). Telling which work is clear, and whom it or a silence points to, is only tested. That includes your saves in a silence, and which end of it a decision is for.
 - After that, no verdict changes except to set a shared minute apart (`Ledger.of`, `sheet.days_in`).
-- A save counts as your own only if you were at the computer and in the app that made it, during that visit to the window. It has to be the window's document, by its name and any folders that the title gives, or else a picture or a PDF in another format (`saves.in_front`). Working out where you were when it was logged, taking titles and paths apart, and telling which of those pictures are exports, are only tested.
+- A save counts as your own only if you weren't idle and were in the app that made it, during that visit to the window, which may be a silence. It has to be the window's document, by its name and any folders that the title gives, or else a picture or a PDF in another format (`saves.in_front`). Working out where you were when it was logged, taking titles and paths apart, and telling which of those pictures are exports, are only tested.
 
-Only tested: reading your files and options, recognizing clients and interruptions, that work which can be placed is, that a tie in rounding goes to whoever came first that day, the notes at the end, and printing. So is the effect of background saves on the sheet: they change nothing, except that a second file of the same name can put a window in doubt, along with the guesses that rested on it. That may also change who gets a glance or a shared minute nearby. An autosave that looks just like your own save or export counts as yours, as NOTES.md explains.
+Only tested: reading your files and options, refusing two folders of the same name, recognizing clients and interruptions, leaving out your home folder, that work which can be placed is, that a tie in rounding goes to whoever came first that day, the notes at the end, and printing. So is the effect of background saves on the sheet: they change nothing, except that a second file of the same name can put a window in doubt, along with the guesses that rested on it. That may also change who gets a glance or a shared minute nearby. An autosave that looks just like your own save or export counts as yours, as explained above.
 
-Generated logs are checked from their text to the sheet against two models. One goes second by second through a quarter of an hour. The other covers several days and three clients, with breaks, long gaps, silences, midnights, changes of the clocks and decisions.
+Generated logs are checked from their text to the sheet against two models. One goes second by second through a quarter of an hour. The other covers several days and three clients, with breaks, long gaps, silences and saves in them, midnights, changes of the clocks and decisions.
