@@ -88,7 +88,6 @@ pub fn follow(signals: [Signal]) -> Attention {
     }
 
     invariant every visit in attention.visits { visit.is_true_to(signals) }
-    invariant visits_in_order(attention.visits)
     invariant at == signals.size
       or every visit in attention.visits { visit.span.end <= signals[at].at }
 

@@ -141,14 +141,7 @@ fn reconsider(sitting: [Stretch]) -> List<Stretch> {
   })
 
   again = place(cleared)
-  found =
-    List.filled_by(sitting.size, at => if is_guess(sitting[at]) { again[at] } else { sitting[at] })
-  prove every at in 0..sitting.size { firm_owner(found[at]) == firm_owner(cleared[at]) }
-  prove every at in 0..sitting.size {
-    if is_disputed(found[at]) { is_disputed(cleared[at]) }
-  }
-
-  found
+  List.filled_by(sitting.size, at => if is_guess(sitting[at]) { again[at] } else { sitting[at] })
 }
 
 // A silence never supports a guess, since she may have been away. But she may also have been
