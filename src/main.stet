@@ -2,9 +2,11 @@
 import cli
 import io
 import system
+import time
 import ./activity { BadLine }
 import ./clients { Clients }
 import ./decisions { Decisions }
+import ./periods { Period }
 import ./report
 import ./sheet { Settings }
 
@@ -20,7 +22,11 @@ data Options {
   questions: Bool,              // print only the doubts, as decisions for you to fill in
   round: StepMinutes = 15,      // bill in steps of this many minutes
   full: Bool,                   // also list windows and doubts of under a minute
-} where not folders.is_empty(), "name at least one client's folder"
+  from: time.Date?,             // show only the days from this one on, such as 2027-01-04
+  to: time.Date?,               // show only the days up to and including this one
+}
+  where not folders.is_empty(), "name at least one client's folder",
+    not (from is some(first) and to is some(last) and last < first), "--from is later than --to"
 
 Options is cli.Cli {
   log as "LOG",
@@ -28,7 +34,9 @@ Options is cli.Cli {
   aliases as "--alias NAME=CLIENT",
   personal as "--personal WORDS",
   decisions as "--decisions FILE",
-  round as "--round MINUTES"
+  round as "--round MINUTES",
+  from as "--from DATE",
+  to as "--to DATE"
 }
 
 data Failure { exit_code: u8, message: Text }
@@ -61,7 +69,8 @@ fn settings_from(options: Options) -> Settings {
 
 fn run(options: Options) {
   settings = settings_from(options)
-  draft = sheet.draft(read_with(options.log, activity.parse), settings)
+  period = Period { from: options.from, to: options.to }
+  draft = sheet.draft(read_with(options.log, activity.parse), settings).within(period)
   shortest = if options.full { 0 } else { 60 }
   output = if options.questions {
     report.questions(draft, shortest)

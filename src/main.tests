@@ -3,9 +3,13 @@ import server/scenarios { CommandResult, run_command, write_file }
 
 // Runs a scene with the file `log`, which has these lines of one Tuesday.
 fn with_log(lines: [Str], scene: fn()) {
-  log = "time,event,app,detail\n" + lines.map(line => "2027-01-05 {line}\n").join("")
+  with_rows(lines.map(line => "2027-01-05 {line}").join("\n"), scene)
+}
+
+// Runs a scene with the file `log`, which has these rows below its header.
+fn with_rows(rows: Str, scene: fn()) {
   scenarios.run(main, autostart: false, () => {
-    write_file("log", log)
+    write_file("log", "time,event,app,detail\n{rows}\n")
     scene()
   })
 }
@@ -408,5 +412,149 @@ test "her decision for the end of a silence counts against a guess just after it
   with_log(lines, () => {
     write_file("mine", "2027-01-05 11:00-12:00 Birch\n")
     expect run_command("log Acme Birch --decisions mine") == CommandResult { stdout: expected }
+  })
+}
+
+const four_days = """
+  2027-01-04 09:00,window,Figma,Acme
+  2027-01-04 10:00,idle,,
+  2027-01-05 09:00,active,,
+  2027-01-05 09:00,window,Illustrator,heron.ai @ 200%
+  2027-01-05 09:30,save,Illustrator,~/Clients/Acme/heron.ai
+  2027-01-05 10:00,save,Illustrator,~/Clients/Acme/Exports/heron-dark.png
+  2027-01-05 10:10,window,Safari,Slab serifs - MyFonts
+  2027-01-05 10:30,window,Figma,Birch packaging
+  2027-01-05 11:06,idle,,
+  2027-01-06 09:00,active,,
+  2027-01-06 09:00,window,Zoom,Acme review
+  2027-01-06 09:40,idle,,
+  2027-01-07 09:00,active,,
+  2027-01-07 09:00,window,Figma,Acme
+  2027-01-07 10:00,window,Numbers,Acme and Birch
+  2027-01-07 10:12,idle,,
+  """
+
+test "a period shows only its own days, which are still placed by the whole log" with scenarios {
+  rows = """
+    2027-01-04 23:00,window,Numbers,Acme and Birch
+    2027-01-04 23:10,window,Safari,Dribbble
+    2027-01-04 23:30,window,Illustrator,heron.ai
+    2027-01-04 23:45,save,Illustrator,~/Clients/Acme/heron.ai
+    2027-01-05 00:30,window,Safari,heron in flight - Google Images
+    2027-01-05 00:45,idle,,
+    2027-01-06 17:00,active,,
+    2027-01-06 17:00,window,Figma,Birch packaging
+    2027-01-08 11:00,idle,,
+    """
+
+  expected = """
+    Tuesday 2027-01-05
+      Acme   45m to bill  45m worked
+      Total  45m to bill  45m worked
+
+      00:00-00:45  Acme  45m
+        00:00-00:30  30m  Illustrator: heron.ai [shows a file that you saved for the client]
+        00:30-00:45  15m  Safari: heron in flight - Google Images [shares "heron" with the client's work]
+
+    All days
+      Acme   45m to bill  45m worked
+      Total  45m to bill  45m worked
+
+    """
+
+  with_rows(rows, () => {
+    command = "log Acme Birch --from 2027-01-05 --to 2027-01-05 --decisions mine"
+    write_file("mine", "2027-01-04 23:00-23:10 -\n")
+    expect run_command(command) == CommandResult { stdout: expected }
+
+    write_file("mine", "2027-01-04 23:00-23:10 Brich\n")
+    expect run_command(command) is CommandResult { exit_code: 1, stdout: "", .. }
+  })
+}
+
+test "the questions are only about the period" with scenarios {
+  expected = """
+
+    # Replace each ? with a client's name, or with - to bill nobody.
+
+    # 12m, it points to Acme and Birch
+    #    10:00-10:12  12m  Numbers: Acme and Birch
+    2027-01-07 10:00-10:12 ?
+
+    """
+
+  with_rows(four_days, () => {
+    expect run_command("log Acme Birch --from 2027-01-06 --questions")
+      == CommandResult { stdout: expected }
+    expect run_command("log Acme Birch --to 2027-01-04 --questions") == CommandResult {}
+  })
+}
+
+test "a period with no time says so, and keeps the note on a silence around it" with scenarios {
+  rows = """
+    2027-01-08 16:00,window,Figma,Acme
+    2027-01-08 17:00,window,Finder,Downloads
+    2027-01-11 11:00,window,Figma,Birch packaging
+    2027-01-11 12:00,idle,,
+    """
+
+  expected = """
+    The log shows no time at the computer in this period.
+
+    Note: the log is silent from 2027-01-08 17:00 to 2027-01-11 11:00, and only the first day of that is listed.
+
+    """
+
+  with_rows(rows, () => {
+    expect run_command("log Acme Birch --from 2027-01-09 --to 2027-01-10")
+      == CommandResult { stdout: expected }
+    for period in ["--to 2027-01-08", "--from 2027-01-11"] {
+      expect run_command("log Acme Birch {period}").stdout.contains("silent from")
+    }
+
+    for period in ["--to 2027-01-07", "--from 2027-01-12"] {
+      expect run_command("log Acme Birch {period}").stdout
+        == "The log shows no time at the computer in this period.\n"
+    }
+  })
+}
+
+test "a silence's note goes by its own dates, even if the clocks turn them back" with scenarios {
+  with_rows("2027-01-06 00:30+14:00,active,,\n2027-01-05 23:30-12:00,idle,,", () => {
+    for day in 4..=7 {
+      printed = run_command("log Acme --from 2027-01-0{day} --to 2027-01-0{day}").stdout
+      expect printed.contains("from 2027-01-06 00:30 to 2027-01-05 23:30") == (day is 5 | 6)
+    }
+  })
+}
+
+test "the other notes cover the whole log, whatever the period" with scenarios {
+  with_log(
+    ["09:00,idle,,", "09:05,window,Figma,Acme", "09:30,save,Figma,Acme/acme.fig", "10:00,active,,"],
+    () => {
+      write_file("mine", "2027-01-04 09:00-10:00 Acme\n")
+      whole = run_command("log Acme --decisions mine").stdout
+      expect whole.count("Note: ") == 4
+      expect run_command("log Acme --decisions mine --from 2027-02-01").stdout == whole.replace(
+        "no time at the computer.\n\nNote",
+        "no time at the computer in this period.\n\nNote",
+      )
+    },
+  )
+}
+
+fn expect_refusal(options: Str, named: Str) {
+  refusal = run_command("log Acme Birch {options}")
+  expect refusal.exit_code == 2 and refusal.stdout == "" and refusal.stderr.contains(named)
+}
+
+test "a period has real dates, in order" with scenarios {
+  with_rows(four_days, () => {
+    expect_refusal("--from 2027-01-07 --to 2027-01-05", named: "--from")
+    for option in ["--from", "--to"] {
+      for date in ["2027-02-29", "2027-13-01", "2027-1-5", "'2027-01-05 09:00'", "today", "''"] {
+        expect_refusal("{option} {date}", named: option)
+      }
+    }
   })
 }

@@ -15,7 +15,8 @@ const weekdays = ["Monday", "Tuesday", "Wednesday", "Thursday", "Friday", "Satur
 pub fn text(draft: Sheet, shortest: Int) -> Text {
   var sections = draft.days.flat_map(day => day_sections(day, shortest))
   if draft.days.is_empty() {
-    sections.push(line("The log shows no time at the computer."))
+    scope = if draft.period.is_chosen() { " in this period" } else { "" }
+    sections.push(line("The log shows no time at the computer{scope}."))
   } else {
     sections.push(line("All days") + shares_table(draft.days.flat_map(day => day.shares)))
   }

@@ -6,6 +6,7 @@ import ./clients { Clients }
 import ./decisions { Decisions }
 import ./ledger { Ledger, takes_minute }
 import ./owners
+import ./periods { Period }
 import ./placement { Edges }
 import ./rounding { Share, Step, is_fair, rounds_up_in_turn, rounds_up_when_it_can }
 import ./saves
@@ -22,6 +23,7 @@ pub data Sheet {
   ends_while_active: Bool,
   unused_decisions: List<Int>,
   long_silences: List<LongSilence>,
+  period: Period = Period {},
 }
 
 pub type Day {
@@ -105,6 +107,19 @@ pub fn draft(log: Activity, settings: Settings) -> Sheet {
     unused_decisions: settings.decisions.unused_lines(followed.visits.map(visit => visit.span)),
     long_silences: followed.long_silences,
   }
+}
+
+// A period is cut from the finished sheet, so that it can't change how any time is placed or
+// billed.
+pub fn Sheet.within(take self, period: Period) -> Sheet {
+  @days.retain(day => period.has(day.date))
+  @long_silences.retain(silence => {
+    LongSilence { from, to } = silence
+    period.overlaps(spans.date_at(from.at, from.offset), spans.date_at(to.at, to.offset))
+  })
+
+  @period = period
+  self
 }
 
 spec fn Sheet.has(self, stretch: Stretch) -> Bool {

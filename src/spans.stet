@@ -83,11 +83,14 @@ pub fn Span.start_text(self) -> Text { time_text(@start - @day_start()) }
 
 pub fn Span.end_text(self) -> Text { time_text(@end - @day_start()) }
 
+// Returns the date by the clock that has this offset.
+pub fn date_at(at: Second, offset: time.Offset) -> time.Date {
+  time.Date.from_day_number((at + offset * 60).floor_div(seconds_per_day))
+}
+
 // Writes a time by the clock that has this offset, as in "2027-01-05 09:30".
 pub fn date_and_time_text(at: Second, offset: time.Offset) -> Text {
-  local = at + offset * 60
-  date = time.Date.from_day_number(local.floor_div(seconds_per_day))
-  "{date} {time_text(local.floor_mod(seconds_per_day))}"
+  "{date_at(at, offset)} {time_text((at + offset * 60).floor_mod(seconds_per_day))}"
 }
 
 fn time_text(since_midnight: Int) -> Text {
