@@ -32,6 +32,8 @@ After the log come your clients' folders, by name or by path, so `~/Clients/*` w
 | `--decisions FILE` | Applies your decisions. |
 | `--full` | Also lists windows and doubts of under a minute. |
 | `--from 2027-01-04`, `--to 2027-01-08` | Shows and totals only those days, both included. Either may be given alone. The whole log and all your decisions are still checked, and used to place your time. |
+| `--invoice Acme` | Prints only that client's invoice, as CSV. |
+| `--rate 80` | Gives the invoice a price for each hour, such as 80 or 72.50. |
 
 It exits with 1 for a mistake in a file, 2 for a wrong command line or a file that it can't read, and 3 if its output was lost.
 

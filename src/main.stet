@@ -6,7 +6,9 @@ import time
 import ./activity { BadLine }
 import ./clients { Clients }
 import ./decisions { Decisions }
+import ./invoices
 import ./periods { Period }
+import ./rates { Rate }
 import ./report
 import ./sheet { Settings }
 
@@ -24,9 +26,13 @@ data Options {
   full: Bool,                   // also list windows and doubts of under a minute
   from: time.Date?,             // show only the days from this one on, such as 2027-01-04
   to: time.Date?,               // show only the days up to and including this one
+  invoice: Text?,               // print only this client's invoice, as CSV
+  rate: Rate?,                  // what an hour costs on the invoice, such as 80 or 72.50
 }
   where not folders.is_empty(), "name at least one client's folder",
-    not (from is some(first) and to is some(last) and last < first), "--from is later than --to"
+    not (from is some(first) and to is some(last) and last < first), "--from is later than --to",
+    rate is none or invoice is not none, "--rate needs --invoice",
+    invoice is none or not questions, "--invoice can't be used with --questions"
 
 Options is cli.Cli {
   log as "LOG",
@@ -36,7 +42,9 @@ Options is cli.Cli {
   decisions as "--decisions FILE",
   round as "--round MINUTES",
   from as "--from DATE",
-  to as "--to DATE"
+  to as "--to DATE",
+  invoice as "--invoice CLIENT",
+  rate as "--rate AMOUNT"
 }
 
 data Failure { exit_code: u8, message: Text }
@@ -48,11 +56,13 @@ fn read_with<T: Owned>(file: cli.File, parse: fn(Str) -> T fails BadLine) -> T {
   }
 }
 
-fn settings_from(options: Options) -> Settings {
-  known = Clients(options.folders, options.aliases) catch e {
-    fail Failure { exit_code: 2, message: e.message }
-  }
+fn client_to_invoice(options: Options, known: Clients) -> Text? {
+  name = try options.invoice
+  known.find(name)
+    else fail Failure { exit_code: 2, message: "--invoice: \"{name}\" isn't one of the clients" }
+}
 
+fn settings_from(options: Options, take known: Clients) -> Settings {
   decided = if options.decisions is some(file) {
     read_with(file, text => decisions.parse(text, known))
   } else {
@@ -68,11 +78,18 @@ fn settings_from(options: Options) -> Settings {
 }
 
 fn run(options: Options) {
-  settings = settings_from(options)
+  known = Clients(options.folders, options.aliases) catch e {
+    fail Failure { exit_code: 2, message: e.message }
+  }
+
+  invoiced = client_to_invoice(options, known)
+  settings = settings_from(options, known)
   period = Period { from: options.from, to: options.to }
   draft = sheet.draft(read_with(options.log, activity.parse), settings).within(period)
   shortest = if options.full { 0 } else { 60 }
-  output = if options.questions {
+  output = if invoiced is some(client) {
+    invoices.text(draft, client, options.rate)
+  } else if options.questions {
     report.questions(draft, shortest)
   } else {
     report.text(draft, shortest)

@@ -558,3 +558,55 @@ test "a period has real dates, in order" with scenarios {
     }
   })
 }
+
+test "an invoice is for a client by any name, and rounds each day's amount" with scenarios {
+  rows = """
+    2027-01-04 09:00,window,Figma,Birch packaging
+    2027-01-04 09:10,idle,,
+    2027-01-05 09:00,active,,
+    2027-01-05 09:10,idle,,
+    2027-01-06 09:00,active,,
+    2027-01-06 09:04,idle,,
+    2027-01-07 09:00,active,,
+    2027-01-07 09:30,idle,,
+    """
+
+  expected = """
+    date,time,amount,files
+    2027-01-04,0:10,14.18,
+    2027-01-05,0:10,14.18,
+    2027-01-07,0:30,42.53,
+    Total,0:50,70.89,
+
+    """
+
+  with_rows(rows, () => {
+    for name in ["'jo park'", "BIRCH"] {
+      expect run_command(
+        "log Acme Birch --alias 'Jo Park=Birch' --invoice {name} --rate 85.05 --round 10"
+      ) == CommandResult { stdout: expected }
+    }
+  })
+}
+
+test "an invoice with no day to bill has its header and its total" with scenarios {
+  with_rows(four_days, () => {
+    expect run_command("log Acme Birch --to 2027-01-04 --invoice Birch --rate 72.5")
+      == CommandResult { stdout: "date,time,amount,files\nTotal,0:00,0.00,\n" }
+    expect run_command("log Acme Birch --to 2027-01-04 --invoice Birch")
+      == CommandResult { stdout: "date,time,amount,files\nTotal,0:00,,\n" }
+  })
+}
+
+test "a wrong invoice or rate is refused, ahead of any mistake in her files" with scenarios {
+  with_log(["09:00,lunch,,"], () => {
+    write_file("mine", "soon\n")
+    expect_refusal("--invoice Cedar --decisions mine", named: "--invoice")
+    expect_refusal("--invoice ''", named: "--invoice")
+    expect_refusal("--invoice Acme --questions", named: "--invoice")
+    expect_refusal("--rate 80", named: "--rate")
+    for rate in ["80.125", "-80", "eighty", "''"] {
+      expect_refusal("--invoice Acme --rate {rate}", named: "--rate")
+    }
+  })
+}

@@ -1,0 +1,60 @@
+import ./long_logs { busy_story }
+import ./periods { Period }
+import ./samples
+
+fn invoice(draft: Sheet, client: Text) -> Text { text(draft, client, Rate.read("85.05")) }
+
+// Returns each row's label, minutes and cents, as a client would read them.
+fn figures(written: Str) -> List<(Text, Int, Int)> {
+  written.lines()[1..].map(row => {
+    [label, length, amount, ..] = row.split(',').list() else panic("a row has four cells")
+    (hours, some(minutes)) = length.cut(':') else panic("a time has a colon")
+    (copy label, number(hours) * 60 + number(minutes), number(amount.replace(".", "")))
+  })
+}
+
+fn number(digits: Str) -> Int { digits.parse_digits(10) else panic("these are digits") }
+
+test "an invoice prints the draft's bills, their amounts and the sums" (seed: u64) {
+  story = busy_story(seed)
+  draft = samples.draft(story.log_text(), story.decisions_text())
+  for client in ["Acme", "Birch", "Cedar"] {
+    var expected = List<(Text, Int, Int)>()
+    for day in draft.days {
+      for share in day.shares {
+        if share.client != client or share.billed == 0 { continue }
+        expected.push(("{day.date}", share.billed / 60, (share.billed / 60 * 8505 + 30) / 60))
+      }
+    }
+
+    expected.sort()
+    expected.push(("Total", expected.sum(row => row.1), expected.sum(row => row.2)))
+    expect figures(invoice(draft, client)) == expected
+  }
+}
+
+test "invoices for back-to-back periods add up to one for them all" (seed: u64) {
+  story = busy_story(seed)
+  draft = samples.draft(story.log_text(), story.decisions_text())
+  for day in draft.days {
+    var whole = figures(invoice(draft, "Acme"))
+    var earlier = figures(invoice(draft.within(Period { to: day.date }), "Acme"))
+    var later = figures(invoice(draft.within(Period { from: day.date.plus_days(1) }), "Acme"))
+    (some(all), some(first), some(second)) =
+      (whole.pop(), earlier.pop(), later.pop()) else panic("each has a total")
+    expect earlier + later == whole
+    expect all == ("Total", first.1 + second.1, first.2 + second.2)
+  }
+}
+
+test "lines are in order of date, even if the clocks turn the date back" {
+  log = """
+    time,event,app,detail
+    2027-01-06 00:30+13:00,window,Figma,Acme
+    2027-01-06 01:30+13:00,idle,,
+    2027-01-05 09:00-10:00,active,,
+    2027-01-05 09:30-10:00,idle,,
+    """
+  expect text(samples.draft(log, ""), "Acme", none)
+    == "date,time,amount,files\n2027-01-05,0:30,,\n2027-01-06,1:00,,\nTotal,1:30,,\n"
+}
