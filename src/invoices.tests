@@ -1,8 +1,12 @@
-import ./long_logs { busy_story }
+import csv
+import ./long_logs { File, busy_story }
 import ./periods { Period }
+import ./report
 import ./samples
 
-fn invoice(draft: Sheet, client: Text) -> Text { text(draft, client, Rate.read("85.05")) }
+fn invoice(draft: Sheet, client: Text) -> Text {
+  text(draft, client, Rate.read("85.05"), samples.settings())
+}
 
 // Returns each row's label, minutes and cents, as a client would read them.
 fn figures(written: Str) -> List<(Text, Int, Int)> {
@@ -55,6 +59,38 @@ test "lines are in order of date, even if the clocks turn the date back" {
     2027-01-05 09:00-10:00,active,,
     2027-01-05 09:30-10:00,idle,,
     """
-  expect text(samples.draft(log, ""), "Acme", none)
+  expect text(samples.draft(log, ""), "Acme", none, samples.settings())
     == "date,time,amount,files\n2027-01-05,0:30,,\n2027-01-06,1:00,,\nTotal,1:30,,\n"
+}
+
+// Returns each date and path that the full draft prints under a client's entries.
+fn listed_under(client: Str, draft: Sheet) -> List<(Text, Text)> {
+  var found = List<(Text, Text)>(), date = "", is_theirs = false
+  for row in report.text(draft, 0).lines() {
+    if row.cut(' ') is (weekday, some(rest)) and weekday.ends_with("day") { date = rest }
+    if not row.starts_with("    ") { is_theirs = row.contains("  {client}  ") }
+    if is_theirs and row.trim().strip_prefix("saved ") is some(path) { found.push((date, path)) }
+  }
+
+  found
+}
+
+test "an invoice has the client's own files that the full draft prints for them" (seed: u64) {
+  story = busy_story(seed)
+  draft = samples.draft(story.log_text(), story.decisions_text())
+  for file in File.all {
+    listed = listed_under(file.owner, draft)
+    for cells in csv.rows(invoice(draft, file.owner), ',')[1..] {
+      is_listed = listed.has((cells[0], "{file.path}"))
+      expect cells[3] == if is_listed { "{file.front.name}.ai" } else { "" }
+    }
+  }
+}
+
+test "a cell can't be run as a formula, and is quoted only for a comma or a quote" {
+  mark = each("=", "+", "-", "@")
+  expect cell("{mark}a.ai; {mark}b.ai") == "'{mark}a.ai; {mark}b.ai"
+  expect cell("{mark}SUM(1,2).ai") == "\"'{mark}SUM(1,2).ai\""
+  expect cell(`8" disc.ai`) == `"8"" disc.ai"`
+  for plain in ["", "a=b.ai", "'a.ai", " a.ai ", "\u{feff}a.ai"] { expect cell(plain) == plain }
 }

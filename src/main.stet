@@ -88,7 +88,7 @@ fn run(options: Options) {
   draft = sheet.draft(read_with(options.log, activity.parse), settings).within(period)
   shortest = if options.full { 0 } else { 60 }
   output = if invoiced is some(client) {
-    invoices.text(draft, client, options.rate)
+    invoices.text(draft, client, options.rate, settings)
   } else if options.questions {
     report.questions(draft, shortest)
   } else {

@@ -5,16 +5,18 @@ import ./decisions
 import ./sheet { Day, Settings, Sheet }
 import ./stretches { Verdict }
 
-pub fn draft(log: Str, decided: Str) -> Sheet {
+pub fn settings(decided: Str = "") -> Settings {
   known = Clients(["Acme", "Birch", "Cedar"])
-  settings = Settings {
+  Settings {
     clients: known,
     personal: ["bank"],
     decisions: decisions.parse(decided, known),
     step: 900,
   }
+}
 
-  sheet.draft(activity.parse(log), settings)
+pub fn draft(log: Str, decided: Str) -> Sheet {
+  sheet.draft(activity.parse(log), settings(decided))
 }
 
 // Each line is a line of the log, without its date.

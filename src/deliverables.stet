@@ -1,0 +1,38 @@
+// Chooses the files that a client may see on their invoice.
+import unicode
+import ./names
+import ./sheet { Day, Settings }
+
+// Returns the names of the files that she saved for a client in their entries of one day. Each is
+// given once, whatever its case, by its first save.
+pub fn names_for(client: Text, day: Day, settings: Settings) -> List<Text> {
+  entries =
+    day.stretches.filter(stretch => { stretch.verdict is :assigned(owner, _) and owner == client })
+
+  var found = List<Text>(), seen = Set<Text>()
+  for path in Set.of(entries.flat_map(stretch => stretch.saved)) {
+    if may_see(client, path, settings) and seen.add(names.file_key(path)) {
+      found.push(shown_name(path))
+    }
+  }
+
+  found
+}
+
+// Dropping an invisible mark can join two words, so the name is checked as it's shown too.
+fn may_see(client: Text, path: Str, settings: Settings) -> Bool {
+  settings.clients.holding(path) == [client]
+    and is_discreet(names.last_name(path), client, settings)
+    and is_discreet(shown_name(path), client, settings)
+}
+
+fn is_discreet(name: Str, client: Text, settings: Settings) -> Bool {
+  words = names.words(name)
+  settings.clients.named_in(name).all(named => named == client)
+    and not settings.personal.any(phrase => names.has_phrase(words, names.words(phrase)))
+}
+
+// The draft lists a file in a table, which replaces control characters and drops direction marks.
+fn shown_name(path: Str) -> Text {
+  unicode.format_table([[names.last_name(path)]], [:left]).trim_suffix("\n")
+}
