@@ -53,6 +53,20 @@ Then draft again:
 
     tmp/timesheet demo/week.csv Acme Birch --decisions tmp/decisions.txt
 
+## Invoicing
+
+    tmp/timesheet demo/week.csv Acme Birch --from 2027-01-04 --to 2027-01-08 --invoice Acme --rate 80
+
+That prints a CSV with a line for each day that has time to bill to the client, whom you can give by name or alias:
+
+    date,time,amount,files
+    2027-01-05,3:15,260.00,heron.ai
+    Total,3:15,260.00,
+
+- `time` is the draft's time to bill. Each day's amount is rounded to the nearest cent, and the total adds up the lines. Without `--rate`, the amounts are empty.
+- `files` has the files that you saved into their folder, under their entries that day. It leaves out one that's also inside another client's folder, or whose name names another client or has a `--personal` phrase. Names match in whole words, so like-birch.ai is left out but BirchLogo.ai isn't. If `files` would start like a formula, an apostrophe comes first.
+- If `--questions` would still ask anything about the period, standard error says how much time that is.
+
 ## The log
 
 It's a CSV in UTF-8, and its lines are put in order of time for you. Lines with the same time have to be in the order that they happened.

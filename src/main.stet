@@ -11,6 +11,7 @@ import ./periods { Period }
 import ./rates { Rate }
 import ./report
 import ./sheet { Settings }
+import ./spans
 
 type StepMinutes = Int where 1 <= it <= 1440
 
@@ -98,6 +99,14 @@ fn run(options: Options) {
   io.with_stdout(add => add(output)) catch e {
     fail Failure { exit_code: 3, message: "the output is incomplete: {e}" }
   }
+
+  if invoiced is not none { warn_of_doubts(report.seconds_in_question(draft, shortest)) }
+}
+
+fn warn_of_doubts(seconds: Int) {
+  if seconds == 0 { return }
+  length = spans.length_text(seconds)
+  io.print_error("timesheet: {length} is still doubtful, and isn't on this invoice")
 }
 
 fn main() -> u8 {

@@ -640,3 +640,36 @@ test "an invoice names only the client's own files, each once" with scenarios {
       == CommandResult { stdout: expected }
   })
 }
+
+fn doubt_warning(length: Str) -> Text {
+  "timesheet: {length} is still doubtful, and isn't on this invoice\n"
+}
+
+test "an invoice for a period warns of that period's doubts" with scenarios {
+  expected = """
+    date,time,amount,files
+    2027-01-05,1:15,100.00,heron.ai; heron-dark.png
+    2027-01-06,0:30,40.00,
+    Total,1:45,140.00,
+
+    """
+
+  with_rows(four_days, () => {
+    expect run_command("log Acme Birch --from 2027-01-05 --to 2027-01-06 --invoice Acme --rate 80")
+      == CommandResult { stdout: expected, stderr: doubt_warning("20m") }
+    expect run_command("log Acme Birch --invoice Acme").stderr == doubt_warning("32m")
+  })
+}
+
+test "the warning counts a brief doubt only if the questions would ask about it" with scenarios {
+  command = "log Acme Birch --alias 'Jo Park=Birch' --invoice Acme --decisions mine"
+  with_log(morning, () => {
+    write_file("mine", "2027-01-05 10:20-10:29 -\n")
+    expect run_command(command).stderr == doubt_warning("1m")
+    expect run_command("{command} --full").stderr == doubt_warning("1m 05s")
+
+    write_file("mine", "2027-01-05 10:20-10:30 -\n")
+    expect run_command(command).stderr == ""
+    expect run_command("{command} --full").stderr == doubt_warning("5s")
+  })
+}

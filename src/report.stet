@@ -29,8 +29,7 @@ pub fn text(draft: Sheet, shortest: Int) -> Text {
 // Writes the doubts as a file of decisions, for her to fill in.
 pub fn questions(draft: Sheet, shortest: Int) -> Text {
   var written = ""
-  for (doubt, block) in doubts(draft) {
-    if block.seconds() < shortest { continue }
+  for (doubt, block) in doubts_to_ask(draft, shortest) {
     written += "\n" + line("# {length_text(block.seconds())}, {doubt_text(doubt)}")
     written += indented("#", windows_table(block.stretches, shortest))
     written += line("{block.times_text()} {decisions.undecided}")
@@ -40,6 +39,15 @@ pub fn questions(draft: Sheet, shortest: Int) -> Text {
 
   // This starts on a new line, since it may be appended to a file whose last line has no ending.
   "\n# Replace each ? with a client's name, or with - to bill nobody.\n{written}"
+}
+
+// Returns the total time that `questions` asks about.
+pub fn seconds_in_question(draft: Sheet, shortest: Int) -> Int {
+  doubts_to_ask(draft, shortest).sum(((_, block)) => block.seconds())
+}
+
+fn doubts_to_ask(draft: Sheet, shortest: Int) -> List<(Doubt, Block)> {
+  doubts(draft).filter(((_, block)) => block.seconds() >= shortest)
 }
 
 fn day_sections(day: Day, shortest: Int) -> List<Text> {

@@ -1,5 +1,5 @@
 #!/bin/sh
-# Drafts a busy year: 240 days of eight hours, with a new window every 20 seconds.
+# Drafts and invoices a busy year: 240 days of eight hours, with a new window every 20 seconds.
 set -e
 
 awk 'BEGIN {
@@ -25,3 +25,7 @@ awk 'BEGIN {
 "$PROGRAM" year.csv Acme Birch > draft
 grep -q 'Acme  *960h 00m to bill' draft
 grep -q 'Total  1920h 00m to bill  1920h 00m worked' draft
+
+"$PROGRAM" year.csv Acme Birch --from 2026-01-02 --invoice Acme --rate 99999999.99 > invoice
+grep -qx '2026-12-20,4:00,399999999.96,heron.ai' invoice
+grep -qx 'Total,956:00,95599999990.44,' invoice
