@@ -1,6 +1,6 @@
 # timesheet
 
-Rebuilds a designer's billable work from her own log of windows, saved files and idle periods. It prints a draft timesheet with the evidence for each entry, and a short list of doubtful stretches. It only reads the log and your decisions, and has no access to the network.
+Rebuilds a designer's billable work from her own log of windows, saved files and idle periods. It prints a draft timesheet with the evidence for each entry and a short list of doubtful stretches, or one client's invoice. It only reads the log and your decisions, and has no access to the network.
 
     stet build -o tmp/timesheet
     tmp/timesheet demo/week.csv Acme Birch
@@ -94,13 +94,13 @@ It's a CSV in UTF-8, and its lines are put in order of time for you. Lines with 
 
 Your home folder, such as /Users/jo, points to no client when a path starts with it.
 
-The log can't tell an autosave from your own save. So a window can go to the wrong client if the app in front autosaves their file, that file fits the title, and nothing else points to the real owner. It could be their logo.ai behind "logo.ai", or their logo-old.pdf, which looks like its export. The entry lists the saved path, and a decision overrules it.
+The log can't tell an autosave from your own save. So a window can go to the wrong client if the app in front autosaves their file, that file fits the title, and nothing else points to the real owner. It could be their logo.ai behind "logo.ai", or their logo-old.pdf, which looks like its export. The entry lists the saved path, as their invoice may its name, and a decision overrules it.
 
 NOTES.md has the details.
 
 ## What's proved, and what's tested
 
-The proofs start at the lines that were read from your log and your decisions, and stop at the sheet that's handed to printing. They cover every run that finishes, and don't rule out a crash: indexes and arithmetic are checked as the program runs.
+The proofs start at the lines that were read from your log and your decisions, and stop at the sheet, or the lines of an invoice, that are handed to printing. They cover every run that finishes, and don't rule out a crash: indexes and arithmetic are checked as the program runs.
 
 Proved of the finished sheet (`draft` and `Day` in src/sheet.stet):
 - Each second at the computer is on it exactly once, under its own date, and no idle second is on it. Time before the first or after the last `window`, `idle` or `active` line is left out, and so is a silence of over 24 hours, from its first midnight on. No save adds any time.
@@ -110,12 +110,18 @@ Proved of the finished sheet (`draft` and `Day` in src/sheet.stet):
 - Bills are whole steps, at most half a step over a client's time and less than a step under. Nobody is left half a step or more short if the day can pay for another step, and whoever is nearest to it goes first.
 - All of your time that a decision names has your answer, and no other time is marked as decided. The exception is the rest of a minute that another client is billed for, which is set apart.
 
+Proved of a period and an invoice (`Sheet.within`, src/invoices.stet and src/deliverables.stet):
+- A period has exactly its own days, each just as it is in the whole draft.
+- An invoice has one line for each day with time to bill to the client, in order of date. The line has that day's bill, and its price to the nearest cent, a half going up.
+- The lines of invoices for two back-to-back periods add up, to the second and the cent, to those of one invoice for both. The Total row is only tested.
+- Each file on an invoice is listed under the client's time that day, was found to be in their folder and no other's, and has no other client's name found in its own. Finding those folders and names is only tested. So is that the listed saves are your own, that personal names are left out, and that every other file is there, once and in order.
+
 Proved of one step each. Only tests check that the right sittings, saves and verdicts pass from one to the next.
 - Sittings end exactly at breaks and silences (`attention.sittings`).
 - Unclear work whose nearest clear work in the sitting, before and after it, is for two different clients is only assigned by your decision. After your decisions, each guess is for the client whose clear or decided work is nearest, on each side that has any. On a side that has none, the guess doesn't border on a silence that points to another client. No guess reaches past a window that's in doubt because it points to two clients, looks personal or may be your own file. Only a decision moves clear work to another client, or takes away a stretch of it that lasts 30 seconds or more (`placement.settle`). Telling which work is clear, and whom it or a silence points to, is only tested. That includes your saves in a silence, and which end of it a decision is for.
 - After that, no verdict changes except to set a shared minute apart (`Ledger.of`, `sheet.days_in`).
 - A save counts as your own only if you weren't idle and were in the app that made it, during that visit to the window, which may be a silence. It has to be the window's document, by its name and any folders that the title gives, or else a picture or a PDF in another format (`saves.in_front`). Working out where you were when it was logged, taking titles and paths apart, and telling which of those pictures are exports, are only tested.
 
-Only tested: reading your files and options, refusing two folders of the same name, recognizing clients and interruptions, leaving out your home folder, that work which can be placed is, that a tie in rounding goes to whoever came first that day, the notes at the end, and printing. So is the effect of background saves on the sheet: they change nothing, except that a second file of the same name can put a window in doubt, along with the guesses that rested on it. That may also change who gets a glance or a shared minute nearby. An autosave that looks just like your own save or export counts as yours, as explained above.
+Only tested: reading your files and options, refusing two folders of the same name, recognizing clients and interruptions, leaving out your home folder, that work which can be placed is, that a tie in rounding goes to whoever came first that day, the notes at the end and which of them a period keeps, the warning beside an invoice, and printing, including an invoice's CSV. So is the effect of background saves on the sheet: they change nothing, except that a second file of the same name can put a window in doubt, along with the guesses that rested on it. That may also change who gets a glance or a shared minute nearby. An autosave that looks just like your own save or export counts as yours, as explained above.
 
 Generated logs are checked from their text to the sheet against two models. One goes second by second through a quarter of an hour. The other covers several days and three clients, with breaks, long gaps, silences and saves in them, midnights, changes of the clocks and decisions.

@@ -6,11 +6,15 @@ import ./sheet { Day, Settings }
 // Returns the names of the files that she saved for a client in their entries of one day. Each is
 // given once, whatever its case, by its first save.
 pub fn names_for(client: Text, day: Day, settings: Settings) -> List<Text> {
+  claim every name in result { may_be_named(name, client, day, settings) }
+
   entries =
     day.stretches.filter(stretch => { stretch.verdict is :assigned(owner, _) and owner == client })
 
   var found = List<Text>(), seen = Set<Text>()
   for path in Set.of(entries.flat_map(stretch => stretch.saved)) {
+    invariant every name in found { may_be_named(name, client, day, settings) }
+
     if may_see(client, path, settings) and seen.add(names.file_key(path)) {
       found.push(shown_name(path))
     }
@@ -19,8 +23,24 @@ pub fn names_for(client: Text, day: Day, settings: Settings) -> List<Text> {
   found
 }
 
+// The name is that of a file which is listed under the client's time that day, and is in their
+// folder alone. It names no other client.
+pub spec fn may_be_named(name: Text, client: Text, day: Day, settings: Settings) -> Bool {
+  (every named in settings.clients.named_in(name) { named == client })
+    and any stretch in day.stretches {
+      stretch.verdict is :assigned(owner, _) and owner == client and any path in stretch.saved {
+        name == shown_name(path) and settings.clients.holding(path) == [client]
+      }
+    }
+}
+
 // Dropping an invisible mark can join two words, so the name is checked as it's shown too.
 fn may_see(client: Text, path: Str, settings: Settings) -> Bool {
+  claim if result {
+    settings.clients.holding(path) == [client]
+      and every named in settings.clients.named_in(shown_name(path)) { named == client }
+  }
+
   settings.clients.holding(path) == [client]
     and is_discreet(names.last_name(path), client, settings)
     and is_discreet(shown_name(path), client, settings)

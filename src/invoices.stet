@@ -1,6 +1,7 @@
 // Makes one client's invoice from the draft, with nothing of her other clients or her own affairs.
 import time
 import ./deliverables
+import ./periods { Period }
 import ./rates { Money, Rate }
 import ./sheet { Day, Settings, Sheet }
 
@@ -29,6 +30,21 @@ fn cell(content: Str) -> Text {
 }
 
 fn lines_for(draft: Sheet, client: Text, rate: Rate?, settings: Settings) -> List<Line> {
+  // Each line is for a day with time to bill, and each such day has its line, in order of date.
+  claim every line in result {
+    any day in draft.days { is_line_for(line, day, client, rate, settings) }
+  }
+
+  claim every day in draft.days {
+    bill_of(client, day) == 0 or any line in result { line.date == day.date }
+  }
+
+  claim every at in 1..result.size { result[at - 1].date <= result[at].date }
+
+  // No day is counted twice.
+  claim seconds_on(result) == draft.days.sum(day => bill_of(client, day))
+  claim cents_on(result) == draft.days.sum(day => price_of(client, day, rate))
+
   var lines = List<Line>()
   for day in draft.days {
     seconds = billed_to(client, day)
@@ -42,5 +58,75 @@ fn lines_for(draft: Sheet, client: Text, rate: Rate?, settings: Settings) -> Lis
 }
 
 fn billed_to(client: Text, day: Day) -> Size {
+  claim result == bill_of(client, day)
+
   day.shares.first_where(share => share.client == client)?.billed else 0
+}
+
+spec fn is_line_for(line: Line, day: Day, client: Text, rate: Rate?, settings: Settings) -> Bool {
+  line.date == day.date
+    and line.seconds == bill_of(client, day)
+    and line.seconds > 0
+    and (line.amount is none) == (rate is none)
+    and cents_of(line) == price_of(client, day, rate)
+    and every name in line.files { deliverables.may_be_named(name, client, day, settings) }
+}
+
+spec fn bill_of(client: Text, day: Day) -> Int {
+  day.shares.sum(share => if share.client == client { share.billed } else { 0 })
+}
+
+spec fn price_of(client: Text, day: Day, rate: Rate?) -> Int {
+  if rate is some(hourly) { hourly.cents_for(bill_of(client, day)) } else { 0 }
+}
+
+spec fn cents_of(line: Line) -> Int {
+  if line.amount is some(money) { money.units } else { 0 }
+}
+
+spec fn seconds_on(lines: [Line]) -> Int { lines.sum(line => line.seconds) }
+
+spec fn cents_on(lines: [Line]) -> Int { lines.sum(cents_of) }
+
+// Invoices for back-to-back periods add up, to the second and the cent, to one for them both.
+// Nothing calls this. It's a function and not a lemma so that it covers just the invoices that are
+// finished.
+pub fn back_to_back_invoices_add_up(
+  draft: Sheet,
+  first: Period,
+  second: Period,
+  client: Text,
+  rate: Rate?,
+  settings: Settings,
+) -> ProofOnly<Bool> {
+  proved require are_back_to_back(first, second)
+  claim result
+
+  earlier = lines_for(draft.within(first), client, rate, settings)
+  later = lines_for(draft.within(second), client, rate, settings)
+  both = lines_for(draft.within(Period { from: first.from, to: second.to }), client, rate, settings)
+  proof sums_split(draft.days, first, second, day => bill_of(client, day))
+  proof sums_split(draft.days, first, second, day => price_of(client, day, rate))
+  proof_only(
+    seconds_on(earlier) + seconds_on(later) == seconds_on(both)
+      and cents_on(earlier) + cents_on(later) == cents_on(both)
+  )
+}
+
+spec fn are_back_to_back(first: Period, second: Period) -> Bool {
+  first.to is some(end)
+    and second.from is some(start)
+    and first.includes(end)
+    and second.includes(start)
+    and end < start
+    and every date: time.Date { date <= end or start <= date }
+}
+
+proof fn sums_split(days: [Day], first: Period, second: Period, figure: fn(Day) -> Int) {
+  require are_back_to_back(first, second)
+  claim days.filter(day => first.includes(day.date)).sum(figure)
+      + days.filter(day => second.includes(day.date)).sum(figure)
+    == days.filter(day => Period { from: first.from, to: second.to }.includes(day.date)).sum(figure)
+
+  if not days.is_empty() { sums_split(days[..days.size - 1], first, second, figure) }
 }

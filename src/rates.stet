@@ -2,7 +2,7 @@
 
 pub type Money = Decimal(2)
 
-pub data Rate { per_hour: Money }
+pub data Rate { per_hour: Money } where 0 <= per_hour <= 99_999_999.99
 
 Rate is Shown {
   fn text(self) -> Text { "{@per_hour}" }
@@ -25,5 +25,11 @@ fn is_digits(text: Str, at_most: Size) -> Bool {
 
 // Rounds to the nearest cent, and a half goes up.
 pub fn Rate.amount_for(self, seconds: Size) -> Money {
+  claim result.units == @cents_for(seconds)
+
   @per_hour.mul_div(seconds, 3600, :half_up) else panic("a day at eight digits an hour fits")
+}
+
+pub spec fn Rate.cents_for(self, seconds: Int) -> Int {
+  (@per_hour.units * seconds + 1800).floor_div(3600)
 }

@@ -112,6 +112,9 @@ pub fn draft(log: Activity, settings: Settings) -> Sheet {
 // A period is cut from the finished sheet, so that it can't change how any time is placed or
 // billed.
 pub fn Sheet.within(take self, period: Period) -> Sheet {
+  // It has exactly the period's days, each just as it is in the whole draft.
+  claim identical(result.days, (old @days).filter(day => period.includes(day.date)))
+
   @days.retain(day => period.has(day.date))
   @long_silences.retain(silence => {
     LongSilence { from, to } = silence
