@@ -47,7 +47,7 @@
 - The draft names each line of her decisions that covers no time at the computer, whatever the other lines say.
 - A period only chooses what's shown. A silence's note stays if the period has either of the dates that it gives, or one between them. The other notes cover the whole log. A period with no time says so in place of the days.
 - An invoice has a line for each day with time to bill, in order of date even if a change of the clocks put the draft's days in another order. Each day's amount is rounded to the nearest cent, a half going up, and the total adds up the lines.
-- An invoice's files are those that the full draft lists under the client's entries that day, so a window that a decision splits gives its files to each part. A file is left out unless it's in that client's folder and no other's, or if its name names another client or has a `--personal` phrase.
+- An invoice's files are those that the full draft lists under the client's entries that day, so a window that a decision splits gives its files to each part. A file is left out unless it's in that client's folder and no other's, or if its name names another client or has a `--personal` phrase. As in a title, "Acme Labs" doesn't also name Acme if both are clients.
 - Each name comes once a day, ignoring case, with the spelling and in the order of its first save under those entries. Saves from two windows in the same second are in the order of the windows.
 - A name is shown as in the draft, which replaces control characters and drops invisible direction marks. It mustn't name another client or be personal either before or after that.
 - The warning beside an invoice totals what `--questions` would ask for the period, whichever clients it's near. So it counts doubts of under a minute only with `--full`.
