@@ -1,8 +1,8 @@
 # Notes
 
 ## Open questions
-- **What is a file that's "also in another client's folder"?** We say one whose own path runs through both, as Acme/references/Birch/logo.ai does. So Acme/logo.ai stays on Acme's invoice even if she also saved a Birch/logo.ai, since its name gives nothing away.
-- **Does BirchLogo.ai name Birch?** We say no, since names match in whole words everywhere else. So it can appear on Acme's invoice if it's in Acme's folder, and so can birch2.ai. `--alias BirchLogo=Birch` keeps it off.
+- **May `work` name another client, or a file that she didn't save into the client's folder?** We say no. The ticket for `--describe` passes over only untitled and personal windows, but rule 9 covers the whole invoice. So "Numbers: Acme and Birch" and "Preview: brief.pdf" are passed over too, even if she gave their time to Acme, and the next longest window is used.
+- **When does a title name a file?** The log doesn't say, so we go by the title's look and by her saves, as the last rule below says. That also passes over "Node.js" and a site with a rare ending, and lets through a document that shows no extension and that she never saved, as Figma's are.
 
 ## Rules that must always hold
 1. No minute of mine is billed to two clients.
@@ -14,6 +14,8 @@
 7. The name of my account never makes a file a client's when its path starts with my home folder. Only a path's start is my home folder.
 8. A day's bill is the same in the whole draft, in any period and on an invoice. So invoices for back-to-back periods add up, to the minute and the cent, to one invoice for them all.
 9. An invoice names only files that I saved myself into that client's folder, and never names another client.
+10. `--describe` never changes an invoice's days, times, amounts or files.
+11. `work` tells only of a window that's under that client's entries on that day.
 
 ## Other rules
 - The log is a CSV of our own, which README.md describes.
@@ -48,6 +50,11 @@
 - A period only chooses what's shown. A silence's note stays if the period has either of the dates that it gives, or one between them. The other notes cover the whole log. A period with no time says so in place of the days.
 - An invoice has a line for each day with time to bill, in order of date even if a change of the clocks put the draft's days in another order. Each day's amount is rounded to the nearest cent, a half going up, and the total adds up the lines.
 - An invoice's files are those that the full draft lists under the client's entries that day, so a window that a decision splits gives its files to each part. A file is left out unless it's in that client's folder and no other's, or if its name names another client or has a `--personal` phrase. As in a title, "Acme Labs" doesn't also name Acme if both are clients.
+- A file is also in another client's folder only if its own path runs through both, as Acme/references/Birch/logo.ai does. So Acme/logo.ai stays on Acme's invoice even if she also saved a Birch/logo.ai.
+- Names match in whole words on an invoice too, so BirchLogo.ai and birch2.ai can appear on Acme's. `--alias BirchLogo=Birch` keeps the first off.
 - Each name comes once a day, ignoring case, with the spelling and in the order of its first save under those entries. Saves from two windows in the same second are in the order of the windows.
 - A name is shown as in the draft, which replaces control characters and drops invisible direction marks. It mustn't name another client or be personal either before or after that.
 - The warning beside an invoice totals what `--questions` would ask for the period, whichever clients it's near. So it counts doubts of under a minute only with `--full`.
+- `work` is filled only where a day's `files` is empty. It's the window with the most time under the client's entries that day, whatever the reasons, and in a tie the first. Windows that the draft writes alike are one, and it's passed over if any of them would be.
+- `work` passes over a window whose title is empty or shows as blank, that has a `--personal` phrase in its app or title, or that names another client in its app, its title or the two together. As for a file's name, that's checked both before and after invisible marks are dropped.
+- `work` passes over a title that names a file, unless that's the window's own document, and she saved it herself into that client's folder and no other's, on any day of the log. A title names a file if it has an ending such as .pdf or .kra, but not a common site's such as .com. It also does if it shows, without the extension, a file that she saved from that app, other than a picture or a PDF.
