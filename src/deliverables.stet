@@ -1,6 +1,6 @@
 // Chooses the files that a client may see on their invoice.
-import unicode
 import ./names
+import ./report
 import ./sheet { Day, Settings }
 
 // Returns the names of the files that she saved for a client in their entries of one day. Each is
@@ -8,11 +8,8 @@ import ./sheet { Day, Settings }
 pub fn names_for(client: Text, day: Day, settings: Settings) -> List<Text> {
   claim every name in result { may_be_named(name, client, day, settings) }
 
-  entries =
-    day.stretches.filter(stretch => { stretch.verdict is :assigned(owner, _) and owner == client })
-
   var found = List<Text>(), seen = Set<Text>()
-  for path in Set.of(entries.flat_map(stretch => stretch.saved)) {
+  for path in Set.of(day.stretches_for(client).flat_map(stretch => stretch.saved)) {
     invariant every name in found { may_be_named(name, client, day, settings) }
 
     if may_see(client, path, settings) and seen.add(names.file_key(path)) {
@@ -47,12 +44,12 @@ fn may_see(client: Text, path: Str, settings: Settings) -> Bool {
 }
 
 fn is_discreet(name: Str, client: Text, settings: Settings) -> Bool {
-  words = names.words(name)
-  settings.clients.named_in(name).all(named => named == client)
-    and not settings.personal.any(phrase => names.has_phrase(words, names.words(phrase)))
+  settings.clients.named_in(name).all(named => named == client) and not is_personal(name, settings)
 }
 
-// The draft lists a file in a table, which replaces control characters and drops direction marks.
-fn shown_name(path: Str) -> Text {
-  unicode.format_table([[names.last_name(path)]], [:left]).trim_suffix("\n")
+pub fn is_personal(text: Str, settings: Settings) -> Bool {
+  words = names.words(text)
+  settings.personal.any(phrase => names.has_phrase(words, names.words(phrase)))
 }
+
+fn shown_name(path: Str) -> Text { report.as_shown(names.last_name(path)) }

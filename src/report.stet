@@ -134,7 +134,7 @@ fn windows_table(found: [Stretch], shortest: Int) -> Text {
   indented("    ", unicode.format_table(rows, [:left, :right]))
 }
 
-fn window_text(window: Window) -> Text {
+pub fn window_text(window: Window) -> Text {
   if window.title.is_empty() { window.app } else { "{window.app}: {window.title}" }
 }
 
@@ -219,5 +219,10 @@ fn warnings(draft: Sheet) -> List<Text> {
 // A web page chooses its own title, so nothing from the log may reach the terminal as a control
 // character. `format_table` does the same for its cells.
 fn line(content: Str) -> Text { "{printf.replace_control_chars(content)}\n" }
+
+// Returns text as a table shows it, with control characters replaced and direction marks dropped.
+pub fn as_shown(content: Text) -> Text {
+  unicode.format_table([[content]], [:left]).trim_suffix("\n")
+}
 
 fn indented(margin: Str, rows: Str) -> Text { rows.lines().map(row => "{margin}{row}\n").join("") }

@@ -40,6 +40,11 @@ pub type Day {
     @shares.count(share => share.client == client) == Int(seconds_for(client, @stretches) > 0)
   }
 
+// Returns what the draft lists under a client's entries, in order of time.
+pub fn Day.stretches_for(self, client: Text) -> List<Stretch> {
+  @stretches.filter(stretch => { stretch.verdict is :assigned(owner, _) and owner == client })
+}
+
 spec fn seconds_for(client: Text, found: [Stretch]) -> Int {
   found.sum(stretch => {
     if stretch.verdict is :assigned(owner, _) and owner == client {
