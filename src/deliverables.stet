@@ -32,7 +32,7 @@ pub spec fn may_be_named(name: Text, client: Text, day: Day, settings: Settings)
 }
 
 // Dropping an invisible mark can join two words, so the name is checked as it's shown too.
-fn may_see(client: Text, path: Str, settings: Settings) -> Bool {
+pub fn may_see(client: Text, path: Str, settings: Settings) -> Bool {
   claim if result {
     settings.clients.holding(path) == [client]
       and every named in settings.clients.named_in(shown_name(path)) { named == client }
@@ -43,13 +43,10 @@ fn may_see(client: Text, path: Str, settings: Settings) -> Bool {
     and is_discreet(shown_name(path), client, settings)
 }
 
-fn is_discreet(name: Str, client: Text, settings: Settings) -> Bool {
-  settings.clients.named_in(name).all(named => named == client) and not is_personal(name, settings)
-}
-
-pub fn is_personal(text: Str, settings: Settings) -> Bool {
-  words = names.words(text)
-  settings.personal.any(phrase => names.has_phrase(words, names.words(phrase)))
+pub fn is_discreet(name: Str, client: Text, settings: Settings) -> Bool {
+  words = names.words(name)
+  settings.clients.named_in(name).all(named => named == client)
+    and not settings.personal.any(phrase => names.has_phrase(words, names.words(phrase)))
 }
 
 fn shown_name(path: Str) -> Text { report.as_shown(names.last_name(path)) }

@@ -2,15 +2,55 @@
 import unicode
 import ./activity { Window }
 import ./deliverables
+import ./names
 import ./report
-import ./sheet { Day, Settings }
+import ./sheet { Day, Settings, Sheet }
+
+data OwnSave { app: Text, path: Text }
+
+// The files that she saved herself, under each name that a title could show them by.
+pub type OwnSaves { by_name: Map<Text, Set<OwnSave>> }
+
+// This takes the whole draft, so that a day is described alike in any period.
+pub fn OwnSaves.new(draft: Sheet) -> OwnSaves {
+  var found = Set<OwnSave>()
+  for day in draft.days {
+    for stretch in day.stretches {
+      for path in stretch.saved { _ = found.add(OwnSave { app: stretch.window.app, path }) }
+    }
+  }
+
+  var by_name = Map<Text, Set<OwnSave>>()
+  for save in found {
+    name = names.file_key(save.path)
+    _ = by_name.get_or_insert(name, Set()).add(save)
+
+    // An export is only named after the document in front, which may be no file at all.
+    if not names.export_formats.has(names.extension(name)) {
+      _ = by_name.get_or_insert(names.stem(name), Set()).add(save)
+    }
+  }
+
+  OwnSaves { by_name }
+}
+
+// A name without its extension could be any word, so it counts only in the app that saved the file.
+fn OwnSaves.paths_shown_as(self, document: Str, app: Str) -> List<Text> {
+  name = names.file_key(document)
+  namesakes = @by_name.get(name) else return []
+  namesakes
+    .filter(save => save.app == app or names.file_key(save.path) == name)
+    .map(save => save.path)
+    .filter(path => names.folders_agree(document, path))
+}
 
 // Returns the window that she spent longest in under a client's entries of one day, of those that
 // the client may see. In a tie, it's the first.
-pub fn work_for(client: Text, day: Day, settings: Settings) -> Text? {
+pub fn work_for(client: Text, day: Day, saved: OwnSaves, settings: Settings) -> Text? {
   windows = day.stretches_for(client).group_by(stretch => as_written(stretch.window)).entry_list()
   allowed = windows.filter(alike => {
-    Set.of(alike.value.map(stretch => stretch.window)).all(window => may_see(window, settings))
+    Set.of(alike.value.map(stretch => stretch.window))
+      .all(window => may_see(client, window, saved, settings))
   })
 
   allowed.max_by(alike => alike.value.sum(stretch => stretch.span.seconds()))?.key
@@ -19,10 +59,28 @@ pub fn work_for(client: Text, day: Day, settings: Settings) -> Text? {
 fn as_written(window: Window) -> Text { report.as_shown(report.window_text(window)) }
 
 // Dropping an invisible mark can join two words, so each part is checked as it's shown too.
-fn may_see(window: Window, settings: Settings) -> Bool {
+fn may_see(client: Text, window: Window, saved: OwnSaves, settings: Settings) -> Bool {
   (app, title) = (report.as_shown(window.app), report.as_shown(window.title))
   not unicode.trim(title).is_empty()
-    and not [window.app, window.title, app, title].any(
-      part => deliverables.is_personal(part, settings)
+    and [window.app, window.title, app, title].all(
+      part => deliverables.is_discreet(part, client, settings)
     )
+    and settings.clients.named_in(as_written(window)).all(named => named == client)
+    and names_only_files_of(client, window, saved, settings)
+}
+
+// The only file that a title may name is the window's own document, if she saved it for the client.
+fn names_only_files_of(client: Text, window: Window, saved: OwnSaves, settings: Settings) -> Bool {
+  var rest = copy window.title
+  for document in reverse names.documents(window.title, window.app) {
+    paths = saved.paths_shown_as(document, window.app)
+    if paths.is_empty() { continue }
+    if not paths.any(path => deliverables.may_see(client, path, settings)) { return false }
+
+    (before, after) = window.title.cut_text(names.last_name(document))
+    rest = "{before} {after else panic("a document is a piece of its title")}"
+    break
+  }
+
+  not names.has_file_ending(report.as_shown(rest))
 }

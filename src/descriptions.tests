@@ -1,6 +1,6 @@
 import ./clients { Clients }
 import ./decisions { Decisions }
-import ./samples { tuesday }
+import ./samples
 
 fn studio() -> Settings {
   Settings {
@@ -11,14 +11,19 @@ fn studio() -> Settings {
   }
 }
 
-fn work_on(day: Day, client: Text = "Acme") -> Text? { work_for(client, day, studio()) }
+// Describes Tuesday for a client. `later` has more rows of the log, with their dates.
+fn work_on(lines: [Str], decided: Str, client: Text = "Acme", later: Str = "") -> Text? {
+  rows = lines.map(line => "2027-01-05 {line}\n").join("")
+  draft = samples.draft("time,event,app,detail\n{rows}{later}", decided)
+  work_for(client, draft.days[0], OwnSaves(draft), studio())
+}
 
 // She spends a minute in each of these windows, and decides that all of the time is Acme's.
-fn work_after(windows: [Str]) -> Text? {
+fn work_after(windows: [Str], later: Str = "") -> Text? {
   var lines = List<Text>()
   for at, window in windows { lines.push("09:{at.zero_pad(2)},window,{window}") }
   lines.push("09:{windows.size.zero_pad(2)},idle,,")
-  work_on(tuesday(lines.map(line => line[..]), "2027-01-05 09:00-10:00 Acme"))
+  work_on(lines.map(line => line[..]), "2027-01-05 09:00-10:00 Acme", later: later)
 }
 
 test "the longest window is chosen, and in a tie the first" {
@@ -36,9 +41,10 @@ test "only a window's time under the client's entries counts" {
     "12:00,idle,,",
   ]
   rest = each("?", "-", "Birch", "Acme")
-  day = tuesday(lines, "2027-01-05 09:30-09:50 Acme\n2027-01-05 09:50-11:00 {rest}")
-  expect work_on(day) == if rest == "Acme" { "Safari: Serif fonts" } else { "Zoom: Acme review" }
-  expect work_on(day, "Cedar") is none
+  decided = "2027-01-05 09:30-09:50 Acme\n2027-01-05 09:50-11:00 {rest}"
+  expect work_on(lines, decided)
+    == if rest == "Acme" { "Safari: Serif fonts" } else { "Zoom: Acme review" }
+  expect work_on(lines, decided, "Cedar") is none
 }
 
 test "windows that the draft writes alike are one" {
@@ -74,4 +80,89 @@ test "a window is passed over if it has no title or is personal" {
 test "a personal phrase has to be whole, and within the app or the title" {
   expect work_after(["Safari,My banknotes?"]) == "Safari: My banknotes?"
   expect work_after(["Find My,Bank Street"]) == "Find My: Bank Street"
+}
+
+test "a window is passed over if it names another client" {
+  expect_passed_over(
+    each(
+      "Numbers,Acme and BIRCH",
+      "Zoom,Call with jo_park",
+      "Figma,Acme Labs mark",
+      "Cedar Portal,Uploads",
+      "Jo,Park bench",
+      "Figma,Bir\u{200e}ch label",
+      "Figma,Birch\u{200e}label",
+    )
+  )
+}
+
+test "a window is passed over if it names a file that she never saved" {
+  expect_passed_over(
+    each(
+      "Preview,brief.pdf",
+      "Preview,Acme/brief.pdf",
+      "Illustrator,rough.AI* @ 50%",
+      "Krita,rough.kra (Layer 1)",
+      "QuickTime,holiday.mp4",
+      "Mail,Acme: see brief.pdf. Thanks",
+      "Safari,example.com/files/brief.pdf?page=2",
+      "Finder,rough.ai.1",
+      "Preview,brief.\u{200e}pdf",
+      "Preview,brief .pdf",
+      "Preview,and so on...pdf",
+    )
+  )
+}
+
+test "a site, an address, a number or part of a word names no file or other client" {
+  title = each(
+    "www.acme.co.uk - Home",
+    "Inbox - sam.lee@acme.com",
+    "Acme Inc. mark v1.2 at 10.30am",
+    "Made in the U.S.A.",
+    "Loading...done",
+    "/Users/birch.lee/Acme",
+    "BirchLogo",
+  )
+  expect work_after(["zoom.us,{title}"]) == "zoom.us: {title}"
+}
+
+// On Wednesday she saves a file, with this window in front.
+fn saving(app: Str, title: Str, path: Str) -> Text {
+  """
+    2027-01-06 09:00,active,,
+    2027-01-06 09:00,window,{app},{title}
+    2027-01-06 09:05,save,{app},{path}
+    2027-01-06 09:10,idle,,
+    """
+}
+
+test "a window may show a file that she saved into the client's folder alone, on any day" {
+  (app, title, name) = each(
+    ("Illustrator", "heron.ai", "heron.ai"),
+    ("Illustrator", "Illustrator - [HERON.ai]", "heron.ai"),
+    ("Krita", "heron.kra - Krita", "heron.kra"),
+    ("Sketch", "heron", "heron.sketch"),
+  )
+  folder = each("~/Clients/Acme", "~/Desktop", "Birch", "Acme/references/Birch")
+  work = work_after(["{app},{title}"], saving(app, title, "{folder}/{name}"))
+  expect work == if folder == "~/Clients/Acme" { some("{app}: {title}") } else { none }
+}
+
+test "her save of a file allows that file, in any app, and no other" {
+  saved = saving("Illustrator", "heron.ai", "~/Clients/Acme/heron.ai")
+  expect work_after(["Preview,Acme/heron.ai"], saved) == "Preview: Acme/heron.ai"
+  other = each("old heron.ai", "~/Desktop/heron.ai", "heron.ai - rough.kra", "heron - rough.kra")
+  expect work_after(["Illustrator,{other}"], saved) is none
+}
+
+test "a background save allows no file" {
+  saved = saving("Illustrator", "wren.ai", "Acme/heron.ai")
+  expect work_after(["Illustrator,heron.ai"], saved) is none
+}
+
+test "a title with no ending isn't the name of its export, or of another app's file" {
+  (app, format) = each(("Figma", "png"), ("TextEdit", "txt"))
+  saved = saving(app, "Acme mark", "~/Desktop/Acme mark.{format}")
+  expect work_after(["Figma,Acme mark"], saved) == "Figma: Acme mark"
 }

@@ -15,6 +15,13 @@ const document_formats: [Str] = [
   "doc", "docx", "pages", "rtf", "txt", "ppt", "pptx", "key", "xls", "xlsx", "numbers", "csv",
 ]
 
+const site_endings: [Str] = [
+  "com", "org", "net", "edu", "gov", "info", "io", "co", "app", "dev", "me", "tv", "design",
+  "studio", "eu", "uk", "us", "ca", "au", "nz", "ie", "de", "fr", "es", "it", "nl", "ch",
+]
+
+const letters_and_digits = ascii_set_where(c => c is 'a'..='z' | 'A'..='Z' | '0'..='9')
+
 // Returns the runs of letters and digits, in lower case, so "Acme_Co" and "acme co" are the same.
 pub fn words(text: Str) -> List<Text> {
   key = unicode.name_key(text)
@@ -64,6 +71,27 @@ pub fn extension(file_name: Str) -> Text { file_name.cut_last('.').1?.lower_asci
 pub fn has_known_format(file_name: Str) -> Bool {
   format = extension(file_name)
   export_formats.has(format) or document_formats.has(format)
+}
+
+// Says whether any word of a title ends as a file's name does. No list has every format, so an
+// unknown ending counts too.
+pub fn has_file_ending(title: Str) -> Bool {
+  any at in 1..title.size {
+    title[at] == '.' and is_file_ending(title[..at], title[at + 1..])
+  }
+}
+
+// Takes the text on each side of a dot.
+fn is_file_ending(before: Str, after: Str) -> Bool {
+  end = after.bytes.skip(0, letters_and_digits)
+  ending = after[..end].lower_ascii()
+  if has_known_format(".{ending}") { return true }
+  if before.ends_with(".") or site_endings.has(ending) { return false }
+
+  // An address or a path goes on, as in www.acme.com, jo.park@acme.com and /Users/jo.park/Acme.
+  goes_on = after.get(end) is some('@' | '/' | '\\')
+    or (after.get(end) == '.' and after.get(end + 1) is some(next) and next.is_letter())
+  ending.size > 1 and ending[0].is_letter() and not goes_on
 }
 
 // Says whether two paths may lead to the same folder. Either may leave out the outer folders, or
