@@ -34,6 +34,7 @@ After the log come your clients' folders, by name or by path, so `~/Clients/*` w
 | `--from 2027-01-04`, `--to 2027-01-08` | Shows and totals only those days, both included. Either may be given alone. The whole log and all your decisions are still checked, and used to place your time. |
 | `--invoice Acme` | Prints only that client's invoice, as CSV. |
 | `--rate 80` | Gives the invoice a price for each hour, such as 80 or 72.50. |
+| `--describe` | Says what you worked on, where a line of the invoice has no files. |
 
 It exits with 1 for a mistake in a file, 2 for a wrong command line or a file that it can't read, and 3 if its output was lost.
 
@@ -66,6 +67,17 @@ That prints a CSV with a line for each day that has time to bill to the client, 
 - `time` is the draft's time to bill. Each day's amount is rounded to the nearest cent, and the total adds up the lines. Without `--rate`, the amounts are empty.
 - `files` has the files that you saved into their folder, under their entries that day. It leaves out one that's also inside another client's folder, or whose name names another client or has a `--personal` phrase. Names match in whole words, so like-birch.ai is left out but BirchLogo.ai isn't. If `files` would start like a formula, an apostrophe comes first.
 - If `--questions` would still ask anything about the period, standard error says how much time that is.
+
+With `--describe`, the invoice has a last column, `work`:
+
+    date,time,amount,files,work
+    2027-01-05,1:30,120.00,wheat.ai,
+    2027-01-06,1:30,120.00,,Figma: Birch packaging
+    Total,3:00,240.00,,
+
+- `work` is filled only where a day's `files` is empty. It's the window that you spent longest in under their entries that day, written as in the draft. In a tie, it's the first. It gets an apostrophe as `files` does.
+- A window is passed over if it has no title, has a `--personal` phrase, names another client, or names a file that you didn't save into their folder. If none is left, `work` is empty.
+- A file is known by an ending such as .pdf, or by your saves of it. Any other title can appear, so read the column before you send it.
 
 ## The log
 

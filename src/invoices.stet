@@ -1,25 +1,51 @@
 // Makes one client's invoice from the draft, with nothing of her other clients or her own affairs.
 import time
 import ./deliverables
+import ./descriptions { OwnSaves }
 import ./periods { Period }
 import ./rates { Money, Rate }
 import ./sheet { Day, Settings, Sheet }
 
 // One day on an invoice. It has an amount if she gave a rate.
-pub data Line { date: time.Date, seconds: Size, amount: Money?, files: List<Text> }
-
-// Writes the invoice as CSV.
-pub fn text(draft: Sheet, client: Text, rate: Rate?, settings: Settings) -> Text {
-  lines = lines_for(draft, client, rate, settings)
-  rows = lines.map(line => row("{line.date}", line.seconds, line.amount, line.files))
-  total = rate.map(_ => lines.filter_map(line => line.amount).sum())
-  "date,time,amount,files\n" + rows.join("") + row("Total", lines.sum(line => line.seconds), total)
+pub data Line {
+  date: time.Date,
+  seconds: Size,
+  amount: Money?,
+  files: List<Text>,
+  work: Text? = none,
 }
 
-fn row(label: Str, seconds: Int, amount: Money?, files: [Text] = []) -> Text {
+// Writes the invoice as CSV. It has the column `work` if it's given her saves to describe days by.
+pub fn text(
+  draft: Sheet,
+  client: Text,
+  rate: Rate?,
+  settings: Settings,
+  describing: OwnSaves? = none,
+) -> Text {
+  var lines = lines_for(draft, client, rate, settings)
+  if describing is some(saved) { lines = with_work(lines, draft, client, saved, settings) }
+
+  var rows: List<List<Text>> = [["date", "time", "amount", "files", "work"]]
+  rows += lines.map(line => row("{line.date}", line.seconds, line.amount, line.files, line.work))
+  total = rate.map(_ => lines.filter_map(line => line.amount).sum())
+  rows.push(row("Total", lines.sum(line => line.seconds), total))
+
+  columns = if describing is none { 4 } else { 5 }
+  rows.map(cells => cells[..columns].join(",") + "\n").join("")
+}
+
+fn row(
+  label: Str,
+  seconds: Int,
+  amount: Money?,
+  files: [Text] = [],
+  work: Text? = none,
+) -> List<Text> {
   minutes = seconds / 60
+  length = "{minutes / 60}:{(minutes % 60).zero_pad(2)}"
   price = amount.map(money => "{money}") else ""
-  "{label},{minutes / 60}:{(minutes % 60).zero_pad(2)},{price},{cell(files.join("; "))}\n"
+  [label, length, price, cell(files.join("; ")), cell(work else "")]
 }
 
 // The apostrophe stops a spreadsheet from running the cell. The library's writers quote more cells
@@ -55,6 +81,22 @@ fn lines_for(draft: Sheet, client: Text, rate: Rate?, settings: Settings) -> Lis
 
   // The draft's days are in order of time, and a change of the clocks can turn the date back.
   lines.sorted_by(line => line.date)
+}
+
+fn with_work(
+  take lines: List<Line>,
+  draft: Sheet,
+  client: Text,
+  saved: OwnSaves,
+  settings: Settings,
+) -> List<Line> {
+  for edit line in lines {
+    if not line.files.is_empty() { continue }
+    day = draft.days.first_where(each => each.date == line.date) else panic("a line is for a day")
+    line.work = descriptions.work_for(client, day, saved, settings)
+  }
+
+  lines
 }
 
 fn billed_to(client: Text, day: Day) -> Size {

@@ -6,6 +6,7 @@ import time
 import ./activity { BadLine }
 import ./clients { Clients }
 import ./decisions { Decisions }
+import ./descriptions { OwnSaves }
 import ./invoices
 import ./periods { Period }
 import ./rates { Rate }
@@ -29,10 +30,12 @@ data Options {
   to: time.Date?,               // show only the days up to and including this one
   invoice: Text?,               // print only this client's invoice, as CSV
   rate: Rate?,                  // what an hour costs on the invoice, such as 80 or 72.50
+  describe: Bool,               // say what you worked on, where an invoice's line has no files
 }
   where not folders.is_empty(), "name at least one client's folder",
     not (from is some(first) and to is some(last) and last < first), "--from is later than --to",
     rate is none or invoice is not none, "--rate needs --invoice",
+    not describe or invoice is not none, "--describe needs --invoice",
     invoice is none or not questions, "--invoice can't be used with --questions"
 
 Options is cli.Cli {
@@ -86,10 +89,12 @@ fn run(options: Options) {
   invoiced = client_to_invoice(options, known)
   settings = settings_from(options, known)
   period = Period { from: options.from, to: options.to }
-  draft = sheet.draft(read_with(options.log, activity.parse), settings).within(period)
+  whole = sheet.draft(read_with(options.log, activity.parse), settings)
+  describing = if options.describe { some(OwnSaves(whole)) } else { none }
+  draft = whole.within(period)
   shortest = if options.full { 0 } else { 60 }
   output = if invoiced is some(client) {
-    invoices.text(draft, client, options.rate, settings)
+    invoices.text(draft, client, options.rate, settings, describing)
   } else if options.questions {
     report.questions(draft, shortest)
   } else {
