@@ -166,3 +166,32 @@ test "a title with no ending isn't the name of its export, or of another app's f
   saved = saving(app, "Acme mark", "~/Desktop/Acme mark.{format}")
   expect work_after(["Figma,Acme mark"], saved) == "Figma: Acme mark"
 }
+
+const fragments: [Str] = [
+  "heron",
+  "é",
+  "Sketch",
+  " Birch ",
+  ".ai",
+  ".kra",
+  ".",
+  "/",
+  "\\",
+  " ",
+  " - ",
+  " @ ",
+  "[",
+  "*",
+  "\u{200e}",
+]
+
+test "a title with any marks gives away no other client, and no file saved elsewhere" (
+  picks: List<u8>,
+  is_for_client: Bool,
+) {
+  title = picks.map(pick => fragments[Int(pick) % fragments.size]).join("")
+  folder = if is_for_client { "Acme" } else { "Desktop" }
+  work = work_after(["Sketch,{title}"], saving("Sketch", title, "{folder}/{title}")) else return
+  expect not work.contains("Birch")
+  expect is_for_client or not work.ends_with(".ai")
+}

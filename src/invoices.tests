@@ -94,3 +94,72 @@ test "a cell can't be run as a formula, and is quoted only for a comma or a quot
   expect cell(`8" disc.ai`) == `"8"" disc.ai"`
   for plain in ["", "a=b.ai", "'a.ai", " a.ai ", "\u{feff}a.ai"] { expect cell(plain) == plain }
 }
+
+fn described(draft: Sheet, client: Text) -> List<List<Text>> {
+  csv.rows(text(draft, client, Rate.read("85.05"), samples.settings(), OwnSaves(draft)), ',')
+}
+
+test "describing an invoice only adds a column" (seed: u64) {
+  story = busy_story(seed)
+  draft = samples.draft(story.log_text(), story.decisions_text())
+  for client in ["Acme", "Birch", "Cedar"] {
+    rows = described(draft, client)
+    expect rows.all(cells => cells.size == 5)
+    expect rows.map(cells => cells[..4].join(",") + "\n").join("") == invoice(draft, client)
+  }
+}
+
+// Returns the seconds that the full draft prints for each window under a client's entries of a day.
+fn windows_under(client: Str, wanted: Str, printed: Str) -> Map<Text, Int> {
+  var found = Map<Text, Int>(), date = "", is_theirs = false
+  for row in printed.lines() {
+    if row.cut(' ') is (weekday, some(rest)) and weekday.ends_with("day") { date = rest }
+    if not row.starts_with("    ") { is_theirs = row.contains("  {client}  ") }
+    if not is_theirs or date != wanted or not row.ends_with("]") { continue }
+
+    [_, length, window] = row.split_text("  ").filter(part => not part.is_blank())
+      else panic("a window's row has three cells")
+    found.get_or_insert(window.cut_text(" [").0, 0) += length.words().map(seconds_in).sum()
+  }
+
+  found
+}
+
+fn seconds_in(length: Str) -> Int {
+  unit = if length.ends_with("h") { 3600 } else if length.ends_with("m") { 60 } else { 1 }
+  number(length[..length.size - 1]) * unit
+}
+
+// Of the windows in a story, says which a client may be told of.
+fn may_tell(client: Str, window: Str, printed: Str) -> Bool {
+  match window {
+    "Figma: Acme mark" | "Spotify: Acme" => client == "Acme"
+    "Figma: Birch label" => client == "Birch"
+    "Mail: Cedar" => client == "Cedar"
+    "Illustrator: heron.ai" => client == "Acme" and printed.contains("saved Acme/heron.ai")
+    "Illustrator: wheat.ai" => client == "Birch" and printed.contains("saved Birch/wheat.ai")
+    "Safari: Heron - Wikipedia" | "Safari: Serif fonts" => true
+    else => false
+  }
+}
+
+test "a day's work is the longest fit window that the full draft prints for the client" (
+  seed: u64,
+) {
+  story = busy_story(seed)
+  draft = samples.draft(story.log_text(), story.decisions_text())
+  printed = report.text(draft, 0)
+  for client in ["Acme", "Birch", "Cedar"] {
+    for cells in described(draft, client)[1..] {
+      var expected = "", longest = 0
+      for window, seconds in windows_under(client, cells[0], printed) {
+        if cells[3].is_empty() and may_tell(client, window, printed) and seconds > longest {
+          expected = window
+          longest = seconds
+        }
+      }
+
+      expect cells[4] == expected
+    }
+  }
+}

@@ -29,3 +29,8 @@ grep -q 'Total  1920h 00m to bill  1920h 00m worked' draft
 "$PROGRAM" year.csv Acme Birch --from 2026-01-02 --invoice Acme --rate 99999999.99 > invoice
 grep -qx '2026-12-20,4:00,399999999.96,heron.ai' invoice
 grep -qx 'Total,956:00,95599999990.44,' invoice
+
+# Without her saves, every day needs describing. Each of its 240 pages has only 20 seconds.
+grep -v ',save,' year.csv | sed 's/heron.ai/Acme mark/; s/wheat.ai/Birch label/' > unsaved.csv
+"$PROGRAM" unsaved.csv Acme Birch --invoice Acme --describe > described
+test "$(grep -c ',4:00,,,Illustrator: Acme mark$' described)" = 240
