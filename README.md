@@ -122,11 +122,13 @@ Proved of the finished sheet (`draft` and `Day` in src/sheet.stet):
 - Bills are whole steps, at most half a step over a client's time and less than a step under. Nobody is left half a step or more short if the day can pay for another step, and whoever is nearest to it goes first.
 - All of your time that a decision names has your answer, and no other time is marked as decided. The exception is the rest of a minute that another client is billed for, which is set apart.
 
-Proved of a period and an invoice (`Sheet.within`, src/invoices.stet and src/deliverables.stet):
+Proved of a period and an invoice (`Sheet.within`, src/invoices.stet, src/deliverables.stet and src/descriptions.stet):
 - A period has exactly its own days, each just as it is in the whole draft.
 - An invoice has one line for each day with time to bill to the client, in order of date. The line has that day's bill, and its price to the nearest cent, a half going up.
 - The lines of invoices for two back-to-back periods add up, to the second and the cent, to those of one invoice for both. The Total row is only tested.
 - Each file on an invoice is listed under the client's time that day, was found to be in their folder and no other's, and has no other client's name found in its own. Finding those folders and names is only tested. So is that the listed saves are your own, that personal names are left out, and that every other file is there, once and in order.
+- Describing an invoice adds, drops and moves no line, and changes no line's date, time, amount or files.
+- `work` is only on a line with no files, tells of a window that's under the client's time that day, and has no other client's name found in it. Finding those names and writing the window are only tested. So is that `work` is filled when it can be, that it's the longest window, and that untitled and personal windows, and those that name other files, are passed over.
 
 Proved of one step each. Only tests check that the right sittings, saves and verdicts pass from one to the next.
 - Sittings end exactly at breaks and silences (`attention.sittings`).

@@ -47,13 +47,27 @@ fn OwnSaves.paths_shown_as(self, document: Str, app: Str) -> List<Text> {
 // Returns the window that she spent longest in under a client's entries of one day, of those that
 // the client may see. In a tie, it's the first.
 pub fn work_for(client: Text, day: Day, saved: OwnSaves, settings: Settings) -> Text? {
+  claim if result is some(work) { may_be_told(work, client, day, settings) }
+
   windows = day.stretches_for(client).group_by(stretch => as_written(stretch.window)).entry_list()
   allowed = windows.filter(alike => {
-    Set.of(alike.value.map(stretch => stretch.window))
-      .all(window => may_see(client, window, saved, settings))
+    // A client's name could run from the app into the title.
+    settings.clients.named_in(alike.key).all(named => named == client)
+      and Set.of(alike.value.map(stretch => stretch.window))
+        .all(window => may_see(client, window, saved, settings))
   })
 
   allowed.max_by(alike => alike.value.sum(stretch => stretch.span.seconds()))?.key
+}
+
+// The text is that of a window under the client's time that day, and names no other client.
+pub spec fn may_be_told(work: Text, client: Text, day: Day, settings: Settings) -> Bool {
+  (every named in settings.clients.named_in(work) { named == client })
+    and any stretch in day.stretches {
+      stretch.verdict is :assigned(owner, _)
+        and owner == client
+        and work == as_written(stretch.window)
+    }
 }
 
 fn as_written(window: Window) -> Text { report.as_shown(report.window_text(window)) }
@@ -65,7 +79,6 @@ fn may_see(client: Text, window: Window, saved: OwnSaves, settings: Settings) ->
     and [window.app, window.title, app, title].all(
       part => deliverables.is_discreet(part, client, settings)
     )
-    and settings.clients.named_in(as_written(window)).all(named => named == client)
     and names_only_files_of(client, window, saved, settings)
 }
 

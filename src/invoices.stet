@@ -90,6 +90,15 @@ fn with_work(
   saved: OwnSaves,
   settings: Settings,
 ) -> List<Line> {
+  // No line is added, lost or moved, and nothing on one changes but its work.
+  claim result.size == (old lines).size
+  claim every at, before in old lines { result[at] == Line { ..before, work: result[at].work } }
+
+  // Only a line with no files is described, and only by a window of the client's on its own day.
+  claim every at, before in old lines {
+    result[at].work == before.work or is_described_truly(result[at], draft, client, settings)
+  }
+
   for edit line in lines {
     if not line.files.is_empty() { continue }
     day = draft.days.first_where(each => each.date == line.date) else panic("a line is for a day")
@@ -109,9 +118,17 @@ spec fn is_line_for(line: Line, day: Day, client: Text, rate: Rate?, settings: S
   line.date == day.date
     and line.seconds == bill_of(client, day)
     and line.seconds > 0
+    and line.work is none
     and (line.amount is none) == (rate is none)
     and cents_of(line) == price_of(client, day, rate)
     and every name in line.files { deliverables.may_be_named(name, client, day, settings) }
+}
+
+spec fn is_described_truly(line: Line, draft: Sheet, client: Text, settings: Settings) -> Bool {
+  work = line.work else return true
+  line.files.is_empty() and any day in draft.days {
+    day.date == line.date and descriptions.may_be_told(work, client, day, settings)
+  }
 }
 
 spec fn bill_of(client: Text, day: Day) -> Int {
