@@ -112,30 +112,42 @@ NOTES.md has the details.
 
 ## What's proved, and what's tested
 
-The proofs start at the lines that were read from your log and your decisions, and stop at the sheet, or the lines of an invoice, that are handed to printing. They cover every run that finishes, and don't rule out a crash: indexes and arithmetic are checked as the program runs.
+The proofs start after your log, decisions and options have been read, and stop before the draft or the invoice is printed. They cover every run that finishes, and don't rule out a crash.
 
-Proved of the finished sheet (`draft` and `Day` in src/sheet.stet):
-- Each second at the computer is on it exactly once, under its own date, and no idle second is on it. Time before the first or after the last `window`, `idle` or `active` line is left out, and so is a silence of over 24 hours, from its first midnight on. No save adds any time.
+They take your log at its word, so a sleep that it doesn't show counts as time at the computer. They also don't show that a window goes to the right client: **recognizing clients and files in titles and paths is only tested**, and each rule below that speaks of them relies on it.
+
+Proved of the draft (`draft` and `Day` in src/sheet.stet):
+- Each second at the computer is in the draft exactly once, under its own date. No idle second is, and no save adds any time. Time before the first or after the last `window`, `idle` or `active` line is left out. So is a silence of over 24 hours, from its first midnight on.
 - A silence is billed only where you decide so, whatever was saved in it.
 - No minute is billed to two clients.
-- Each client's time worked is exactly the time that's assigned to them that day, and a day's bills never add up to more than those times.
-- Bills are whole steps, at most half a step over a client's time and less than a step under. Nobody is left half a step or more short if the day can pay for another step, and whoever is nearest to it goes first.
-- All of your time that a decision names has your answer, and no other time is marked as decided. The exception is the rest of a minute that another client is billed for, which is set apart.
+- Each client's time worked is exactly the time that's assigned to them that day. A day's bills never add up to more than those times.
+- Bills are whole steps, at most half a step over a client's time and less than a step under. Nobody is left half a step or more short if the day can pay for another step, and whoever is nearest to that step goes first.
+- Your decisions hold for all the time at the computer that they name, and no other time is marked as decided. The exception is the rest of a minute that another client is billed for, which is set apart.
 
 Proved of a period and an invoice (`Sheet.within`, src/invoices.stet, src/deliverables.stet and src/descriptions.stet):
 - A period has exactly its own days, each just as it is in the whole draft.
 - An invoice has one line for each day with time to bill to the client, in order of date. The line has that day's bill, and its price to the nearest cent, a half going up.
-- The lines of invoices for two back-to-back periods add up, to the second and the cent, to those of one invoice for both. The Total row is only tested.
-- Each file on an invoice is listed under the client's time that day, was found to be in their folder and no other's, and has no other client's name found in its own. Finding those folders and names is only tested. So is that the listed saves are your own, that personal names are left out, and that every other file is there, once and in order.
-- Describing an invoice adds, drops and moves no line, and changes no line's date, time, amount or files.
-- `work` is only on a line with no files, tells of a window that's under the client's time that day, and has no other client's name found in it. Finding those names and writing the window are only tested. So is that `work` is filled when it can be, that it's the longest window, and that untitled and personal windows, and those that name other files, are passed over.
+- The lines of invoices for two back-to-back periods add up, to the second and the cent, to those of one invoice for both. That's for the same log, decisions and other options. As your log grows, later work can change the bill for a day that you've already invoiced.
+- Each file on an invoice is listed under the client's time that day, is in their folder and no other client's, and doesn't name another client. That you saved it yourself is only tested.
+- `--describe` adds, drops and moves no line, and changes no line's date, time, amount or files.
+- `work` is only on a line with no files. It tells of a window that's under the client's time that day, and doesn't name another client. That it names no file from outside their folder is only tested.
 
-Proved of one step each. Only tests check that the right sittings, saves and verdicts pass from one to the next.
-- Sittings end exactly at breaks and silences (`attention.sittings`).
-- Unclear work whose nearest clear work in the sitting, before and after it, is for two different clients is only assigned by your decision. After your decisions, each guess is for the client whose clear or decided work is nearest, on each side that has any. On a side that has none, the guess doesn't border on a silence that points to another client. No guess reaches past a window that's in doubt because it points to two clients, looks personal or may be your own file. Only a decision moves clear work to another client, or takes away a stretch of it that lasts 30 seconds or more (`placement.settle`). Telling which work is clear, and whom it or a silence points to, is only tested. That includes your saves in a silence, and which end of it a decision is for.
-- After that, no verdict changes except to set a shared minute apart (`Ledger.of`, `sheet.days_in`).
-- A save counts as your own only if you weren't idle and were in the app that made it, during that visit to the window, which may be a silence. It has to be the window's document, by its name and any folders that the title gives, or else a picture or a PDF in another format (`saves.in_front`). Working out where you were when it was logged, taking titles and paths apart, and telling which of those pictures are exports, are only tested.
+The next rules are each proved of one step, and only tests check that the steps are joined up correctly. In them, *clear work* is a window with a clear owner, and a *guess* is a window that goes to the client next to it.
+- A sitting ends exactly where you're away for more than 15 minutes, or at a silence (`attention.sittings`).
+- Within a sitting (`placement.settle`):
+  - Unclear work between clear work for two different clients is assigned only by your decision.
+  - A guess is for the client whose clear or decided work is nearest, on each side that has any. On a side that has none, it doesn't border on a silence that points to another client. Working out whom a silence points to is only tested.
+  - No guess reaches past a window that's in doubt because it points to two clients, looks personal or may be your own file.
+  - Only your decision moves clear work to another client, or takes away a stretch of it that lasts 30 seconds or more.
+- After that, the only change is to set apart the rest of a minute that another client is billed for (`Ledger.of`, `sheet.days_in`).
+- A save counts as yours only if it came while you were in that window, in the app that made it, and not idle. The file has to be the window's document, or else a picture or a PDF in another format (`saves.in_front`). Working out where you were, telling an export from any other picture, and that none of your own saves is missed, are only tested.
 
-Only tested: reading your files and options, refusing two folders of the same name, recognizing clients and interruptions, leaving out your home folder, that work which can be placed is, that a tie in rounding goes to whoever came first that day, the notes at the end and which of them a period keeps, the warning beside an invoice, and printing, including an invoice's CSV. So is the effect of background saves on the sheet: they change nothing, except that a second file of the same name can put a window in doubt, along with the guesses that rested on it. That may also change who gets a glance or a shared minute nearby. An autosave that looks just like your own save or export counts as yours, as explained above.
+Also only tested:
+- Reading your files and options, putting the log in order, refusing two folders of the same name, and leaving out your home folder.
+- Recognizing interruptions, placing all the work that can be placed, and giving a tie in rounding to whoever came first that day.
+- That background saves change nothing. There are two exceptions. An autosave that looks just like your own save or export counts as yours, as explained above. And a second file of the same name can put a window in doubt, along with the guesses that rested on it, which may change who gets a brief look or a shared minute nearby.
+- That an invoice leaves out personal names and windows, and lists every other file that it should, once and in order.
+- That `work` is filled when it can be, with the longest window, and passes over untitled ones.
+- All printing, including an invoice's CSV, its Total row and its warning, and the draft's notes and which of them a period keeps.
 
-Generated logs are checked from their text to the sheet against two models. One goes second by second through a quarter of an hour. The other covers several days and three clients, with breaks, long gaps, silences and saves in them, midnights, changes of the clocks and decisions.
+Generated logs are checked from their text to the draft against two models. One goes second by second through a quarter of an hour. The other covers several days and three clients, with breaks, long gaps, silences and saves in them, midnights, changes of the clocks and decisions.
