@@ -1,8 +1,7 @@
 # Notes
 
 ## Open questions
-- **May `work` name another client, or a file that she didn't save into the client's folder?** We say no. The ticket for `--describe` passes over only untitled and personal windows, but rule 9 covers the whole invoice. So "Numbers: Acme and Birch" and "Preview: brief.pdf" are passed over too, even if she gave their time to Acme, and the next longest window is used.
-- **When does a title name a file?** The log doesn't say, so we go by the title's look and by her saves, as the last rule below says. That also passes over "Node.js" and a site with a rare ending, and lets through a document that shows no extension and that she never saved, as Figma's are.
+None.
 
 ## Rules that must always hold
 1. No minute of mine is billed to two clients.
@@ -13,7 +12,7 @@
 6. A silence is never billed unless I decide so, whatever was saved in it.
 7. The name of my account never makes a file a client's when its path starts with my home folder. Only a path's start is my home folder.
 8. A day's bill is the same in the whole draft, in any period and on an invoice. So invoices for back-to-back periods add up, to the minute and the cent, to one invoice for them all.
-9. An invoice names only files that I saved myself into that client's folder, and never names another client.
+9. An invoice names only files that I saved myself into that client's folder, and never names another client. That holds for `work` too, even in time that I gave to the client myself.
 10. `--describe` never changes an invoice's days, times, amounts or files.
 11. `work` tells only of a window that's under that client's entries on that day.
 
@@ -57,4 +56,4 @@
 - The warning beside an invoice totals what `--questions` would ask for the period, whichever clients it's near. So it counts doubts of under a minute only with `--full`.
 - `work` is filled only where a day's `files` is empty. It's the window with the most time under the client's entries that day, whatever the reasons, and in a tie the first. Windows that the draft writes alike are one, and it's passed over if any of them would be.
 - `work` passes over a window whose title is empty or shows as blank, that has a `--personal` phrase in its app or title, or that names another client in its app, its title or the two together. As for a file's name, that's checked both before and after invisible marks are dropped.
-- `work` passes over a title that names a file, unless that's the window's own document, and she saved it herself into that client's folder and no other's, on any day of the log. A title names a file if it has an ending such as .pdf or .kra, but not a common site's such as .com. It also does if it shows, without the extension, a file that she saved from that app, other than a picture or a PDF.
+- `work` passes over a title that names a file, unless that's the window's own document, and she saved it herself into that client's folder and no other's, on any day of the log. A title names a file if it has an ending such as .pdf or .kra, but not a common site's such as .com. It also does if it shows, without the extension, a file that she saved from that app, other than a picture or a PDF. So "Node.js" and a site with a rare ending are passed over too, and a document that shows no extension and that she never saved, as Figma's are, is let through.
