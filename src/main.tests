@@ -873,3 +873,43 @@ test "a description names only the client's files and no other client, in any pe
     }
   })
 }
+
+test "a description names no unsaved file whose ending starts with a digit" with scenarios {
+  rows = """
+    2027-01-05 09:00,window,Zoom,Acme review
+    2027-01-05 09:06,window,Rhino,rival-bottle.3dm
+    2027-01-05 09:24,window,Zoom,Acme review
+    2027-01-05 09:30,idle,,
+    2027-01-06 09:00,active,,
+    2027-01-06 09:00,window,Zoom,Acme review
+    2027-01-06 09:06,window,7-Zip,payslips2.7z
+    2027-01-06 09:24,window,Zoom,Acme review
+    2027-01-06 09:30,idle,,
+    2027-01-07 09:00,active,,
+    2027-01-07 09:00,window,Zoom,Acme review
+    2027-01-07 09:06,window,Figma,Acme v2.1 brand
+    2027-01-07 09:24,window,Zoom,Acme review
+    2027-01-07 09:30,idle,,
+    2027-01-08 09:00,active,,
+    2027-01-08 09:00,window,Zoom,Acme review
+    2027-01-08 09:06,window,Rhino,flask.3dm
+    2027-01-08 09:10,save,Rhino,~/Clients/Acme/flask.3dm
+    2027-01-08 09:24,window,Zoom,Acme review
+    2027-01-08 09:30,idle,,
+    """
+
+  expected = """
+    date,time,amount,files,work
+    2027-01-05,0:30,,,Zoom: Acme review
+    2027-01-06,0:30,,,Zoom: Acme review
+    2027-01-07,0:30,,,Figma: Acme v2.1 brand
+    2027-01-08,0:30,,flask.3dm,
+    Total,2:00,,,
+
+    """
+
+  with_rows(rows, () => {
+    expect run_command("log Acme Birch --invoice Acme --describe")
+      == CommandResult { stdout: expected }
+  })
+}
