@@ -195,3 +195,15 @@ test "a title with any marks gives away no other client, and no file saved elsew
   expect not work.contains("Birch")
   expect is_for_client or not work.ends_with(".ai")
 }
+
+test "any ending with a letter names a file, and a number doesn't" (
+  first_is_digit: Bool,
+  second_is_digit: Bool,
+  more: List<Bool>,
+) {
+  is_digits = [first_is_digit, second_is_digit] + more
+  ending = is_digits.map(is_digit => if is_digit { "3" } else { "z" }).join("")
+  title =
+    "{each("bottle", "bottle2", "2027")}.{ending}{each("", " - Rhino", " (2 MB)", " is ready")}"
+  expect (work_after(["Rhino,{title}"]) is none) == ending.has('z')
+}
