@@ -56,4 +56,4 @@ None.
 - The warning beside an invoice totals what `--questions` would ask for the period, whichever clients it's near. So it counts doubts of under a minute only with `--full`.
 - `work` is filled only where a day's `files` is empty. It's the window with the most time under the client's entries that day, whatever the reasons, and in a tie the first. Windows that the draft writes alike are one, and it's passed over if any of them would be.
 - `work` passes over a window whose title is empty or shows as blank, that has a `--personal` phrase in its app or title, or that names another client in its app, its title or the two together. As for a file's name, that's checked both before and after invisible marks are dropped.
-- `work` passes over a title that names a file, unless that's the window's own document, and she saved it herself into that client's folder and no other's, on any day of the log. A title names a file if it has an ending such as .pdf or .kra, but not a common site's such as .com. It also does if it shows, without the extension, a file that she saved from that app, other than a picture or a PDF. So "Node.js" and a site with a rare ending are passed over too, and a document that shows no extension and that she never saved, as Figma's are, is let through.
+- `work` passes over a title that names a file, unless that's the window's own document, and she saved it herself into that client's folder and no other's, on any day of the log. A title names a file if it has an ending such as .pdf, .kra or .3dm: two or more letters and digits, with at least one letter, that aren't a common site's such as .com. It also does if it shows, without the extension, a file that she saved from that app, other than a picture or a PDF. So "Node.js", "10.30am" and a site with a rare ending are passed over too, and a document that shows no extension and that she never saved, as Figma's are, is let through.

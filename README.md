@@ -77,7 +77,7 @@ With `--describe`, the invoice has a last column, `work`:
 
 - `work` is filled only where a day's `files` is empty. It's the window that you spent longest in under their entries that day, written as in the draft. In a tie, it's the first. It gets an apostrophe as `files` does.
 - A window is passed over if it has no title, has a `--personal` phrase, names another client, or names a file that you didn't save into their folder. If none is left, `work` is empty.
-- A file is known by an ending such as .pdf, or by your saves of it. Any other title can appear, so read the column before you send it.
+- A file is known by an ending with a letter in it, such as .pdf or .3dm, or by your saves of it. So "10.30am" is passed over too, but "v2.1" isn't. Any other title can appear, so read the column before you send it.
 
 ## The log
 

@@ -110,6 +110,8 @@ test "a window is passed over if it names a file that she never saved" {
       "Preview,brief.\u{200e}pdf",
       "Preview,brief .pdf",
       "Preview,and so on...pdf",
+      "Autodesk,rough.3DS",
+      "Zoom,Call at 10.30am",  // It can't be told from a file such as 10.3dm.
     )
   )
 }
@@ -118,7 +120,7 @@ test "a site, an address, a number or part of a word names no file or other clie
   title = each(
     "www.acme.co.uk - Home",
     "Inbox - sam.lee@acme.com",
-    "Acme Inc. mark v1.2 at 10.30am",
+    "Acme Inc. mark v1.2 at 10.30 am",
     "Made in the U.S.A.",
     "Loading...done",
     "/Users/birch.lee/Acme",

@@ -91,7 +91,7 @@ fn is_file_ending(before: Str, after: Str) -> Bool {
   // An address or a path goes on, as in www.acme.com, jo.park@acme.com and /Users/jo.park/Acme.
   goes_on = after.get(end) is some('@' | '/' | '\\')
     or (after.get(end) == '.' and after.get(end + 1) is some(next) and next.is_letter())
-  ending.size > 1 and ending[0].is_letter() and not goes_on
+  ending.size > 1 and ending.bytes.any(byte => byte.is_letter()) and not goes_on
 }
 
 // Says whether two paths may lead to the same folder. Either may leave out the outer folders, or
