@@ -913,3 +913,61 @@ test "a description names no unsaved file whose ending starts with a digit" with
       == CommandResult { stdout: expected }
   })
 }
+
+test "her save counts if the name has brackets, or the title is GIMP's" with scenarios {
+  view = "(RGB color 8-bit gamma integer, GIMP built-in sRGB, 2 layers) 800x600"
+  rows = """
+    2027-01-05 09:00,window,Figma,Birch packaging
+    2027-01-05 09:30,window,Illustrator,[WIP] heron.ai @ 100% (RGB/Preview)
+    2027-01-05 09:40,save,Illustrator,~/Clients/Acme/[WIP] heron.ai
+    2027-01-05 09:48,window,Figma,Birch packaging
+    2027-01-05 10:00,idle,,
+    2027-01-06 09:00,active,,
+    2027-01-06 09:00,window,Figma,Birch packaging
+    2027-01-06 09:30,window,GIMP,"*heron.xcf-1.0 {view} – GIMP"
+    2027-01-06 09:40,save,GIMP,~/Clients/Acme/heron.xcf
+    2027-01-06 09:48,window,Figma,Birch packaging
+    2027-01-06 10:00,idle,,
+    2027-01-07 09:00,active,,
+    2027-01-07 09:00,window,Figma,Birch packaging
+    2027-01-07 09:30,window,Illustrator,heron - logo.ai
+    2027-01-07 09:40,save,Illustrator,~/Clients/Acme/logo.ai
+    2027-01-07 09:48,window,Figma,Birch packaging
+    2027-01-07 10:00,idle,,
+    """
+
+  expected = """
+    date,time,amount,files
+    2027-01-05,0:15,20.00,[WIP] heron.ai
+    2027-01-06,0:15,20.00,heron.xcf
+    Total,0:30,40.00,
+
+    """
+
+  with_rows(rows, () => {
+    expect run_command("log Acme Birch --invoice Acme --rate 80")
+      == CommandResult { stdout: expected }
+  })
+}
+
+test "a client's file whose name ends with a bracket stays off another's invoice" with scenarios {
+  lines = [
+    "09:00,window,Figma,Birch packaging",
+    "09:06,window,Sketch,heron [v2]",
+    "09:20,save,Sketch,~/Clients/Acme/heron [v2].sketch",
+    "09:24,window,Figma,Birch packaging",
+    "09:30,idle,,",
+  ]
+
+  expected = """
+    date,time,amount,files,work
+    2027-01-05,0:15,20.00,,Figma: Birch packaging
+    Total,0:15,20.00,,
+
+    """
+
+  with_log(lines, () => {
+    expect run_command("log Acme Birch --invoice Birch --rate 80 --describe")
+      == CommandResult { stdout: expected }
+  })
+}
