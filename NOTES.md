@@ -28,10 +28,10 @@ None.
 - Silences in a row in one window point to a client together, so a save in the last can withdraw a guess before the first. The limit of 24 hours applies to each by itself.
 - Her own saves in a silence's listed time are shown under its window, and point the whole silence to their client, across midnight too. They support no guess, and their files and words aren't followed.
 - The window that a log ends in gets no time. Work past midnight goes on the next day. A change of the clocks takes effect at the first `window`, `idle` or `active` line that has the new offset, and starts a new entry or question.
-- A zoom level and view, as in " @ 200% (RGB/Preview)", are left out of a title. The rest of it counts.
+- A zoom level and view, as in " @ 200% (RGB/Preview)", are left out of a title. The rest of it counts. A percentage stays if a file's ending comes only after it, as in "Sale @ 50% off.ai".
 - A save is hers if the title in front shows its file, or if it's a picture or a PDF that's named after that document or made from an export dialog. An autosave of the document in front therefore shows its owner, but never adds time.
 - A save that has the same time as a change of window belongs to the window whose line is before it. If that's an export dialog, or another window of the same app that can't have made it, such as "Save As", it can count for the window that follows.
-- A title shows the file whose name starts it, or follows the app's name. So neither "heron - logo.ai" nor "logo (1).pdf" shows logo.ai. If the title has folders, they have to be the file's, and ~ stands only for a folder in Users or home.
+- A title shows a file in the forms that README.md lists. If a name has an ending of its own in an earlier part, as "St.Lucia - map.ai" does, only a mark, GIMP's numbers or the title's end can follow it. If the title has folders, they have to be the file's, and ~ stands only for a folder in Users or home.
 - A file in the format of the one in front is never an export, so a save of "brief 2.pdf" behind "brief.pdf" is in the background.
 - If two clients' files of the same name are saved in one sitting and the title doesn't tell them apart, the window is doubtful. So it is if one of the two is in no client's folder, unless the name has a distinctive word or the title names the client. If only one is saved, it's taken to be the one in front, since the log can't show otherwise.
 - Names match in whole words, ignoring case and punctuation. A folder has to match as a whole, ignoring case. A window that points to two clients is doubtful.

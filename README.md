@@ -110,6 +110,20 @@ The log can't tell an autosave from your own save. So a window can go to the wro
 
 NOTES.md has the details.
 
+### Titles that are understood
+
+A title shows the file whose whole name starts it, or follows the app's name, whatever marks the name has. These all count:
+
+| Form | Example |
+|-|-|
+| The name, or its path | `[WIP] heron.ai`, `~/Clients/Acme/heron.ai` |
+| With a star, a zoom level or anything else after it | `*heron.ai - Illustrator`, `heron.ai* @ 200% (RGB/Preview)`, `heron.svg: 2` |
+| After the app's name | `Illustrator - [heron.ai]`, `Adobe Illustrator 2027 - heron.ai` |
+| Without its ending, alone or before a mark | `heron [v2]`, `heron [v2] — Edited` |
+| GIMP's | `*heron.xcf-1.0 (RGB color, 2 layers) 800x600 – GIMP` |
+
+The marks are ` - `, ` – `, ` — `, ` | `, ` @ `, ` (`, `[`, `]` and `*`. A longer name is another file, so `heron - logo.ai`, `logo (1).pdf` and `logo.ai-old` don't show logo.ai. Your saves are ignored if a title starts with anything else, as `● heron.ai` does.
+
 ## What's proved, and what's tested
 
 The proofs start after your log, decisions and options have been read, and stop before the draft or the invoice is printed. They cover every run that finishes, and don't rule out a crash.

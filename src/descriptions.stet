@@ -86,11 +86,11 @@ fn may_see(client: Text, window: Window, saved: OwnSaves, settings: Settings) ->
 fn names_only_files_of(client: Text, window: Window, saved: OwnSaves, settings: Settings) -> Bool {
   var rest = copy window.title
   for document in reverse names.documents(window.title, window.app) {
-    paths = saved.paths_shown_as(document, window.app)
+    paths = saved.paths_shown_as(document.name, window.app)
     if paths.is_empty() { continue }
     if not paths.any(path => deliverables.may_see(client, path, settings)) { return false }
 
-    (before, after) = window.title.cut_text(names.last_name(document))
+    (before, after) = window.title.cut_text(names.last_name(document.name))
     rest = "{before} {after else panic("a document is a piece of its title")}"
     break
   }

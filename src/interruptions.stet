@@ -31,8 +31,9 @@ pub fn kind_of(window: Window, personal: [Text]) -> Kind? {
 // shows. So youtube-banner.ai and "Facebook - cover.psd" are still work.
 fn shows_site(window: Window) -> Bool {
   var rest = without_unread_count(window.title)
-  if names.documents(rest, window.app).first_where(names.has_known_format) is some(file) {
-    rest = rest.cut_text(file).1 else panic("a document is a piece of its title")
+  files = names.documents(rest, window.app).filter(each => names.has_known_format(each.name))
+  if files.first_where(each => not each.runs_on) is some(file) {
+    rest = rest.cut_text(file.name).1 else panic("a document is a piece of its title")
   }
 
   names.mentions(rest).any(part => distracting_sites.has(names.words(part).join(" ")))

@@ -29,3 +29,8 @@ test "each site is an interruption in any style of title, and never in a file's 
   file = "{title}{each(".psd", " (1).png", " - cover.psd", " [final].psd - Photoshop")}"
   expect kind_of(Window { app: "Photoshop", title: file }, []) is none
 }
+
+test "a site is still an interruption if a sentence after its name mentions a file" {
+  expect kind_of(Window { app: "Safari", title: "Reddit - why logo.ai won't open" }, [])
+    == :distraction
+}

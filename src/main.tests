@@ -946,7 +946,7 @@ test "her save counts if the name has brackets, or the title is GIMP's" with sce
 
   with_rows(rows, () => {
     expect run_command("log Acme Birch --invoice Acme --rate 80")
-      == CommandResult { stdout: expected }
+      == CommandResult { stdout: expected, stderr: doubt_warning("18m") }
   })
 }
 

@@ -119,10 +119,21 @@ pub fn folder_keys(path: Str) -> List<Text> {
 
 // Drops what an editor adds to a document's name as she works, as in "logo.ai* @ 200% (RGB)".
 pub fn without_zoom(title: Str) -> Text {
-  (document, some(rest)) = title.cut_text(" @ ") else return title
-  (zoom, some(ending)) = rest.cut('%') else return title
-  if unicode.trim(zoom).replace(",", ".").to_float() is none { return title }
-  document.trim_suffix("*") + without_view(ending).trim_suffix(" *")
+  var rest = title
+  while rest.cut_text(" @ ").1 is some(next) {
+    rest = next
+    (zoom, some(ending)) = rest.cut('%') else break
+    if unicode.trim(zoom).replace(",", ".").to_float() is none { continue }
+    document = title[..title.size - rest.size].trim_suffix(" @ ")
+    after = without_view(ending)
+
+    // A file's name may have a percentage of its own, as in "Sale @ 50% off.ai".
+    if has_file_ending(document) or not has_file_ending("{zoom}%{after}") {
+      return document.trim_suffix("*") + after.trim_suffix(" *")
+    }
+  }
+
+  title
 }
 
 // Drops a color mode and view from the start, such as " (RGB/Outline)" or " (Layer 1, CMYK/8)".
@@ -157,20 +168,85 @@ pub fn mentions(title: Str) -> List<Str> {
   found.filter(mention => not mention.is_blank())
 }
 
+// `runs_on` means that no mark follows the name, so it may only be the start of a longer one, or of
+// a sentence such as "logo.ai won't open".
+pub data Document { name: Str, runs_on: Bool }
+
 // Returns what the window's own document may be called. Its name or path follows the app's name, or
 // starts the title. Both are possible in "Sketch 2 - heron".
-pub fn documents(title: Str, app: Str) -> List<Str> {
-  bounds = part_bounds(title).filter(((start, end)) => not title[start..end].is_blank())
-  after_app = bounds.find_where(((_, end)) => not is_app_name(title[..end], app)) else 0
-  found = names_from(title, bounds[after_app..])
-  if after_app == 0 { found } else { found + names_from(title, bounds) }
+pub fn documents(title: Str, app: Str) -> List<Document> {
+  bounds = part_bounds(title)
+  first = bounds.find_where(((start, end)) => not title[start..end].is_blank()) else return []
+  ends = name_ends(title, bounds)
+  found = names_from(title, bounds[..first + 1], ends)
+
+  after_app = bounds.find_where(((start, end)) => {
+    not title[start..end].is_blank() and not is_app_name(title[..end], app)
+  }) else return found
+
+  in_app = bounds[..after_app].find_last_where(((start, end)) => {
+    not words(title[start..end]).is_empty()
+  }) else return found
+
+  names_from(title, bounds[in_app + 1..after_app + 1], ends) + found
 }
 
-// Returns the names that start with the first of these parts. Unless a format shows where the name
-// ends, it may end with any of them.
-fn names_from(title: Str, bounds: [(Int, Int)]) -> List<Str> {
-  found = bounds.map(((_, end)) => title[bounds[0].0..end].trim())
-  if found.last_where(has_known_format) is some(whole) { [whole] } else { found }
+// Returns the names that start with the last of these parts, or with the marks before it. Those may
+// be the name's own, but for the one or two that an app adds, as in "[*[WIP] heron.ai]".
+fn names_from(title: Str, opening: [(Int, Int)], ends: [Int]) -> List<Document> {
+  (marks, first) = (opening[..opening.size - 1], opening[opening.size - 1].0)
+  starts = [first] + marks.first_items(3).map(part => part.0).reversed()
+
+  // No name ends before a known format, so "logo (1).pdf" isn't called "logo".
+  later = ends.filter(end => end > first)
+  shortest = later.find_last_where(end => has_known_format(title[..end].trim())) else 0
+  starts.flat_map(start => later[shortest..].map(end => {
+    Document { name: title[start..end].trim(), runs_on: not is_boundary(title[end..]) }
+  }))
+}
+
+fn is_boundary(rest: Str) -> Bool {
+  rest.is_empty() or title_marks.any(mark => rest.starts_with(mark)) or has_view_number(rest)
+}
+
+// Returns each place where a document's name may end, in order. That's at a mark, or after an
+// ending.
+fn name_ends(title: Str, bounds: [(Int, Int)]) -> List<Int> {
+  var found = List<Int>(), has_file = false
+  for (start, end) in bounds {
+    part = title[start..end]
+    for size in ending_ends(part) {
+      // A later file may be a layer, as in "heron.kra (photo.png, RGB)".
+      is_first = not has_file and part.get(size) is not some('.' | '-' | '_' | '~' | '/' | '\\')
+      if is_first or has_view_number(part[size..]) { found.push(start + size) }
+    }
+
+    if has_file_ending(part) { has_file = true }
+    if not part.is_blank() { found.push(end) }
+    if title.get(end) is some(']' | '*') { found.push(end + 1) }  // A name may end with these.
+  }
+
+  found.dedup()
+  found
+}
+
+// Returns where each ending in a text stops. There's none in "v2.1", or in "the .ai format".
+fn ending_ends(text: Str) -> List<Int> {
+  var found = List<Int>()
+  for at in 0..text.size {
+    if text[at] != '.' or text.get(at - 1) == ' ' { continue }
+    end = text.bytes.skip(at + 1, letters_and_digits)
+    if text.bytes[at..end].any(byte => byte.is_letter()) { found.push(end) }
+  }
+
+  found
+}
+
+// GIMP numbers each image and each view of it, as in "heron.xcf-1.0".
+fn has_view_number(rest: Str) -> Bool {
+  numbers = rest.strip_prefix("-") else return false
+  (image, some(view)) = numbers.cut(' ').0.cut('.') else return false
+  image.to_u64() is not none and view.to_u64() is not none
 }
 
 // A title may give the app's name in full, as in "Adobe Illustrator CC 2019 (64-bit)".
@@ -180,9 +256,10 @@ fn is_app_name(text: Str, app: Str) -> Bool {
     and shown.all(word => own.has(word) or word is "adobe" | "cc" | "bit" or word[0].is_digit())
 }
 
-expect documents("*a - b.ai - Paint.NET", "Paint") == ["a - b.ai"]
+expect documents("*a - b.ai - Paint.NET", "Paint").map(document => document.name)
+  == ["a - b.ai", "a - b.ai - Paint.NET", "*a - b.ai", "*a - b.ai - Paint.NET"]
 
-expect documents("Sketch - a - b", "Sketch")
+expect documents("Sketch - a - b", "Sketch").map(document => document.name)
   == ["a", "a - b", "Sketch", "Sketch - a", "Sketch - a - b"]
 
 expect mentions("a - b.ai* @ 50%")

@@ -167,7 +167,8 @@ fn Files.learn(edit self, sitting: [Stretch]) -> Bool {
 // A name without its extension could be any word, so it counts only in the app that saved the file.
 fn Files.owners_shown_in(self, window: Window) -> List<Text> {
   var owners = List<Text>()
-  for name in names.documents(window.title, window.app).map(names.file_key) {
+  for document in names.documents(window.title, window.app) {
+    name = names.file_key(document.name)
     namesakes = @by_name.get(name) else continue
     for file in namesakes {
       if (file.app == window.app or names.file_key(file.path) == name)

@@ -252,7 +252,10 @@ const name_pieces: [Str] = [
   "[", "]", "*", " - ", " – ", " — ", " | ", " @ ", " (", ")", " ", ". ", "-", "v2", "é", "[WIP]",
 ]
 
-fn pieces_of(picks: [u8]) -> Text {
+// Two of these can fill the 255 bytes that a disk allows for a name.
+type Picks = List<u8> where it.size <= 25
+
+fn pieces_of(picks: Picks) -> Text {
   picks.map(pick => name_pieces[Int(pick) % name_pieces.size]).join("")
 }
 
@@ -289,16 +292,24 @@ fn expect_shown(title: Str, name: Str) {
 }
 
 test "a title that starts with a file's name shows it, whatever marks the name has" (
-  before: List<u8>,
-  after: List<u8>,
+  before: Picks,
+  after: Picks,
 ) {
   stem = "{pieces_of(before)} heron {pieces_of(after)}".trim()
   name = "{stem}.{each("ai", "kra")}"
   expect_shown(each(all_titles).replace("FILE", name), name)
 }
 
-test "so it does if the name has an ending or a percentage in the middle" {
-  stem = each("heron.psd - copy", "St.Lucia [heron]", "heron @ 50% off", "heron @ 50% - poster")
+test "so it does if the name has an ending or a percentage in the middle, or a run of marks" {
+  stem = each(
+    "heron.psd - copy",
+    "St.Lucia [heron]",
+    "heron @ 50% off",
+    "heron @ 50% - poster",
+    "- [ heron",
+    "heron [",
+    "heron Inc.",
+  )
   name = "{stem}.{each("ai", "kra")}"
   expect_shown(each(document_titles).replace("FILE", name), name)
 }

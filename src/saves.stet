@@ -72,12 +72,12 @@ spec fn is_behind(window: Window, path: Str) -> Bool {
   documents = names.documents(window.title, window.app)
   is_picture = names.export_formats.has(names.extension(name))
   is_same_format = any document in documents {
-    names.extension(names.file_key(document)) == names.extension(name)
+    names.extension(names.file_key(document.name)) == names.extension(name)
   }
 
   is_shown = any document in documents {
-    (names.file_key(document) == name or names.file_key(document) == names.stem(name))
-      and names.folders_agree(document, path)
+    (names.file_key(document.name) == name or names.file_key(document.name) == names.stem(name))
+      and names.folders_agree(document.name, path)
   }
 
   not is_shown and (is_same_format or not is_picture)
@@ -93,9 +93,9 @@ pub fn shows(window: Window, path: Str) -> Bool {
   // Some apps leave the extension out, but "logo - old.kra" doesn't show logo.kra.
   hides_extension = not unicode.name_key(window.title).contains(name[stem.size..])
   names.documents(window.title, window.app).any(document => {
-    shown = names.file_key(document)
-    (shown == name or (hides_extension and shown == stem and not names.has_known_format(shown)))
-      and names.folders_agree(document, path)
+    shown = names.file_key(document.name)
+    may_be_stem = hides_extension and not document.runs_on and not names.has_known_format(shown)
+    (shown == name or (may_be_stem and shown == stem)) and names.folders_agree(document.name, path)
   })
 }
 
@@ -106,7 +106,7 @@ fn is_export(window: Window, path: Str) -> Bool {
   if not names.export_formats.has(format) { return false }
 
   // A file in the document's own format is that document, or another that's open behind it.
-  shown = names.documents(window.title, window.app).map(names.file_key)
+  shown = names.documents(window.title, window.app).map(each => names.file_key(each.name))
   if shown.any(document => names.extension(document) == format) { return false }
 
   is_export_dialog(window)

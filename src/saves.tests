@@ -131,3 +131,15 @@ test "if the title has a whole path, a file of that name counts only in that fol
 test "no title or path causes a panic" (title: Text, path: Text) {
   _ = counts(names.without_zoom("{title}{each("", " @ ", " — ", "/", ".")}{path}"), path)
 }
+
+test "a layer that's named like a file doesn't hide the document, or its export" {
+  title = "heron.{each("psd", "kra")} (photo.png, RGB/8)"
+  expect counts(title, "Acme/{names.first_part(title)}")
+  expect counts(title, "Acme/heron-dark.png")
+  expect not counts(title, "Birch/photo.png")
+}
+
+test "the first words of a title aren't a name whose ending is hidden" {
+  (title, stem) = each(("heron.v2 final", "heron.v2"), ("heron [v2] copy", "heron [v2]"))
+  expect not counts(title, "Birch/{stem}.sketch")
+}

@@ -251,7 +251,7 @@ fn with_hints(take sitting: List<Stretch>, terms: Vocabulary) -> List<Stretch> {
   }
 
   for edit stretch in sitting {
-    if stretch.is_unclear() { stretch.hints = terms.hints_in(stretch.window.title) }
+    if stretch.is_unclear() { stretch.hints = terms.hints_in(stretch.window) }
   }
 
   sitting

@@ -1,4 +1,5 @@
 // Learns which words and file names go with which client, to recognize related browsing.
+import ./activity { Window }
 import ./clients { Clients }
 import ./homes
 import ./keywords
@@ -34,9 +35,13 @@ pub fn Vocabulary.learn(edit self, stretch: Stretch) {
   }
 }
 
-pub fn Vocabulary.hints_in(self, title: Str) -> List<Hint> {
-  pieces = homes.rest_of_title(title)
-  mentions = pieces.flat_map(piece => names.mentions(piece).map(names.file_key))
+pub fn Vocabulary.hints_in(self, window: Window) -> List<Hint> {
+  pieces = homes.rest_of_title(window.title)
+  mentions = pieces.flat_map(piece => {
+    documents = names.documents(piece, window.app).map(document => document.name)
+    (names.mentions(piece) + documents).map(names.file_key)
+  })
+
   terms = Set.of(pieces.flat_map(piece => keywords.of(piece)) + mentions)
   terms.filter_map(term => copy @by_term.get(term))
 }
