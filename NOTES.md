@@ -1,7 +1,7 @@
 # Notes
 
 ## Open questions
-None.
+- **Does the app's name count if no dash comes before it?** We say yes, since the ticket leaves out only a last part after " - ", " – " or " — ", and rule 12 is kept for those. So a window titled just "Microsoft Edge", or "Flats | Microsoft Edge", still names a client called Edge.
 
 ## Rules that must always hold
 1. No minute of mine is billed to two clients.
@@ -15,6 +15,7 @@ None.
 9. An invoice names only files that I saved myself into that client's folder, and never names another client. That holds for `work` too, even in time that I gave to the client myself.
 10. `--describe` never changes an invoice's days, times, amounts or files.
 11. `work` tells only of a window that's under that client's entries on that day.
+12. The app's name at the end of a title never makes a window a client's.
 
 ## Other rules
 - The log is a CSV of our own, which README.md describes.
@@ -29,6 +30,7 @@ None.
 - Her own saves in a silence's listed time are shown under its window, and point the whole silence to their client, across midnight too. They support no guess, and their files and words aren't followed.
 - The window that a log ends in gets no time. Work past midnight goes on the next day. A change of the clocks takes effect at the first `window`, `idle` or `active` line that has the new offset, and starts a new entry or question.
 - A zoom level and view, as in " @ 200% (RGB/Preview)", are left out of a title. The rest of it counts. A percentage stays if a file's ending comes only after it, as in "Sale @ 50% off.ai".
+- The app's name at the end of a title is left out only of naming clients and sharing words. A `--personal` phrase still matches it, and it's still printed.
 - A save is hers if the title in front shows its file, or if it's a picture or a PDF that's named after that document or made from an export dialog. An autosave of the document in front therefore shows its owner, but never adds time.
 - A save that has the same time as a change of window belongs to the window whose line is before it. If that's an export dialog, or another window of the same app that can't have made it, such as "Save As", it can count for the window that follows.
 - A title shows a file in the forms that README.md lists. If a name has an ending of its own in an earlier part, as "St.Lucia - map.ai" does, only a mark, GIMP's numbers or the title's end can follow it. If the title has folders, they have to be the file's, and ~ stands only for a folder in Users or home.

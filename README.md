@@ -76,7 +76,7 @@ With `--describe`, the invoice has a last column, `work`:
     Total,3:00,240.00,,
 
 - `work` is filled only where a day's `files` is empty. It's the window that you spent longest in under their entries that day, written as in the draft. In a tie, it's the first. It gets an apostrophe as `files` does.
-- A window is passed over if it has no title, has a `--personal` phrase, names another client, or names a file that you didn't save into their folder. If none is left, `work` is empty.
+- A window is passed over if it has no title, has a `--personal` phrase, names another client anywhere, even in the app's name, or names a file that you didn't save into their folder. If none is left, `work` is empty.
 - A file is known by an ending with a letter in it, such as .pdf or .3dm, or by your saves of it. So "10.30am" is passed over too, but "v2.1" isn't. Any other title can appear, so read the column before you send it.
 
 ## The log
@@ -105,6 +105,8 @@ It's a CSV in UTF-8, and its lines are put in order of time for you. Lines with 
 5. Each client's day is rounded to the nearest step, but up only if rounding the others down pays for it.
 
 Your home folder, such as /Users/jo, points to no client when a path starts with it.
+
+Nor does a title's last part, after ` - `, ` – ` or ` — `, if it's the app's name as your log spells it, or Google Chrome, Microsoft Edge or Mozilla Firefox, in any case. A site's name still counts, so "Flats - Google Search" shares a word with a client's google-ads.ai. So does the app's name anywhere else, even as the whole title.
 
 The log can't tell an autosave from your own save. So a window can go to the wrong client if the app in front autosaves their file, that file fits the title, and nothing else points to the real owner. It could be their logo.ai behind "logo.ai", or their logo-old.pdf, which looks like its export. The entry lists the saved path, as their invoice may its name, and a decision overrules it.
 

@@ -6,6 +6,9 @@ import ./spans { Second, Stamp }
 
 pub data Window { app: Text, title: Text }
 
+// Returns as much of the title as may name a client, or share a word with their work.
+pub fn Window.subject(self) -> Text { names.without_app_name(@title, @app) }
+
 // What the log says about where her attention was. A save is deliberately not one of these.
 pub type Change = window(Window) | idle | active
 

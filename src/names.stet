@@ -6,6 +6,9 @@ pub const separators = ascii_set("/\\")
 // What apps put between the parts of a title, as in "logo.ai* @ 200% (RGB) - Illustrator".
 const title_marks: [Str] = [" - ", " – ", " — ", " | ", " @ ", " (", "[", "]", "*"]
 
+// A browser ends its titles with these, whatever the log calls it.
+const browser_names: [Str] = ["google chrome", "microsoft edge", "mozilla firefox"]
+
 pub const export_formats: [Str] = [
   "png", "jpg", "jpeg", "gif", "webp", "avif", "tif", "tiff", "ico", "svg", "eps", "pdf",
 ]
@@ -143,6 +146,22 @@ fn without_view(text: Str) -> Str {
   if before.starts_with(" (") and before.count("(") > before.count(")") { rest } else { text }
 }
 
+// Drops a title's last part if it's the app's name, which says nothing about whose work it is.
+pub fn without_app_name(title: Str, app: Str) -> Text {
+  whole = " {title}"  // An untitled page leaves the dash first.
+  for at in reverse 0..whole.size {
+    if whole[at] != ' ' { continue }
+    rest = [" - ", " – ", " — "].filter_map(dash => whole[at..].strip_prefix(dash))
+    last = app_key(rest.first() else continue)
+    if last == app_key(app) or browser_names.has(last) { return whole[..at].trim() }
+  }
+
+  title
+}
+
+// Microsoft Edge writes its name with an invisible space.
+fn app_key(name: Str) -> Text { unicode.name_key(name.replace("\u{200b}", "")) }
+
 // Returns where each part of a title starts and ends. The parts are what lies between its marks.
 fn part_bounds(title: Str) -> List<(Int, Int)> {
   var found = List<(Int, Int)>(), start = 0
@@ -269,6 +288,7 @@ expect without_zoom("logo.ai* @ 66,67 % (RGB/Preview)") == "logo.ai"
 expect without_zoom("logo.psd @ 50% (Layer (2), RGB/8#) *") == "logo.psd"
 expect without_zoom("Illustrator - [logo.ai @ 50% (RVB/Aperçu)]") == "Illustrator - [logo.ai]"
 expect without_zoom("Jo @ Acme: 50% deposit") == "Jo @ Acme: 50% deposit"
+expect without_app_name("Flats - - Edge", "Edge") == "Flats -"
 expect stem("logo.v2.ai") == "logo.v2" and stem("logo") == "logo"
 expect words("Re: ACME_Cafe\u{301} logo@2x") == ["re", "acme", "café", "logo", "2x"]
 expect last_name("~/Clients/Acme/") == "Acme"

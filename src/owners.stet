@@ -61,7 +61,7 @@ fn verdict_on(
 
   if visit.is_silent { return :doubtful(:silent) }
 
-  named = known.named_in(visit.window.title)
+  named = known.named_in(visit.window.subject())
   files = possible_files(visit.window, saved, namesakes, known)
   holders = files.flat_map(path => known.holding(path))
   var verdict = verdict_for(named + holders, if holders.is_empty() { :named } else { :saved })

@@ -36,7 +36,7 @@ pub fn Vocabulary.learn(edit self, stretch: Stretch) {
 }
 
 pub fn Vocabulary.hints_in(self, window: Window) -> List<Hint> {
-  pieces = homes.rest_of_title(window.title)
+  pieces = homes.rest_of_title(window.subject())
   mentions = pieces.flat_map(piece => {
     documents = names.documents(piece, window.app).map(document => document.name)
     (names.mentions(piece) + documents).map(names.file_key)
