@@ -143,3 +143,61 @@ test "the first words of a title aren't a name whose ending is hidden" {
   (title, stem) = each(("heron.v2 final", "heron.v2"), ("heron [v2] copy", "heron [v2]"))
   expect not counts(title, "Birch/{stem}.sketch")
 }
+
+table Joint | text: Str {
+  blank     | " "
+  stop      | ". "
+  dot       | "."
+  dots      | "..."
+  dot_first | " ."
+  slash     | "/"
+  spaced    | " / "
+  backslash | "\\"
+}
+
+// The last word stands by itself, since "lucia.maps" would look just like a file.
+test "whatever joins a page's words, its export has to begin with them all" (
+  first: Joint,
+  second: Joint,
+  third: Joint,
+) {
+  page = "st{first.text}lucia{second.text}beach{third.text}maps {each("online", "2027")}"
+  title = each(title_styles).replace("FILE", page)
+  words = names.words(page)
+  for from in 0..words.size {
+    for until in from + 1..=words.size {
+      name = words[from..until].join(" ")
+      expect counts(title, "Birch/{name} brief.pdf") == (name == words.join(" "))
+    }
+  }
+}
+
+test "nor is a page's name shortened at its last word, if that's no file's ending" {
+  (page, piece) = each(
+    ("Visit St. Lucia", "Visit St"),
+    ("Booking.com", "Booking"),
+    ("Brand v2.1", "Brand v2"),
+    ("Wait...what", "Wait"),
+    ("The .ai format", "The"),
+    ("r/design", "design"),
+    ("Home / Fonts", "Fonts"),
+    ("https://example.com/design", "design"),
+  )
+
+  title = each(title_styles).replace("FILE", page)
+  expect not counts(title, "Birch/{piece} brief.pdf")
+  expect counts(title, "Birch/{names.words(page).join(" ")} 2.pdf")
+}
+
+test "an export needs only a real file's name, whatever its format and folder" {
+  (stem, format) = (each("heron", "St. Lucia", "v1.2"), each("ai", "kra", "3dm", "c4d", "FCStd"))
+  folder = each("", "my work/", "~/a.b/", "/Volumes/My Disk/", `C:\Users\mia\my work\`)
+  title = each(title_styles).replace("FILE", "{folder}{stem}.{format}")
+  expect counts(title, "Birch/{stem}-dark.png")
+  expect not counts(title, "Birch/{each("St", "v1", "work")}-dark.png")
+}
+
+test "so it does if a whole path hides the ending, or words follow a known format" {
+  title = each("~/my work/heron", "/work/heron", `C:\work\heron`, `\\nas\heron`, "heron.ai, page 2")
+  expect counts(title, "Birch/heron-dark.png")
+}
