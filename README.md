@@ -126,6 +126,12 @@ A title shows the file whose whole name starts it, or follows the app's name, wh
 
 The marks are ` - `, ` – `, ` — `, ` | `, ` @ `, ` (`, `[`, `]` and `*`. A longer name is another file, so `heron - logo.ai`, `logo (1).pdf` and `logo.ai-old` don't show logo.ai. Your saves are ignored if a title starts with anything else, as `● heron.ai` does.
 
+A picture or a PDF is an export if it comes from an export dialog, or begins with the words of the name in front, as heron-dark.png does from `heron.kra`. A dot or a slash is part of that name, as in `St. Lucia` and `r/design`, unless the name looks like a file or a path:
+- It looks like a file if it stops with an ending, such as .kra or .3dm, other than a common site's such as .com. More words may follow only a common format, such as .ai or .pdf. Its folders and its ending are then left out.
+- It looks like a path if it starts with a slash, `~/` or a drive. Its folders are then left out.
+
+That's the limit. Pages called `Node.js`, `Jasper.ai review` and `/r/design` pass for files, so a download of design-brief.pdf counts as the last one's export. And `work/heron` and `heron.kra 100%` pass for words, so their heron-dark.png is ignored.
+
 ## What's proved, and what's tested
 
 The proofs start after your log, decisions and options have been read, and stop before the draft or the invoice is printed. They cover every run that finishes, and don't rule out a crash.

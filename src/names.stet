@@ -97,6 +97,25 @@ fn is_file_ending(before: Str, after: Str) -> Bool {
   ending.size > 1 and ending.bytes.any(byte => byte.is_letter()) and not goes_on
 }
 
+// Returns a document's name without its folders and its ending. A dot or a slash among ordinary
+// words is part of the name, as in "St. Lucia" and "r/design".
+pub fn bare_name(document: Str) -> Text {
+  name = last_name(document)
+  if name.cut_last('.') is (before, some(after))
+      and after.bytes.all(byte => letters_and_digits.has(byte))
+      and is_file_ending(before, after) {
+    return before
+  }
+
+  if is_whole_path(document) { name } else { document }
+}
+
+// A whole path starts with a slash, with ~/ or with a drive.
+fn is_whole_path(text: Str) -> Bool {
+  root = text[..text.find_in(separators) else return false]
+  root is "" | "~" or (root.size == 2 and root[0].is_letter() and root[1] == ':')
+}
+
 // Says whether two paths may lead to the same folder. Either may leave out the outer folders, or
 // have ~ for a home folder.
 pub fn folders_agree(first: Str, second: Str) -> Bool {

@@ -2,7 +2,7 @@
 import unicode
 import ./activity { Save, Window, saves_in_order }
 import ./attention { Visit }
-import ./names
+import ./names { Document }
 import ./spans { Span }
 
 const export_dialogs: [Str] = [
@@ -106,8 +106,10 @@ fn is_export(window: Window, path: Str) -> Bool {
   if not names.export_formats.has(format) { return false }
 
   // A file in the document's own format is that document, or another that's open behind it.
-  shown = names.documents(window.title, window.app).map(each => names.file_key(each.name))
-  if shown.any(document => names.extension(document) == format) { return false }
+  shown = names.documents(window.title, window.app)
+  if shown.any(document => names.extension(names.file_key(document.name)) == format) {
+    return false
+  }
 
   is_export_dialog(window)
     or names.begins_with(names.words(names.stem(name)), names.words(document_stem(shown)))
@@ -118,8 +120,11 @@ fn is_export_dialog(window: Window) -> Bool {
 }
 
 // Of the names that a document may have, takes the first with an extension, or else the first.
-fn document_stem(shown: [Text]) -> Text {
-  names.stem(shown.first_where(has_extension) else shown.first() else "")
+// Only a known format shows that a name stops in the middle of a part, unlike "St.Lucia holidays".
+fn document_stem(shown: [Document]) -> Text {
+  whole = shown.filter(each => not each.runs_on or names.has_known_format(each.name))
+  document = whole.first_where(each => has_extension(each.name)) else whole.first() else return ""
+  names.bare_name(document.name)
 }
 
 fn has_extension(name: Str) -> Bool {
