@@ -1,4 +1,5 @@
 import ./samples { verdicts }
+import ./stretches { Verdict }
 
 test "a chat with unread messages is still an interruption" {
   expect verdicts([
@@ -33,4 +34,99 @@ test "each site is an interruption in any style of title, and never in a file's 
 test "a site is still an interruption if a sentence after its name mentions a file" {
   expect kind_of(Window { app: "Safari", title: "Reddit - why logo.ai won't open" }, [])
     == :distraction
+}
+
+// She saves a file for Acme, takes their call, and goes back to a window, maybe after a break.
+fn going_back(app: Str, title: Str, name: Str, to: Str, after_break: Bool) -> List<Verdict> {
+  back = if after_break { "10:30" } else { "09:30" }
+  verdicts([
+    "09:00,window,{app},{title}",
+    "09:10,save,{app},~/Clients/Acme/{name}",
+    "09:15,window,Zoom,Acme review",
+    "09:30,idle,,",
+    "{back},window,{to}",
+    "{back},active,,",
+    "11:00,idle,,",
+  ])
+}
+
+const site_files: [Str] = ["heron - SITE", "SITE", "SITE | logo", "logo (SITE)", "[SITE] heron"]
+
+test "a client's file is placed alike whichever site is in its name" (after_break: Bool) {
+  (stem, site) = (each(site_files), each(distracting_sites))
+  (title, format) = each(("STEM", "sketch"), ("STEM — Edited", "pdf"), ("STEM - ad.kra", "kra"))
+  outcomes = [site, "instagram"].map(word => {
+    shown = title.replace("STEM", stem.replace("SITE", word))
+    name = "{shown.trim_suffix(" — Edited").trim_suffix(".kra")}.{format}"
+    going_back("Sketch", shown, name, "Sketch,{shown}", after_break)
+  })
+
+  expect outcomes[0] == outcomes[1]
+}
+
+test "she's asked about each visit to a client's file that looks personal" (after_break: Bool) {
+  (app, title, name) = each(
+    ("Illustrator", "bank-fair.ai", "bank-fair.ai"),
+    ("Sketch", "bank - Facebook", "bank - Facebook.sketch"),
+    ("Bank Designer", "logo.ai", "logo.ai"),  // No word of this name is distinctive.
+    ("Safari", "bank.pdf", "bank.pdf"),
+  )
+
+  doubt: Verdict = :doubtful(:maybe_personal("Acme"))
+  expect going_back(app, title, name, "{app},{title}", after_break)
+    == [doubt, :assigned("Acme", :named), doubt]
+}
+
+test "so she is about what she exported from such a visit" {
+  expect verdicts([
+    "09:00,window,Illustrator,bank-fair.ai",
+    "09:10,save,Illustrator,Acme/bank-fair.ai",
+    "09:15,window,Zoom,Acme review",
+    "09:30,window,Illustrator,bank-fair.ai",
+    "09:35,save,Illustrator,Desktop/bank-fair-dark.png",
+    "09:40,window,Preview,bank-fair-dark.png",
+    "10:00,idle,,",
+  ])[3] == :doubtful(:maybe_personal("Acme"))
+}
+
+test "mail, chat, music and sites in a browser stay interruptions, whatever she saved" (
+  after_break: Bool,
+) {
+  (app, title, name) = each(
+    ("Mail", "heron.pdf", "heron.pdf"),
+    ("Slack", "bank-fair.png", "bank-fair.png"),
+    ("Music", "heron - Facebook", "heron - Facebook.mp3"),
+    ("Safari", "heron - Facebook", "heron - Facebook.pdf"),
+    ("chrome.exe", "heron - YouTube", "heron.png"),
+    ("Firefox", "bank - Reddit", "bank - Reddit.html"),
+  )
+
+  expect going_back(app, title, name, "{app},{title}", after_break)[2] == :apart(:interruption)
+}
+
+test "so does any window that doesn't show her file" (after_break: Bool) {
+  other = each(
+    "Safari,heron - Facebook",
+    "Figma,heron - Facebook",
+    "Sketch,wren - Facebook",
+    "Sketch,my bank",
+    "Mimestream,heron - Facebook.sketch - Gmail",
+    "Mail,heron - Facebook.sketch",
+    "Spotify,heron - Facebook.sketch",
+  )
+
+  expect going_back("Sketch", "heron - Facebook", "heron - Facebook.sketch", other, after_break)[2]
+    == :apart(:interruption)
+}
+
+test "a background save, or her own file, leaves an interruption as it is" {
+  title = each("heron - Facebook", "bank-fair")
+  (front, folder) = each(("wren", "Acme"), (title, "~/Personal"))
+  expect verdicts([
+    "09:00,window,Sketch,{front}",
+    "09:10,save,Sketch,{folder}/{title}.sketch",
+    "09:15,window,Zoom,Acme review",
+    "09:30,window,Sketch,{title}",
+    "11:00,idle,,",
+  ])[2] == :apart(:interruption)
 }
