@@ -43,7 +43,8 @@
 - A window is related to a client if it shares a distinctive word with their name or the files that she saved for them, or shows such a file's name, and no other client has that too. One that shares such a term only with other clients is doubtful. The terms of a window that's in doubt, because it points to two clients or may be personal, can rule a guess out but never support one.
 - A short gap is at most 20 minutes from one piece of a client's clear work to the next, including pauses and interruptions, which aren't billed.
 - Under 30 seconds in one client's window, within a short gap in another's work, is an interruption. That holds even if the work around it is only glances too, so flipping between two clients every 20 seconds is set apart with no question.
-- Music and video apps are never work. A site such as YouTube is treated like mail or chat if its name is a whole part of the title, apart from a count of unread messages, and isn't in a file's name. A `--personal` window that points to a client is doubtful, and a phrase with no letter or digit matches nothing. The built-in lists of apps, sites, dialogs and common words are in English.
+- Music and video apps are never work. A site such as YouTube is treated like mail or chat if its name is a whole part of the title, apart from a count of unread messages, and isn't in a file's name. A `--personal` window that points to a client is doubtful, and a phrase with no letter or digit matches nothing. The built-in lists of apps, browsers, sites, dialogs and common words are in English.
+- A window that looks like a site or looks personal is no interruption if it shows a file that she saved for a client, on any day of the log. A personal one is doubtful, and the other is placed like any window. One that looks like a site has to be in the app that saved the file, and not in Safari, Chrome, Chromium, Firefox, Edge, Arc, Brave, Opera or Vivaldi. None of this applies in a mail, chat, music or video app.
 - When clients compete to be rounded up, the one nearest to the next step wins, and in a tie, the one who came first that day.
 - A decision never bills idle time or a minute that another client has. Decisions that disagree are refused. In an hour that the clocks repeat, a decision with no offset covers both passes.
 - A decision can change or withdraw a guess next to it, but never settles a doubt outside its own times.

@@ -99,7 +99,7 @@ It's a CSV in UTF-8, and its lines are put in order of time for you. Lines with 
 ## How it places your time
 
 1. A window has a **clear owner** if its title names one client, if you saved or exported from it into their folder, or if it shows a file that you saved for them in the same sitting.
-2. Music, and mail or chat that points to no client, are **interruptions**.
+2. Music, and mail or chat that points to no client, are **interruptions**. Going back to a client's file isn't one, even if its name has a site's, as "heron - Facebook" does. If it has a `--personal` phrase, it's doubtful.
 3. Any other window goes to the **client next to it**, if it fills a short gap in their work or shares a distinctive word with it, and no other client is on its other side. A silence counts as a client's side if its title, your saves in it or your decision point to them.
 4. The rest is **doubtful**, and isn't billed.
 5. Each client's day is rounded to the nearest step, but up only if rounding the others down pays for it.
@@ -166,7 +166,7 @@ The next rules are each proved of one step, and only tests check that the steps 
 
 Also only tested:
 - Reading your files and options, putting the log in order, refusing two folders of the same name, and leaving out your home folder.
-- Recognizing interruptions, placing all the work that can be placed, and giving a tie in rounding to whoever came first that day.
+- Recognizing interruptions and telling them from a client's files, placing all the work that can be placed, and giving a tie in rounding to whoever came first that day.
 - That background saves change nothing. There are two exceptions. An autosave that looks just like your own save or export counts as yours, as explained above. And a second file of the same name can put a window in doubt, along with the guesses that rested on it, which may change who gets a brief look or a shared minute nearby.
 - That an invoice leaves out personal names and windows, and lists every other file that it should, once and in order.
 - That `work` is filled when it can be, with the longest window, and passes over untitled ones.

@@ -9,6 +9,10 @@ const message_apps: [Str] = [
   "signal",
 ]
 
+const browsers: [Str] = [
+  "safari", "chrome", "chromium", "firefox", "edge", "msedge", "arc", "brave", "opera", "vivaldi",
+]
+
 const distracting_sites: [Str] = ["gmail", "facebook", "reddit", "youtube", "netflix", "whatsapp"]
 
 pub type Kind =
@@ -25,6 +29,14 @@ pub fn kind_of(window: Window, personal: [Text]) -> Kind? {
   }
 
   if app.any(word => message_apps.has(word)) or shows_site(window) { :distraction } else { none }
+}
+
+// Says whether a window that looks like an interruption may be work on a file that it shows. Only
+// the app that saved the file can show that a site's name is no visit to the site.
+pub fn may_be_work_on_file(window: Window, saved_by: Str) -> Bool {
+  app = names.words(window.app)
+  if app.any(word => leisure_apps.has(word) or message_apps.has(word)) { return false }
+  not shows_site(window) or (window.app == saved_by and not app.any(word => browsers.has(word)))
 }
 
 // A site's name has to be a whole part of the title, and outside the name of any file that it

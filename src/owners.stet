@@ -2,7 +2,7 @@
 import ./activity { Save, Window, saves_in_order }
 import ./attention { Visit }
 import ./clients { Clients }
-import ./interruptions
+import ./interruptions { Kind }
 import ./keywords
 import ./names
 import ./saves
@@ -38,7 +38,7 @@ pub fn judge(
     found.push(Stretch { span: visit.span, window: visit.window, verdict, saved })
   }
 
-  follow_files(found)
+  follow_files(found, personal)
 }
 
 pub spec fn are_judgments_of(sitting: [Visit], found: [Stretch]) -> Bool {
@@ -72,6 +72,11 @@ fn verdict_on(
   }
 
   kind = interruptions.kind_of(visit.window, personal) else return verdict
+  unless_interruption(kind, verdict)
+}
+
+// Takes the verdict that a window would have if it didn't look like an interruption.
+fn unless_interruption(kind: Kind, verdict: Verdict) -> Verdict {
   match (kind, verdict) {
     (:leisure, _) | (_, :doubtful(:no_clue)) => :apart(:interruption)
     (:personal, :assigned(client, _)) => :doubtful(:maybe_personal(client))
@@ -115,23 +120,30 @@ fn may_be_her_own(window: Window, path: Str, known: Clients) -> Bool {
 }
 
 // She doesn't save each time that she looks at a file, and she checks her exports in other apps.
-fn follow_files(sitting: [Stretch]) -> List<Stretch> {
+fn follow_files(sitting: [Stretch], personal: [Text]) -> List<Stretch> {
   claim result.size == sitting.size
   claim every at, before in sitting {
     result[at].span == before.span
       and if before.is_unclear() {
         result[at].verdict is :assigned(_, :same_file) | :doubtful(:contested(_) | :no_clue)
+      } else if before.is_interruption() {
+        result[at].verdict is :assigned(_, :same_file)
+          | :doubtful(:contested(_) | :maybe_personal(_))
+          | :apart(:interruption)
       } else {
         result[at].verdict == before.verdict
       }
   }
 
   // Each round follows what she exported from the windows that the last round found.
-  var followed: List<Stretch> = copy sitting, files = Files {}
-  while files.learn(followed) {
+  var followed: List<Stretch> = copy sitting, files = Files()
+  while files.learn(followed, only_distinctive: true) {
     for at, stretch in sitting {
       if stretch.is_unclear() {
-        followed[at].verdict = verdict_for(files.owners_shown_in(stretch.window), :same_file)
+        owners = files.shown_in(stretch.window).map(file => file.owner)
+        followed[at].verdict = verdict_for(owners, :same_file)
+      } else if stretch.is_interruption() {
+        followed[at].verdict = files.verdict_on_interruption(stretch.window, personal)
       }
     }
   }
@@ -139,18 +151,42 @@ fn follow_files(sitting: [Stretch]) -> List<Stretch> {
   followed
 }
 
+// A file from another sitting, or with a name like logo.ai, gives a window no owner. But it does
+// show that the window may be work, so it isn't set apart unasked. `files` is for the whole log.
+pub fn reopen(take sitting: List<Stretch>, files: Files, personal: [Text]) -> List<Stretch> {
+  claim result.size == (old sitting).size
+  claim every at, before in old sitting {
+    result[at].span == before.span
+      and (result[at].verdict == before.verdict
+        or (before.is_interruption()
+          and result[at].verdict is :doubtful(:no_clue | :contested(_) | :maybe_personal(_))))
+  }
+
+  for edit stretch in sitting {
+    if not stretch.is_interruption() { continue }
+    verdict = files.verdict_on_interruption(stretch.window, personal)
+    if verdict is :apart(_) { continue }
+    is_personal = interruptions.kind_of(stretch.window, personal) == :personal
+    stretch.verdict = if is_personal { verdict } else { :doubtful(:no_clue) }
+  }
+
+  sitting
+}
+
 data File { path: Text, app: Text, owner: Text }
 
 // The files that she saved for clients, under their names with and without an extension.
-data Files { by_name: Map<Text, Set<File>> = Map() }
+pub type Files { by_name: Map<Text, Set<File>> }
 
-// Returns whether anything was new. Names like logo.ai are left out, since the next client's may be
-// called that too.
-fn Files.learn(edit self, sitting: [Stretch]) -> Bool {
+pub fn Files.new() -> Files { Files { by_name: Map() } }
+
+// Returns whether anything was new. `only_distinctive` leaves out names like logo.ai, since the
+// next client's may be called that too.
+pub fn Files.learn(edit self, sitting: [Stretch], only_distinctive: Bool) -> Bool {
   var has_grown = false
   for stretch in sitting {
     for path in stretch.saved {
-      if keywords.of_file(path).is_empty() { continue }
+      if only_distinctive and keywords.of_file(path).is_empty() { continue }
       name = names.file_key(path)
       for owner in stretch.possible_owners() {
         file = File { path, app: stretch.window.app, owner }
@@ -165,18 +201,29 @@ fn Files.learn(edit self, sitting: [Stretch]) -> Bool {
 }
 
 // A name without its extension could be any word, so it counts only in the app that saved the file.
-fn Files.owners_shown_in(self, window: Window) -> List<Text> {
-  var owners = List<Text>()
+fn Files.shown_in(self, window: Window) -> List<File> {
+  var found = List<File>()
   for document in names.documents(window.title, window.app) {
     name = names.file_key(document.name)
     namesakes = @by_name.get(name) else continue
     for file in namesakes {
       if (file.app == window.app or names.file_key(file.path) == name)
           and saves.shows(window, file.path) {
-        owners.push(file.owner)
+        found.push(file)
       }
     }
   }
 
-  owners
+  found
+}
+
+fn Files.verdict_on_interruption(self, window: Window, personal: [Text]) -> Verdict {
+  claim result is :assigned(_, :same_file)
+    | :doubtful(:contested(_) | :maybe_personal(_))
+    | :apart(:interruption)
+
+  files = @shown_in(window).filter(file => interruptions.may_be_work_on_file(window, file.app))
+  if files.is_empty() { return :apart(:interruption) }
+  kind = interruptions.kind_of(window, personal) else panic("the window is an interruption")
+  unless_interruption(kind, verdict_for(files.map(file => file.owner), :same_file))
 }

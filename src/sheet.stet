@@ -5,7 +5,7 @@ import ./attention { LongSilence, Visit, presence, times_visited, visits_in_orde
 import ./clients { Clients }
 import ./decisions { Decisions }
 import ./ledger { Ledger, takes_minute }
-import ./owners
+import ./owners { Files }
 import ./periods { Period }
 import ./placement { Edges }
 import ./rounding { Share, Step, is_fair, rounds_up_in_turn, rounds_up_when_it_can }
@@ -164,13 +164,14 @@ fn classify(visits: [Visit], all_saves: [Save], settings: Settings) -> List<Stre
   claim every stretch in result { settings.decisions.agree_with(stretch) }
 
   sittings = attention.sittings(visits)
-  var judged = List<List<Stretch>>(), terms = Vocabulary(settings.clients)
+  var judged = List<List<Stretch>>(), terms = Vocabulary(settings.clients), files = Files()
   for at, sitting in sittings {
     invariant judged.size == at
       and every done, found in judged { owners.are_judgments_of(sittings[done], found) }
 
     found = owners.judge(sitting, all_saves, settings.clients, settings.personal)
     for stretch in found { terms.learn(stretch) }
+    _ = files.learn(found, only_distinctive: false)
     judged.push(found)
   }
 
@@ -188,7 +189,7 @@ fn classify(visits: [Visit], all_saves: [Save], settings: Settings) -> List<Stre
     proof flat_map_join(sittings[..at + 1], sittings[at + 1..], each => each)
     prove visits[..done] + sitting == visits[..done + sitting.size]
     prove visits_in_order(sitting)
-    hinted = with_hints(found, terms)
+    hinted = with_hints(owners.reopen(found, files, settings.personal), terms)
     prove owners.are_judgments_of(sitting, hinted)
     prove every second: Int {
       times_listed(hinted, second) == times_visited(sitting, second)

@@ -41,6 +41,8 @@ pub fn Stretch.piece(self, start: Second, end: Second) -> Stretch {
 
 pub fn Stretch.is_unclear(self) -> Bool { @verdict is :doubtful(:no_clue) }
 
+pub fn Stretch.is_interruption(self) -> Bool { @verdict is :apart(:interruption) }
+
 pub fn Stretch.possible_owners(self) -> List<Text> {
   match @verdict {
     :assigned(client, _) | :doubtful(:maybe_personal(client) | :maybe_her_own(client)) => [client]
