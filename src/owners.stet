@@ -143,7 +143,8 @@ fn follow_files(sitting: [Stretch], personal: [Text]) -> List<Stretch> {
         owners = files.shown_in(stretch.window).map(file => file.owner)
         followed[at].verdict = verdict_for(owners, :same_file)
       } else if stretch.is_interruption() {
-        followed[at].verdict = files.verdict_on_interruption(stretch.window, personal)
+        owners = files.owners_at_work_in(stretch.window)
+        followed[at].verdict = verdict_on_interruption(stretch.window, owners, personal)
       }
     }
   }
@@ -162,12 +163,18 @@ pub fn reopen(take sitting: List<Stretch>, files: Files, personal: [Text]) -> Li
           and result[at].verdict is :doubtful(:no_clue | :contested(_) | :maybe_personal(_))))
   }
 
+  // A long log has many files of one name, so each window is looked up only once.
+  var by_window = Map<Window, List<Text>>()
   for edit stretch in sitting {
     if not stretch.is_interruption() { continue }
-    verdict = files.verdict_on_interruption(stretch.window, personal)
-    if verdict is :apart(_) { continue }
-    is_personal = interruptions.kind_of(stretch.window, personal) == :personal
-    stretch.verdict = if is_personal { verdict } else { :doubtful(:no_clue) }
+    window = stretch.window
+    owners = by_window.get_or_insert_by(window, () => files.owners_at_work_in(window))
+    if owners.is_empty() { continue }
+    stretch.verdict = if interruptions.kind_of(window, personal) == :personal {
+      verdict_on_interruption(window, owners, personal)
+    } else {
+      :doubtful(:no_clue)
+    }
   }
 
   sitting
@@ -217,13 +224,15 @@ fn Files.shown_in(self, window: Window) -> List<File> {
   found
 }
 
-fn Files.verdict_on_interruption(self, window: Window, personal: [Text]) -> Verdict {
-  claim result is :assigned(_, :same_file)
-    | :doubtful(:contested(_) | :maybe_personal(_))
-    | :apart(:interruption)
-
+// Returns the clients whose files she may be working on, in a window that looks like an
+// interruption.
+fn Files.owners_at_work_in(self, window: Window) -> List<Text> {
   files = @shown_in(window).filter(file => interruptions.may_be_work_on_file(window, file.app))
-  if files.is_empty() { return :apart(:interruption) }
+  Set.of(files.map(file => file.owner)).keys()
+}
+
+fn verdict_on_interruption(window: Window, owners: [Text], personal: [Text]) -> Verdict {
+  if owners.is_empty() { return :apart(:interruption) }
   kind = interruptions.kind_of(window, personal) else panic("the window is an interruption")
-  unless_interruption(kind, verdict_for(files.map(file => file.owner), :same_file))
+  unless_interruption(kind, verdict_for(owners, :same_file))
 }

@@ -34,3 +34,12 @@ grep -qx 'Total,956:00,95599999990.44,' invoice
 grep -v ',save,' year.csv | sed 's/heron.ai/Acme mark/; s/wheat.ai/Birch label/' > unsaved.csv
 "$PROGRAM" unsaved.csv Acme Birch --invoice Acme --describe > described
 test "$(grep -c ',4:00,,,Illustrator: Acme mark$' described)" = 240
+
+# Each day adds another logo.sketch, which she goes back to all day. It looks personal, so she's asked.
+awk -F, -v OFS=, '
+  $2 == "save" { if (day != substr($1, 1, 10)) { day = substr($1, 1, 10); print $1, $2, $3, "Acme/" day "/logo.sketch" }; next }
+  $3 == "Illustrator" { $4 = "logo" }
+  $3 == "Safari" { $3 = "Mail" }
+  { print }' year.csv > namesakes.csv
+"$PROGRAM" namesakes.csv Acme Birch --personal logo --full --invoice Acme 2> warning > invoice
+grep -q '1280h 00m is still doubtful' warning
