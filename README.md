@@ -106,7 +106,7 @@ It's a CSV in UTF-8, and its lines are put in order of time for you. Lines with 
 
 Your home folder, such as /Users/jo, points to no client when a path starts with it.
 
-Nor does a title's last part, after ` - `, ` – ` or ` — `, if it's the app's name as your log spells it, or Google Chrome, Microsoft Edge or Mozilla Firefox, in any case. A site's name still counts, so "Flats - Google Search" shares a word with a client's google-ads.ai. So does the app's name anywhere else, even as the whole title.
+A title's last part, after ` - `, ` – ` or ` — `, names no client and shares no word if it's the app's name as your log spells it, or Google Chrome, Microsoft Edge or Mozilla Firefox, in any case. A site's name still counts, so "Flats - Google Search" shares a word with a client's google-ads.ai. So does the app's name anywhere else, even as the whole title.
 
 The log can't tell an autosave from your own save. So a window can go to the wrong client if the app in front autosaves their file, that file fits the title, and nothing else points to the real owner. It could be their logo.ai behind "logo.ai", or their logo-old.pdf, which looks like its export. The entry lists the saved path, as their invoice may its name, and a decision overrules it.
 
@@ -119,12 +119,12 @@ A title shows the file whose whole name starts it, or follows the app's name, wh
 | Form | Example |
 |-|-|
 | The name, or its path | `[WIP] heron.ai`, `~/Clients/Acme/heron.ai` |
-| With a star, a zoom level or anything else after it | `*heron.ai - Illustrator`, `heron.ai* @ 200% (RGB/Preview)`, `heron.svg: 2` |
+| With a star, a zoom level or other text after it | `*heron.ai - Illustrator`, `heron.ai* @ 200% (RGB/Preview)`, `heron.svg: 2` |
 | After the app's name | `Illustrator - [heron.ai]`, `Adobe Illustrator 2027 - heron.ai` |
 | Without its ending, alone or before a mark | `heron [v2]`, `heron [v2] — Edited` |
 | GIMP's | `*heron.xcf-1.0 (RGB color, 2 layers) 800x600 – GIMP` |
 
-The marks are ` - `, ` – `, ` — `, ` | `, ` @ `, ` (`, `[`, `]` and `*`. A longer name is another file, so `heron - logo.ai`, `logo (1).pdf` and `logo.ai-old` don't show logo.ai. Your saves are ignored if a title starts with anything else, as `● heron.ai` does.
+The marks are ` - `, ` – `, ` — `, ` | `, ` @ `, ` (`, `[`, `]` and `*`. A longer name is another file, so `heron - logo.ai`, `logo (1).pdf` and `logo.ai-old` don't show logo.ai. But only a common format shows that a name goes on after a mark or a blank, so `logo (1)` and `logo (1).kra` may be taken for it. Your saves are ignored if a title starts with anything else, as `● heron.ai` does.
 
 A picture or a PDF is an export if it comes from an export dialog, or begins with the words of the name in front, as heron-dark.png does from `heron.kra`. A dot or a slash is part of that name, as in `St. Lucia` and `r/design`, unless the name looks like a file or a path:
 - It looks like a file if it stops with an ending, such as .kra or .3dm, other than a common site's such as .com. More words may follow only a common format, such as .ai or .pdf. Its folders and its ending are then left out.
