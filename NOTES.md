@@ -1,8 +1,5 @@
 # Notes
 
-## Open questions
-- **Does the app's name count if no dash comes before it?** We say yes, since the ticket leaves out only a last part after " - ", " – " or " — ", and rule 12 is kept for those. So a window titled just "Microsoft Edge", or "Flats | Microsoft Edge", still names a client called Edge.
-
 ## Rules that must always hold
 1. No minute of mine is billed to two clients.
 2. Rounding never makes my day longer than the time I worked.
@@ -15,7 +12,7 @@
 9. An invoice names only files that I saved myself into that client's folder, and never names another client. That holds for `work` too, even in time that I gave to the client myself.
 10. `--describe` never changes an invoice's days, times, amounts or files.
 11. `work` tells only of a window that's under that client's entries on that day.
-12. The app's name at the end of a title never makes a window a client's.
+12. The app's name never makes a window a client's if it's the title's last part, after a dash. Anywhere else in a title, it counts.
 
 ## Other rules
 - The log is a CSV of our own, which README.md describes.
