@@ -1,3 +1,5 @@
+import server/scenarios { CommandResult, run_command, write_file }
+import ./main { with_rows }
 import ./activity { Window }
 
 fn read(text: Str) -> Decisions { parse(text, Clients(["Acme Labs", "Birch"])) }
@@ -87,4 +89,18 @@ test "a line with an offset applies only on that clock" {
     == [("23:00-23:30", :assigned("Birch", :decided)), ("23:30-24:00", :apart(:decided))]
   expect read(text).unused_lines([hour]) == [1]
   expect read("{text}\n1970-01-01 23:10-23:20 Birch") fails BadLine { line: 4, .. }
+}
+
+test "decisions that disagree print no timesheet" with scenarios {
+  rows = """
+    2027-01-05 09:00,window,Safari,Serif fonts
+    2027-01-05 10:00,idle,,
+    """
+
+  message = "timesheet: mine, line 2: line 1 decides this time differently\n"
+  with_rows(rows, () => {
+    write_file("mine", "2027-01-05 09:00-09:30 Acme\n2027-01-05 09:29-10:00 Birch\n")
+    expect run_command("log Acme Birch --decisions mine")
+      == CommandResult { exit_code: 1, stderr: message }
+  })
 }

@@ -1,3 +1,5 @@
+import server/scenarios { CommandResult, run_command }
+import ./main { with_rows }
 import ./clients { Clients }
 import ./decisions { Decisions }
 import ./samples
@@ -208,4 +210,31 @@ test "any ending with a letter names a file, and a number doesn't" (
   title =
     "{each("bottle", "bottle2", "2027")}.{ending}{each("", " - Rhino", " (2 MB)", " is ready")}"
   expect (work_after(["Rhino,{title}"]) is none) == ending.has('z')
+}
+
+test "her own document is known without its ending, but her export isn't" with scenarios {
+  rows = """
+    2027-01-05 09:00,window,Figma,Acme mark
+    2027-01-05 09:10,save,Figma,~/Desktop/Acme mark.png
+    2027-01-05 09:30,window,Zoom,Acme review
+    2027-01-05 09:45,idle,,
+    2027-01-06 09:00,active,,
+    2027-01-06 09:00,window,Sketch,Acme rough
+    2027-01-06 09:10,save,Sketch,~/Desktop/Acme rough.sketch
+    2027-01-06 09:30,window,Zoom,Acme review
+    2027-01-06 09:45,idle,,
+    """
+
+  expected = """
+    date,time,amount,files,work
+    2027-01-05,0:45,,,Figma: Acme mark
+    2027-01-06,0:45,,,Zoom: Acme review
+    Total,1:30,,,
+
+    """
+
+  with_rows(rows, () => {
+    expect run_command("log Acme Birch --invoice Acme --describe")
+      == CommandResult { stdout: expected }
+  })
 }

@@ -1,3 +1,5 @@
+import server/scenarios { CommandResult, run_command }
+import ./main { with_rows }
 import ./samples { verdicts }
 import ./stretches { Verdict }
 
@@ -129,4 +131,42 @@ test "a background save, or her own file, leaves an interruption as it is" {
     "09:30,window,Sketch,{title}",
     "11:00,idle,,",
   ])[2] == :apart(:interruption)
+}
+
+test "on another day, she's asked about a client's file that looks like an interruption"
+    with scenarios {
+  rows = """
+    2027-01-05 09:00,window,Sketch,heron - Facebook
+    2027-01-05 09:10,save,Sketch,~/Clients/Acme/heron - Facebook.sketch
+    2027-01-05 09:30,window,Illustrator,wedding-fair.ai
+    2027-01-05 09:40,save,Illustrator,~/Clients/Acme/wedding-fair.ai
+    2027-01-05 10:00,idle,,
+    2027-01-06 09:00,active,,
+    2027-01-06 09:00,window,Sketch,heron - Facebook
+    2027-01-06 09:30,window,Safari,heron - Facebook
+    2027-01-06 10:00,idle,,
+    2027-01-07 09:00,active,,
+    2027-01-07 09:00,window,Illustrator,wedding-fair.ai
+    2027-01-07 09:20,window,Mail,wedding-fair.ai
+    2027-01-07 09:30,idle,,
+    """
+
+  expected = """
+
+    # Replace each ? with a client's name, or with - to bill nobody.
+
+    # 30m, nothing points to one client
+    #    09:00-09:30  30m  Sketch: heron - Facebook [shares "heron" with Acme] [shares "facebook" with Acme]
+    2027-01-06 09:00-09:30 ?
+
+    # 20m, it points to Acme, but looks personal
+    #    09:00-09:20  20m  Illustrator: wedding-fair.ai
+    2027-01-07 09:00-09:20 ?
+
+    """
+
+  with_rows(rows, () => {
+    expect run_command("log Acme Birch --personal wedding --from 2027-01-06 --questions")
+      == CommandResult { stdout: expected }
+  })
 }

@@ -2,12 +2,12 @@
 import server/scenarios { CommandResult, run_command, write_file }
 
 // Runs a scene with the file `log`, which has these lines of one Tuesday.
-fn with_log(lines: [Str], scene: fn()) {
+pub fn with_log(lines: [Str], scene: fn()) {
   with_rows(lines.map(line => "2027-01-05 {line}").join("\n"), scene)
 }
 
 // Runs a scene with the file `log`, which has these rows below its header.
-fn with_rows(rows: Str, scene: fn()) {
+pub fn with_rows(rows: Str, scene: fn()) {
   scenarios.run(main, autostart: false, () => {
     write_file("log", "time,event,app,detail\n{rows}\n")
     scene()
@@ -641,7 +641,7 @@ test "an invoice names only the client's own files, each once" with scenarios {
   })
 }
 
-fn doubt_warning(length: Str) -> Text {
+pub fn doubt_warning(length: Str) -> Text {
   "timesheet: {length} is still doubtful, and isn't on this invoice\n"
 }
 

@@ -1,3 +1,5 @@
+import server/scenarios { CommandResult, run_command }
+import ./main { doubt_warning, with_rows }
 import ./samples { verdicts }
 
 test "a save or an export into a client's folder gives the window to that client" {
@@ -341,4 +343,49 @@ test "in any title, a longer name doesn't show a file" {
   )
   title = each(all_titles).replace("FILE", longer)
   expect saving_and_returning(title, "logo.ai").0 is not :assigned("Acme", _)
+}
+
+test "a layer's name chooses no client, even if the file's name has an @" with scenarios {
+  rows = """
+    2027-01-05 09:00,window,Photoshop,"Jazz @ Night.psd @ 50% (Birch logo, RGB/8)"
+    2027-01-05 09:30,window,Photoshop,"Jazz @ Night.psd @ 50% (Layer 1, RGB/8)"
+    2027-01-05 09:40,save,Photoshop,~/Clients/Acme/Jazz @ Night.psd
+    2027-01-05 10:00,idle,,
+    """
+
+  expected = """
+    date,time,amount,files
+    2027-01-05,1:00,80.00,Jazz @ Night.psd
+    Total,1:00,80.00,
+
+    """
+
+  with_rows(rows, () => {
+    expect run_command("log Acme Birch --invoice Acme --rate 80")
+      == CommandResult { stdout: expected }
+  })
+}
+
+test "a name without its ending is followed only in the app that saved the file" with scenarios {
+  rows = """
+    2027-01-05 09:00,window,Sketch,heron
+    2027-01-05 09:05,save,Sketch,~/Clients/Acme/heron.pdf
+    2027-01-05 09:15,window,Figma,Birch label
+    2027-01-05 09:30,window,Sketch,heron
+    2027-01-05 09:45,window,Figma,heron
+    2027-01-05 10:05,window,Figma,Birch label
+    2027-01-05 10:20,idle,,
+    """
+
+  expected = """
+    date,time,amount,files
+    2027-01-05,0:30,,heron.pdf
+    Total,0:30,,
+
+    """
+
+  with_rows(rows, () => {
+    expect run_command("log Acme Birch --invoice Acme")
+      == CommandResult { stdout: expected, stderr: doubt_warning("20m") }
+  })
 }

@@ -1,4 +1,6 @@
 // The proofs stop at the sheet, so these check what's printed from it, on logs of several days.
+import server/scenarios { CommandResult, run_command }
+import ./main { with_rows }
 import ./long_logs { Story, busy_story }
 import ./samples
 
@@ -112,4 +114,64 @@ test "the note on a long silence comes last, and can name the first and last dat
   log = "time,event,app,detail\n0000-01-01 00:00:01,active,,\n9999-12-31 23:59,active,,\n"
   notes = warnings(samples.draft(log, "2027-01-05 09:00-10:00 Acme"))
   expect notes.size == 3 and notes[2].contains("from 0000-01-01 00:00:01 to 9999-12-31 23:59,")
+}
+
+test "the full draft says why a glance and a shared minute are set apart" with scenarios {
+  rows = """
+    2027-01-05 09:00,window,Figma,Acme mark
+    2027-01-05 09:10,window,Mail,Birch proofs
+    2027-01-05 09:10:20,window,Figma,Acme mark
+    2027-01-05 09:30:30,window,Figma,Birch label
+    2027-01-05 10:00,idle,,
+    """
+
+  expected = """
+    Tuesday 2027-01-05
+      Acme   30m to bill  30m 10s worked
+      Birch  15m to bill      29m worked
+      Total  45m to bill  59m 10s worked
+
+      09:00-09:30:30  Acme  30m 10s
+        09:00-09:30:30  30m 10s  Figma: Acme mark [the title names the client]
+
+      09:31-10:00  Birch  29m
+        09:31-10:00  29m  Figma: Birch label [the title names the client]
+
+      Set apart  50s
+        09:10-09:10:20  20s  Mail: Birch proofs [a glance during another client's work]
+        09:30:30-09:31  30s  Figma: Birch label [another client has this minute]
+
+    All days
+      Acme   30m to bill  30m 10s worked
+      Birch  15m to bill      29m worked
+      Total  45m to bill  59m 10s worked
+
+    """
+
+  with_rows(rows, () => {
+    expect run_command("log Acme Birch --full") == CommandResult { stdout: expected }
+  })
+}
+
+test "a question says which clock it means on a day when the clocks change" with scenarios {
+  rows = """
+    2027-10-31 02:00+02:00,window,Figma,Acme mark
+    2027-10-31 02:00+01:00,window,Safari,Serif fonts
+    2027-10-31 02:30+01:00,window,Figma,Birch label
+    2027-10-31 03:00+01:00,idle,,
+    """
+
+  expected = """
+
+    # Replace each ? with a client's name, or with - to bill nobody.
+
+    # 30m, amid work for Acme and Birch
+    #    02:00-02:30  30m  Safari: Serif fonts
+    2027-10-31 UTC+01:00 02:00-02:30 ?
+
+    """
+
+  with_rows(rows, () => {
+    expect run_command("log Acme Birch --questions") == CommandResult { stdout: expected }
+  })
 }

@@ -1,3 +1,5 @@
+import server/scenarios { CommandResult, run_command }
+import ./main { doubt_warning, with_rows }
 import ./activity { Window }
 
 fn counts(title: Str, path: Str, app: Str = "Illustrator", at: Int = 30) -> Bool {
@@ -200,4 +202,40 @@ test "an export needs only a real file's name, whatever its format and folder" {
 test "so it does if a whole path hides the ending, or words follow a known format" {
   title = each("~/my work/heron", "/work/heron", `C:\work\heron`, `\\nas\heron`, "heron.ai, page 2")
   expect counts(title, "Birch/heron-dark.png")
+}
+
+test "an export is named after the document, whatever follows its name in the title"
+    with scenarios {
+  rows = """
+    2027-01-05 09:00,window,Rhino,flask.3dm (2 MB) - Rhinoceros 8
+    2027-01-05 09:10,save,Rhino,~/Clients/Acme/flask-front.png
+    2027-01-05 09:30,idle,,
+    2027-01-06 09:00,active,,
+    2027-01-06 09:00,window,Krita,"heron.kra (photo.png, RGB/8)"
+    2027-01-06 09:10,save,Krita,~/Clients/Acme/heron-dark.png
+    2027-01-06 09:20,save,Krita,~/Clients/Birch/photo.png
+    2027-01-06 09:30,idle,,
+    2027-01-07 09:00,active,,
+    2027-01-07 09:00,window,Krita,wren.kra 100%
+    2027-01-07 09:10,save,Krita,~/Clients/Acme/wren-dark.png
+    2027-01-07 09:45,idle,,
+    2027-01-08 09:00,active,,
+    2027-01-08 09:00,window,Illustrator,"egret.ai, page 2"
+    2027-01-08 09:10,save,Illustrator,~/Clients/Acme/egret-small.pdf
+    2027-01-08 09:30,idle,,
+    """
+
+  expected = """
+    date,time,amount,files
+    2027-01-05,0:30,,flask-front.png
+    2027-01-06,0:30,,heron-dark.png
+    2027-01-08,0:30,,egret-small.pdf
+    Total,1:30,,
+
+    """
+
+  with_rows(rows, () => {
+    expect run_command("log Acme Birch --invoice Acme")
+      == CommandResult { stdout: expected, stderr: doubt_warning("45m") }
+  })
 }
