@@ -1,7 +1,8 @@
 // The designer's clients, and how to recognize them in a path or a window's title.
 import unicode
 import ./homes
-import ./names
+import ./paths
+import ./phrases
 
 // A name that a client goes by, which is its folder's or an alias.
 data Name { client: Text, key: Text, words: List<Text> }
@@ -14,7 +15,7 @@ pub data BadName { message: Text }
 pub fn Clients.new(folders: [Text], aliases: [(Text, Text)] = []) -> Clients {
   var clients = Clients { names: [] }
   for folder in folders {
-    name = names.last_name(folder)
+    name = paths.last_name(folder)
     if clients.find(name) is none { clients.add(name, name) }
   }
 
@@ -35,8 +36,8 @@ pub fn Clients.new(folders: [Text], aliases: [(Text, Text)] = []) -> Clients {
 // A client is known by the last name in their path, so two different folders can't share one. A
 // bare name may stand for any folder.
 fn refuse_namesakes(folders: [Text]) {
-  paths = folders.filter(folder => not place_of(folder).is_empty())
-  for _, namesakes in paths.group_by(folder => names.file_key(folder)) {
+  with_path = folders.filter(folder => not place_of(folder).is_empty())
+  for _, namesakes in with_path.group_by(folder => paths.file_key(folder)) {
     first = namesakes[0]
     other = namesakes.first_where(folder => place_of(folder) != place_of(first)) else continue
     fail BadName {
@@ -45,10 +46,10 @@ fn refuse_namesakes(folders: [Text]) {
   }
 }
 
-fn place_of(folder: Str) -> List<Text> { names.folder_keys(folder.replace("\\", "/")) }
+fn place_of(folder: Str) -> List<Text> { paths.folder_keys(folder.replace("\\", "/")) }
 
 fn Clients.add(edit self, name: Str, client: Str) {
-  words = names.words(name)
+  words = phrases.words(name)
   if words.is_empty() {
     fail BadName { message: "the name \"{name}\" has no letter or digit" }
   }
@@ -66,19 +67,19 @@ pub fn Clients.find(self, name: Str) -> Text? {
 
 // Returns the clients whose folders a file is in, at any depth. Her home folder isn't one.
 pub fn Clients.holding(self, path: Str) -> List<Text> {
-  Set.of(names.folders(homes.rest_of_path(path)).filter_map(folder => @find(folder))).keys()
+  Set.of(paths.folders(homes.rest_of_path(path)).filter_map(folder => @find(folder))).keys()
 }
 
 // Returns the clients that a title names in whole words, outside the name of her home folder.
 pub fn Clients.named_in(self, title: Str) -> List<Text> {
-  Set.of(homes.rest_of_title(title).flat_map(piece => @named_by(names.words(piece)))).keys()
+  Set.of(homes.rest_of_title(title).flat_map(piece => @named_by(phrases.words(piece)))).keys()
 }
 
 // A name that's only part of a longer one doesn't count, so "Acme Labs" doesn't also name Acme.
 fn Clients.named_by(self, words: [Text]) -> List<Text> {
   var found = List<Text>(), named_until = 0
   for at in 0..words.size {
-    here = @names.filter(name => names.begins_with(words[at..], name.words))
+    here = @names.filter(name => phrases.begins_with(words[at..], name.words))
     longest = here.map(name => name.words.size).max() else continue
     if at + longest <= named_until { continue }
 

@@ -1,6 +1,6 @@
 import server/scenarios { CommandResult, run_command, write_file }
-import ./main { with_rows }
 import ./activity { Window }
+import ./main { with_rows }
 
 fn read(text: Str) -> Decisions { parse(text, Clients(["Acme Labs", "Birch"])) }
 

@@ -1,5 +1,6 @@
 // Chooses the files that a client may see on their invoice.
-import ./names
+import ./paths
+import ./phrases
 import ./report
 import ./sheet { Day, Settings }
 
@@ -12,7 +13,7 @@ pub fn names_for(client: Text, day: Day, settings: Settings) -> List<Text> {
   for path in Set.of(day.stretches_for(client).flat_map(stretch => stretch.saved)) {
     invariant every name in found { may_be_named(name, client, day, settings) }
 
-    if may_see(client, path, settings) and seen.add(names.file_key(path)) {
+    if may_see(client, path, settings) and seen.add(paths.file_key(path)) {
       found.push(shown_name(path))
     }
   }
@@ -39,14 +40,14 @@ pub fn may_see(client: Text, path: Str, settings: Settings) -> Bool {
   }
 
   settings.clients.holding(path) == [client]
-    and is_discreet(names.last_name(path), client, settings)
+    and is_discreet(paths.last_name(path), client, settings)
     and is_discreet(shown_name(path), client, settings)
 }
 
 pub fn is_discreet(name: Str, client: Text, settings: Settings) -> Bool {
-  words = names.words(name)
+  words = phrases.words(name)
   settings.clients.named_in(name).all(named => named == client)
-    and not settings.personal.any(phrase => names.has_phrase(words, names.words(phrase)))
+    and not settings.personal.any(phrase => phrases.has_phrase(words, phrases.words(phrase)))
 }
 
-fn shown_name(path: Str) -> Text { report.as_shown(names.last_name(path)) }
+fn shown_name(path: Str) -> Text { report.as_shown(paths.last_name(path)) }

@@ -1,5 +1,6 @@
 import ./clients { Clients }
 import ./decisions { Decisions }
+import ./paths
 import ./samples { tuesday }
 
 fn studio() -> Settings {
@@ -12,17 +13,17 @@ fn studio() -> Settings {
 }
 
 // She opens and saves each of these in turn, and decides that all of the time is Acme's.
-fn named_after_saving(paths: [Str]) -> List<Text> {
+fn named_after_saving(saved: [Str]) -> List<Text> {
   var lines = List<Text>()
-  for at, path in paths {
+  for at, path in saved {
     now = "09:{at.zero_pad(2)}"
-    lines.push("{now},window,Illustrator,{names.last_name(path)}")
+    lines.push("{now},window,Illustrator,{paths.last_name(path)}")
     lines.push("{now}:30,save,Illustrator,{path}")
   }
 
   lines.push("10:00,idle,,")
   day = tuesday(lines.map(line => line[..]), "2027-01-05 09:00-10:00 Acme")
-  expect day.stretches.sum(stretch => stretch.saved.size) == paths.size
+  expect day.stretches.sum(stretch => stretch.saved.size) == saved.size
   names_for("Acme", day, studio())
 }
 

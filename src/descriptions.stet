@@ -3,6 +3,7 @@ import unicode
 import ./activity { Window }
 import ./deliverables
 import ./names
+import ./paths
 import ./report
 import ./sheet { Day, Settings, Sheet }
 
@@ -22,12 +23,12 @@ pub fn OwnSaves.new(draft: Sheet) -> OwnSaves {
 
   var by_name = Map<Text, Set<OwnSave>>()
   for save in found {
-    name = names.file_key(save.path)
+    name = paths.file_key(save.path)
     _ = by_name.get_or_insert(name, Set()).add(save)
 
     // An export is only named after the document in front, which may be no file at all.
-    if not names.export_formats.has(names.extension(name)) {
-      _ = by_name.get_or_insert(names.stem(name), Set()).add(save)
+    if not names.export_formats.has(paths.extension(name)) {
+      _ = by_name.get_or_insert(paths.stem(name), Set()).add(save)
     }
   }
 
@@ -36,12 +37,12 @@ pub fn OwnSaves.new(draft: Sheet) -> OwnSaves {
 
 // A name without its extension could be any word, so it counts only in the app that saved the file.
 fn OwnSaves.paths_shown_as(self, document: Str, app: Str) -> List<Text> {
-  name = names.file_key(document)
+  name = paths.file_key(document)
   namesakes = @by_name.get(name) else return []
   namesakes
-    .filter(save => save.app == app or names.file_key(save.path) == name)
+    .filter(save => save.app == app or paths.file_key(save.path) == name)
     .map(save => save.path)
-    .filter(path => names.folders_agree(document, path))
+    .filter(path => paths.folders_agree(document, path))
 }
 
 // Returns the window that she spent longest in under a client's entries of one day, of those that
@@ -86,11 +87,11 @@ fn may_see(client: Text, window: Window, saved: OwnSaves, settings: Settings) ->
 fn names_only_files_of(client: Text, window: Window, saved: OwnSaves, settings: Settings) -> Bool {
   var rest = copy window.title
   for document in reverse names.documents(window.title, window.app) {
-    paths = saved.paths_shown_as(document.name, window.app)
-    if paths.is_empty() { continue }
-    if not paths.any(path => deliverables.may_see(client, path, settings)) { return false }
+    found = saved.paths_shown_as(document.name, window.app)
+    if found.is_empty() { continue }
+    if not found.any(path => deliverables.may_see(client, path, settings)) { return false }
 
-    (before, after) = window.title.cut_text(names.last_name(document.name))
+    (before, after) = window.title.cut_text(paths.last_name(document.name))
     rest = "{before} {after else panic("a document is a piece of its title")}"
     break
   }

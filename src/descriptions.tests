@@ -1,7 +1,7 @@
 import server/scenarios { CommandResult, run_command }
-import ./main { with_rows }
 import ./clients { Clients }
 import ./decisions { Decisions }
+import ./main { with_rows }
 import ./samples
 
 fn studio() -> Settings {

@@ -1,6 +1,7 @@
 // Leaves her home folder out of paths and titles, since her account may have a client's name.
 import unicode
-import ./names { separators }
+import ./names
+import ./paths { separators }
 
 // Besides a blank, these may come just before a path in a title.
 const openers = "([<\"'“‘«*•–—|=,;:"

@@ -1,6 +1,7 @@
 // Recognizes the windows that interrupt client work.
 import ./activity { Window }
 import ./names
+import ./phrases
 
 const leisure_apps: [Str] = ["spotify", "music", "podcasts", "tv", "netflix", "steam"]
 
@@ -22,10 +23,10 @@ pub type Kind =
 
 // `personal` has her own words and phrases, which may be in an app's name or in a title.
 pub fn kind_of(window: Window, personal: [Text]) -> Kind? {
-  (app, title) = (names.words(window.app), names.words(window.title))
+  (app, title) = (phrases.words(window.app), phrases.words(window.title))
   if app.any(word => leisure_apps.has(word)) { return :leisure }
-  for phrase in personal.map(each => names.words(each)) {
-    if names.has_phrase(app, phrase) or names.has_phrase(title, phrase) { return :personal }
+  for phrase in personal.map(each => phrases.words(each)) {
+    if phrases.has_phrase(app, phrase) or phrases.has_phrase(title, phrase) { return :personal }
   }
 
   if app.any(word => message_apps.has(word)) or shows_site(window) { :distraction } else { none }
@@ -34,7 +35,7 @@ pub fn kind_of(window: Window, personal: [Text]) -> Kind? {
 // Says whether a window that looks like an interruption may be work on a file that it shows. Only
 // the app that saved the file can show that a site's name is no visit to the site.
 pub fn may_be_work_on_file(window: Window, saved_by: Str) -> Bool {
-  app = names.words(window.app)
+  app = phrases.words(window.app)
   if app.any(word => leisure_apps.has(word) or message_apps.has(word)) { return false }
   not shows_site(window) or (window.app == saved_by and not app.any(word => browsers.has(word)))
 }
@@ -48,7 +49,7 @@ fn shows_site(window: Window) -> Bool {
     rest = rest.cut_text(file.name).1 else panic("a document is a piece of its title")
   }
 
-  names.mentions(rest).any(part => distracting_sites.has(names.words(part).join(" ")))
+  names.mentions(rest).any(part => distracting_sites.has(phrases.words(part).join(" ")))
 }
 
 // Sites put it first, as in "(20+) Facebook".

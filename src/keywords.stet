@@ -1,8 +1,9 @@
 // Picks out the words that could tell one client's job from another's.
-import ./names
+import ./paths
+import ./phrases
 
 // Words that any client's files, or any web page, might have in their names.
-const common: Set<Text> = Set.of(names.words("""
+const common: Set<Text> = Set.of(phrases.words("""
   logo logos logotype mark wordmark lockup icon icons favicon symbol monogram badge brand branding
   identity design designs concept concepts sketch sketches idea ideas mockup mockups moodboard
   board artboard asset assets image images photo photos font fonts type typeface color colors
@@ -15,11 +16,11 @@ const common: Set<Text> = Set.of(names.words("""
   """))
 
 pub fn of(text: Str) -> List<Text> {
-  names.words(text).filter(word => {
+  phrases.words(text).filter(word => {
     word.size >= 4 and not word.bytes.any(byte => byte.is_digit()) and not common.has(word)
   })
 }
 
-pub fn of_file(path: Str) -> List<Text> { of(names.stem(names.last_name(path))) }
+pub fn of_file(path: Str) -> List<Text> { of(paths.stem(paths.last_name(path))) }
 
 expect of_file("Acme/The Heron-logo_FINAL-rev2.sketch") == ["heron"]

@@ -1,7 +1,7 @@
-// Takes apart the titles and paths in a log. They may come from any system, and are never opened.
+// Takes apart the titles in a log.
 import unicode
-
-pub const separators = ascii_set("/\\")
+import ./paths
+import ./phrases
 
 // What apps put between the parts of a title, as in "logo.ai* @ 200% (RGB) - Illustrator".
 const title_marks: [Str] = [" - ", " – ", " — ", " | ", " @ ", " (", "[", "]", "*"]
@@ -25,54 +25,9 @@ const site_endings: [Str] = [
 
 const letters_and_digits = ascii_set_where(c => c is 'a'..='z' | 'A'..='Z' | '0'..='9')
 
-// Returns the runs of letters and digits, in lower case, so "Acme_Co" and "acme co" are the same.
-pub fn words(text: Str) -> List<Text> {
-  key = unicode.name_key(text)
-  var found = List<Text>()
-  for word in unicode.split_where(key, c => not is_in_word(c)) {
-    if not word.is_empty() { found.push(word) }
-  }
-
-  found
-}
-
-fn is_in_word(c: Char) -> Bool {
-  unicode.is_letter(c)
-    or unicode.is_digit(c)
-    or unicode.category(c) is :nonspacing_mark | :spacing_mark
-}
-
-pub fn begins_with(text: [Text], phrase: [Text]) -> Bool {
-  not phrase.is_empty() and text.first_items(phrase.size) == phrase
-}
-
-pub fn has_phrase(text: [Text], phrase: [Text]) -> Bool {
-  any at in 0..text.size { begins_with(text[at..], phrase) }
-}
-
-fn parts(path: Str) -> List<Str> {
-  path.split_in(separators).filter(part => not part.is_empty())
-}
-
-// Returns the name of the file or folder that a path ends with.
-pub fn last_name(path: Str) -> Text { parts(path).last() else "" }
-
-pub fn folders(path: Str) -> List<Str> {
-  var found = parts(path)
-  _ = found.pop()
-  found
-}
-
-// Returns a file's name in a form that ignores case.
-pub fn file_key(path: Str) -> Text { unicode.name_key(last_name(path)) }
-
-pub fn stem(file_name: Str) -> Str { file_name.cut_last('.').0 }
-
-pub fn extension(file_name: Str) -> Text { file_name.cut_last('.').1?.lower_ascii() else "" }
-
 // Not every ending is a format, as in "logo - Paint.NET".
 pub fn has_known_format(file_name: Str) -> Bool {
-  format = extension(file_name)
+  format = paths.extension(file_name)
   export_formats.has(format) or document_formats.has(format)
 }
 
@@ -100,43 +55,14 @@ fn is_file_ending(before: Str, after: Str) -> Bool {
 // Returns a document's name without its folders and its ending. A dot or a slash among ordinary
 // words is part of the name, as in "St. Lucia" and "r/design".
 pub fn bare_name(document: Str) -> Text {
-  name = last_name(document)
+  name = paths.last_name(document)
   if name.cut_last('.') is (before, some(after))
       and after.bytes.all(byte => letters_and_digits.has(byte))
       and is_file_ending(before, after) {
     return before
   }
 
-  if is_whole_path(document) { name } else { document }
-}
-
-// A whole path starts with a slash, with ~/ or with a drive.
-fn is_whole_path(text: Str) -> Bool {
-  root = text[..text.find_in(separators) else return false]
-  root is "" | "~" or (root.size == 2 and root[0].is_letter() and root[1] == ':')
-}
-
-// Says whether two paths may lead to the same folder. Either may leave out the outer folders, or
-// have ~ for a home folder.
-pub fn folders_agree(first: Str, second: Str) -> Bool {
-  var left = folder_keys(first), right = folder_keys(second)
-  while not left.is_empty() and left.last() == right.last() {
-    _ = left.pop()
-    _ = right.pop()
-  }
-
-  match (left, right) {
-    ([], _) | (_, []) => true
-    (["~"], [.., "users" | "home", _]) | ([.., "users" | "home", _], ["~"]) => true
-    else => false
-  }
-}
-
-// The root counts as a folder, so that nothing can come before it.
-pub fn folder_keys(path: Str) -> List<Text> {
-  var keys = folders(path).map(unicode.name_key)
-  if path.starts_with("/") { keys.insert(0, "/") }
-  keys
+  if paths.is_whole_path(document) { name } else { document }
 }
 
 // Drops what an editor adds to a document's name as she works, as in "logo.ai* @ 200% (RGB)".
@@ -223,7 +149,7 @@ pub fn documents(title: Str, app: Str) -> List<Document> {
   }) else return found
 
   in_app = bounds[..after_app].find_last_where(((start, end)) => {
-    not words(title[start..end]).is_empty()
+    not phrases.words(title[start..end]).is_empty()
   }) else return found
 
   names_from(title, bounds[in_app + 1..after_app + 1], ends) + found
@@ -289,7 +215,7 @@ fn has_view_number(rest: Str) -> Bool {
 
 // A title may give the app's name in full, as in "Adobe Illustrator CC 2019 (64-bit)".
 fn is_app_name(text: Str, app: Str) -> Bool {
-  (shown, own) = (words(text), words(app))
+  (shown, own) = (phrases.words(text), phrases.words(app))
   shown.any(word => own.has(word))
     and shown.all(word => own.has(word) or word is "adobe" | "cc" | "bit" or word[0].is_digit())
 }
@@ -308,8 +234,3 @@ expect without_zoom("logo.psd @ 50% (Layer (2), RGB/8#) *") == "logo.psd"
 expect without_zoom("Illustrator - [logo.ai @ 50% (RVB/Aperçu)]") == "Illustrator - [logo.ai]"
 expect without_zoom("Jo @ Acme: 50% deposit") == "Jo @ Acme: 50% deposit"
 expect without_app_name("Flats - - Edge", "Edge") == "Flats -"
-expect stem("logo.v2.ai") == "logo.v2" and stem("logo") == "logo"
-expect words("Re: ACME_Cafe\u{301} logo@2x") == ["re", "acme", "café", "logo", "2x"]
-expect last_name("~/Clients/Acme/") == "Acme"
-expect folders(`C:\Clients\Acme/logo.ai`) == ["C:", "Clients", "Acme"]
-expect not has_phrase(words("anything"), words("?"))

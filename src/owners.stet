@@ -5,6 +5,7 @@ import ./clients { Clients }
 import ./interruptions { Kind }
 import ./keywords
 import ./names
+import ./paths
 import ./saves
 import ./spans { Span }
 import ./stretches { Evidence, Stretch, Verdict }
@@ -28,7 +29,7 @@ pub fn judge(
   whole = Span { start: sitting[0].span.start, end: sitting[sitting.size - 1].span.end }
   var namesakes: Namesakes = Map()
   for save in saves.during(all_saves, whole) {
-    _ = namesakes.get_or_insert((save.app, names.file_key(save.path)), Set()).add(save.path)
+    _ = namesakes.get_or_insert((save.app, paths.file_key(save.path)), Set()).add(save.path)
   }
 
   var found = List<Stretch>()
@@ -108,9 +109,9 @@ fn possible_files(
   known: Clients,
 ) -> List<Text> {
   for_clients = saved.filter(path => not known.holding(path).is_empty())
-  Set.of(for_clients.map(path => names.file_key(path))).keys().flat_map(name => {
-    paths = namesakes.get((window.app, name)) else panic("a visit's saves are among its sitting's")
-    paths.keys().filter(path => saves.fits(window, path))
+  Set.of(for_clients.map(path => paths.file_key(path))).keys().flat_map(name => {
+    alike = namesakes.get((window.app, name)) else panic("a visit's saves are among its sitting's")
+    alike.keys().filter(path => saves.fits(window, path))
   })
 }
 
@@ -194,10 +195,10 @@ pub fn Files.learn(edit self, sitting: [Stretch], only_distinctive: Bool) -> Boo
   for stretch in sitting {
     for path in stretch.saved {
       if only_distinctive and keywords.of_file(path).is_empty() { continue }
-      name = names.file_key(path)
+      name = paths.file_key(path)
       for owner in stretch.possible_owners() {
         file = File { path, app: stretch.window.app, owner }
-        for key in [name[..], names.stem(name)] {
+        for key in [name[..], paths.stem(name)] {
           if @by_name.get_or_insert(key, Set()).add(file) { has_grown = true }
         }
       }
@@ -211,10 +212,10 @@ pub fn Files.learn(edit self, sitting: [Stretch], only_distinctive: Bool) -> Boo
 fn Files.shown_in(self, window: Window) -> List<File> {
   var found = List<File>()
   for document in names.documents(window.title, window.app) {
-    name = names.file_key(document.name)
+    name = paths.file_key(document.name)
     namesakes = @by_name.get(name) else continue
     for file in namesakes {
-      if (file.app == window.app or names.file_key(file.path) == name)
+      if (file.app == window.app or paths.file_key(file.path) == name)
           and saves.shows(window, file.path) {
         found.push(file)
       }

@@ -1,7 +1,7 @@
 // The proofs stop at the sheet, so these check what's printed from it, on logs of several days.
 import server/scenarios { CommandResult, run_command }
-import ./main { with_rows }
 import ./long_logs { Story, busy_story }
+import ./main { with_rows }
 import ./samples
 
 fn bill_row(label: Str, shares: [Share]) -> Text {

@@ -3,6 +3,8 @@ import unicode
 import ./activity { Save, Window, saves_in_order }
 import ./attention { Visit }
 import ./names { Document }
+import ./paths
+import ./phrases
 import ./spans { Span }
 
 const export_dialogs: [Str] = [
@@ -68,16 +70,16 @@ fn is_from_dialog(visit: Visit, save: Save) -> Bool {
 // Says that this file isn't the window's document, and can't be its export either: it's neither a
 // picture nor a PDF, or it has the document's own format.
 spec fn is_behind(window: Window, path: Str) -> Bool {
-  name = names.file_key(path)
+  name = paths.file_key(path)
   documents = names.documents(window.title, window.app)
-  is_picture = names.export_formats.has(names.extension(name))
+  is_picture = names.export_formats.has(paths.extension(name))
   is_same_format = any document in documents {
-    names.extension(names.file_key(document.name)) == names.extension(name)
+    paths.extension(paths.file_key(document.name)) == paths.extension(name)
   }
 
   is_shown = any document in documents {
-    (names.file_key(document.name) == name or names.file_key(document.name) == names.stem(name))
-      and names.folders_agree(document.name, path)
+    (paths.file_key(document.name) == name or paths.file_key(document.name) == paths.stem(name))
+      and paths.folders_agree(document.name, path)
   }
 
   not is_shown and (is_same_format or not is_picture)
@@ -87,36 +89,36 @@ spec fn is_behind(window: Window, path: Str) -> Bool {
 pub fn fits(window: Window, path: Str) -> Bool { shows(window, path) or is_export(window, path) }
 
 pub fn shows(window: Window, path: Str) -> Bool {
-  name = names.file_key(path)
-  stem = names.stem(name)
+  name = paths.file_key(path)
+  stem = paths.stem(name)
 
   // Some apps leave the extension out, but "logo - old.kra" doesn't show logo.kra.
   hides_extension = not unicode.name_key(window.title).contains(name[stem.size..])
   names.documents(window.title, window.app).any(document => {
-    shown = names.file_key(document.name)
+    shown = paths.file_key(document.name)
     may_be_stem = hides_extension and not document.runs_on and not names.has_known_format(shown)
-    (shown == name or (may_be_stem and shown == stem)) and names.folders_agree(document.name, path)
+    (shown == name or (may_be_stem and shown == stem)) and paths.folders_agree(document.name, path)
   })
 }
 
 // An export is a picture that's named after the document in front, or comes from an export dialog.
 fn is_export(window: Window, path: Str) -> Bool {
-  name = names.file_key(path)
-  format = names.extension(name)
+  name = paths.file_key(path)
+  format = paths.extension(name)
   if not names.export_formats.has(format) { return false }
 
   // A file in the document's own format is that document, or another that's open behind it.
   shown = names.documents(window.title, window.app)
-  if shown.any(document => names.extension(names.file_key(document.name)) == format) {
+  if shown.any(document => paths.extension(paths.file_key(document.name)) == format) {
     return false
   }
 
   is_export_dialog(window)
-    or names.begins_with(names.words(names.stem(name)), names.words(document_stem(shown)))
+    or phrases.begins_with(phrases.words(paths.stem(name)), phrases.words(document_stem(shown)))
 }
 
 fn is_export_dialog(window: Window) -> Bool {
-  export_dialogs.has(names.words(window.title).join(" "))
+  export_dialogs.has(phrases.words(window.title).join(" "))
 }
 
 // Of the names that a document may have, takes the first with an extension, or else the first.

@@ -1,6 +1,8 @@
 import server/scenarios { CommandResult, run_command }
-import ./main { doubt_warning, with_rows }
 import ./activity { Window }
+import ./main { doubt_warning, with_rows }
+import ./paths
+import ./phrases
 
 fn counts(title: Str, path: Str, app: Str = "Illustrator", at: Int = 30) -> Bool {
   visit = Visit { span: Span { start: 0, end: 60 }, window: Window { app: "Illustrator", title } }
@@ -54,7 +56,7 @@ test "a file with the name of the one in front is another file if it's in anothe
 test "a picture or a PDF that's in front is saved like any document" {
   name = each("logo.png", "brief.pdf")
   expect counts(name, "Acme/{name}")
-  expect counts("~/Desktop/{name}", "Acme/{names.stem(name)}.svg")
+  expect counts("~/Desktop/{name}", "Acme/{paths.stem(name)}.svg")
 }
 
 test "a longer name in another format doesn't show a file" {
@@ -165,7 +167,7 @@ test "whatever joins a page's words, its export has to begin with them all" (
 ) {
   page = "st{first.text}lucia{second.text}beach{third.text}maps {each("online", "2027")}"
   title = each(title_styles).replace("FILE", page)
-  words = names.words(page)
+  words = phrases.words(page)
   for from in 0..words.size {
     for until in from + 1..=words.size {
       name = words[from..until].join(" ")
@@ -188,7 +190,7 @@ test "nor is a page's name shortened at its last word, if that's no file's endin
 
   title = each(title_styles).replace("FILE", page)
   expect not counts(title, "Birch/{piece} brief.pdf")
-  expect counts(title, "Birch/{names.words(page).join(" ")} 2.pdf")
+  expect counts(title, "Birch/{phrases.words(page).join(" ")} 2.pdf")
 }
 
 test "an export needs only a real file's name, whatever its format and folder" {

@@ -4,6 +4,7 @@ import ./clients { Clients }
 import ./homes
 import ./keywords
 import ./names
+import ./paths
 import ./stretches { Hint, Stretch }
 
 pub type Vocabulary { by_term: Map<Text, Hint> }
@@ -24,7 +25,7 @@ pub fn Vocabulary.new(known: Clients) -> Vocabulary {
 pub fn Vocabulary.learn(edit self, stretch: Stretch) {
   for client in stretch.possible_owners() {
     terms = stretch.saved.flat_map(path => keywords.of_file(path))
-      + stretch.saved.map(path => names.file_key(path))
+      + stretch.saved.map(path => paths.file_key(path))
     for term in terms {
       edit hint = @by_term.get_or_insert(term, Hint { term, clients: [] })
 
@@ -39,7 +40,7 @@ pub fn Vocabulary.hints_in(self, window: Window) -> List<Hint> {
   pieces = homes.rest_of_title(window.subject())
   mentions = pieces.flat_map(piece => {
     documents = names.documents(piece, window.app).map(document => document.name)
-    (names.mentions(piece) + documents).map(names.file_key)
+    (names.mentions(piece) + documents).map(paths.file_key)
   })
 
   terms = Set.of(pieces.flat_map(piece => keywords.of(piece)) + mentions)
