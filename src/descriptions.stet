@@ -2,6 +2,7 @@
 import unicode
 import ./activity { Window }
 import ./deliverables
+import ./endings
 import ./names
 import ./paths
 import ./report
@@ -27,7 +28,7 @@ pub fn OwnSaves.new(draft: Sheet) -> OwnSaves {
     _ = by_name.get_or_insert(name, Set()).add(save)
 
     // An export is only named after the document in front, which may be no file at all.
-    if not names.export_formats.has(paths.extension(name)) {
+    if not endings.export_formats.has(paths.extension(name)) {
       _ = by_name.get_or_insert(paths.stem(name), Set()).add(save)
     }
   }
@@ -96,5 +97,5 @@ fn names_only_files_of(client: Text, window: Window, saved: OwnSaves, settings: 
     break
   }
 
-  not names.has_file_ending(report.as_shown(rest))
+  not endings.has_likely_ending(report.as_shown(rest))
 }

@@ -1,5 +1,6 @@
 // Recognizes the windows that interrupt client work.
 import ./activity { Window }
+import ./endings
 import ./names
 import ./phrases
 
@@ -44,7 +45,8 @@ pub fn may_be_work_on_file(window: Window, saved_by: Str) -> Bool {
 // shows. So youtube-banner.ai and "Facebook - cover.psd" are still work.
 fn shows_site(window: Window) -> Bool {
   var rest = without_unread_count(window.title)
-  files = names.documents(rest, window.app).filter(each => names.has_known_format(each.name))
+  files =
+    names.documents(rest, window.app).filter(each => endings.stops_with_known_format(each.name))
   if files.first_where(each => not each.runs_on) is some(file) {
     rest = rest.cut_text(file.name).1 else panic("a document is a piece of its title")
   }

@@ -1,5 +1,6 @@
 // Takes apart the titles in a log.
 import unicode
+import ./endings
 import ./paths
 import ./phrases
 
@@ -9,59 +10,11 @@ const title_marks: [Str] = [" - ", " – ", " — ", " | ", " @ ", " (", "[", "]
 // A browser ends its titles with these, whatever the log calls it.
 const browser_names: [Str] = ["google chrome", "microsoft edge", "mozilla firefox"]
 
-pub const export_formats: [Str] = [
-  "png", "jpg", "jpeg", "gif", "webp", "avif", "tif", "tiff", "ico", "svg", "eps", "pdf",
-]
-
-const document_formats: [Str] = [
-  "ai", "psd", "psb", "indd", "xd", "sketch", "fig", "afdesign", "afphoto", "afpub", "cdr", "xcf",
-  "doc", "docx", "pages", "rtf", "txt", "ppt", "pptx", "key", "xls", "xlsx", "numbers", "csv",
-]
-
-const site_endings: [Str] = [
-  "com", "org", "net", "edu", "gov", "info", "io", "co", "app", "dev", "me", "tv", "design",
-  "studio", "eu", "uk", "us", "ca", "au", "nz", "ie", "de", "fr", "es", "it", "nl", "ch",
-]
-
-const letters_and_digits = ascii_set_where(c => c is 'a'..='z' | 'A'..='Z' | '0'..='9')
-
-// Not every ending is a format, as in "logo - Paint.NET".
-pub fn has_known_format(file_name: Str) -> Bool {
-  format = paths.extension(file_name)
-  export_formats.has(format) or document_formats.has(format)
-}
-
-// Says whether any word of a title ends as a file's name does. No list has every format, so an
-// unknown ending counts too.
-pub fn has_file_ending(title: Str) -> Bool {
-  any at in 1..title.size {
-    title[at] == '.' and is_file_ending(title[..at], title[at + 1..])
-  }
-}
-
-// Takes the text on each side of a dot.
-fn is_file_ending(before: Str, after: Str) -> Bool {
-  end = after.bytes.skip(0, letters_and_digits)
-  ending = after[..end].lower_ascii()
-  if has_known_format(".{ending}") { return true }
-  if before.ends_with(".") or site_endings.has(ending) { return false }
-
-  // An address or a path goes on, as in www.acme.com, jo.park@acme.com and /Users/jo.park/Acme.
-  goes_on = after.get(end) is some('@' | '/' | '\\')
-    or (after.get(end) == '.' and after.get(end + 1) is some(next) and next.is_letter())
-  ending.size > 1 and ending.bytes.any(byte => byte.is_letter()) and not goes_on
-}
-
 // Returns a document's name without its folders and its ending. A dot or a slash among ordinary
 // words is part of the name, as in "St. Lucia" and "r/design".
 pub fn bare_name(document: Str) -> Text {
   name = paths.last_name(document)
-  if name.cut_last('.') is (before, some(after))
-      and after.bytes.all(byte => letters_and_digits.has(byte))
-      and is_file_ending(before, after) {
-    return before
-  }
-
+  if endings.before_likely_ending(name) is some(stem) { return stem }
   if paths.is_whole_path(document) { name } else { document }
 }
 
@@ -76,7 +29,7 @@ pub fn without_zoom(title: Str) -> Text {
     after = without_view(ending)
 
     // A file's name may have a percentage of its own, as in "Sale @ 50% off.ai".
-    if has_file_ending(document) or not has_file_ending("{zoom}%{after}") {
+    if endings.has_likely_ending(document) or not endings.has_likely_ending("{zoom}%{after}") {
       return document.trim_suffix("*") + after.trim_suffix(" *")
     }
   }
@@ -163,7 +116,8 @@ fn names_from(title: Str, opening: [(Int, Int)], ends: [Int]) -> List<Document> 
 
   // No name ends before a known format, so "logo (1).pdf" isn't called "logo".
   later = ends.filter(end => end > first)
-  shortest = later.find_last_where(end => has_known_format(title[..end].trim())) else 0
+  shortest =
+    later.find_last_where(end => endings.stops_with_known_format(title[..end].trim())) else 0
   starts.flat_map(start => later[shortest..].map(end => {
     Document { name: title[start..end].trim(), runs_on: not is_boundary(title[end..]) }
   }))
@@ -179,30 +133,18 @@ fn name_ends(title: Str, bounds: [(Int, Int)]) -> List<Int> {
   var found = List<Int>(), has_file = false
   for (start, end) in bounds {
     part = title[start..end]
-    for size in ending_ends(part) {
+    for size in endings.after_possible_endings(part) {
       // A later file may be a layer, as in "heron.kra (photo.png, RGB)".
       is_first = not has_file and part.get(size) is not some('.' | '-' | '_' | '~' | '/' | '\\')
       if is_first or has_view_number(part[size..]) { found.push(start + size) }
     }
 
-    if has_file_ending(part) { has_file = true }
+    if endings.has_likely_ending(part) { has_file = true }
     if not part.is_blank() { found.push(end) }
     if title.get(end) is some(']' | '*') { found.push(end + 1) }  // A name may end with these.
   }
 
   found.dedup()
-  found
-}
-
-// Returns where each ending in a text stops. There's none in "v2.1", or in "the .ai format".
-fn ending_ends(text: Str) -> List<Int> {
-  var found = List<Int>()
-  for at in 0..text.size {
-    if text[at] != '.' or text.get(at - 1) == ' ' { continue }
-    end = text.bytes.skip(at + 1, letters_and_digits)
-    if text.bytes[at..end].any(byte => byte.is_letter()) { found.push(end) }
-  }
-
   found
 }
 

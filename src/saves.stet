@@ -2,6 +2,7 @@
 import unicode
 import ./activity { Save, Window, saves_in_order }
 import ./attention { Visit }
+import ./endings
 import ./names { Document }
 import ./paths
 import ./phrases
@@ -72,7 +73,7 @@ fn is_from_dialog(visit: Visit, save: Save) -> Bool {
 spec fn is_behind(window: Window, path: Str) -> Bool {
   name = paths.file_key(path)
   documents = names.documents(window.title, window.app)
-  is_picture = names.export_formats.has(paths.extension(name))
+  is_picture = endings.export_formats.has(paths.extension(name))
   is_same_format = any document in documents {
     paths.extension(paths.file_key(document.name)) == paths.extension(name)
   }
@@ -96,7 +97,8 @@ pub fn shows(window: Window, path: Str) -> Bool {
   hides_extension = not unicode.name_key(window.title).contains(name[stem.size..])
   names.documents(window.title, window.app).any(document => {
     shown = paths.file_key(document.name)
-    may_be_stem = hides_extension and not document.runs_on and not names.has_known_format(shown)
+    may_be_stem =
+      hides_extension and not document.runs_on and not endings.stops_with_known_format(shown)
     (shown == name or (may_be_stem and shown == stem)) and paths.folders_agree(document.name, path)
   })
 }
@@ -105,7 +107,7 @@ pub fn shows(window: Window, path: Str) -> Bool {
 fn is_export(window: Window, path: Str) -> Bool {
   name = paths.file_key(path)
   format = paths.extension(name)
-  if not names.export_formats.has(format) { return false }
+  if not endings.export_formats.has(format) { return false }
 
   // A file in the document's own format is that document, or another that's open behind it.
   shown = names.documents(window.title, window.app)
@@ -124,11 +126,8 @@ fn is_export_dialog(window: Window) -> Bool {
 // Of the names that a document may have, takes the first with an extension, or else the first.
 // Only a known format shows that a name stops in the middle of a part, unlike "St.Lucia holidays".
 fn document_stem(shown: [Document]) -> Text {
-  whole = shown.filter(each => not each.runs_on or names.has_known_format(each.name))
-  document = whole.first_where(each => has_extension(each.name)) else whole.first() else return ""
+  whole = shown.filter(each => not each.runs_on or endings.stops_with_known_format(each.name))
+  with_ending = whole.first_where(each => endings.stops_with_ending_of_letters(each.name))
+  document = with_ending else whole.first() else return ""
   names.bare_name(document.name)
-}
-
-fn has_extension(name: Str) -> Bool {
-  name.cut_last('.').1 is some(extension) and extension.bytes.all(byte => byte.is_letter())
 }
