@@ -1,13 +1,13 @@
 // Reads the designer's log: a CSV with the columns time, event, app and detail.
 import csv
 import time
-import ./names
 import ./spans { Second, Stamp }
+import ./titles
 
 pub data Window { app: Text, title: Text }
 
 // Returns as much of the title as may name a client, or share a word with their work.
-pub fn Window.subject(self) -> Text { names.without_app_name(@title, @app) }
+pub fn Window.subject(self) -> Text { titles.without_app_name(@title, @app) }
 
 // What the log says about where her attention was. A save is deliberately not one of these.
 pub type Change = window(Window) | idle | active
@@ -108,7 +108,7 @@ fn read_row(stamp: Stamp, row: csv.Reader) -> Row {
     "idle" => :idle
     "active" => :active
     "window" if app.is_empty() => fail BadLine { line: row.line, message: "a window needs an app" }
-    "window" => :window(Window { app, title: names.without_zoom(detail) })
+    "window" => :window(Window { app, title: titles.without_zoom(detail) })
     "save" if app.is_empty() or detail.is_empty() => {
       fail BadLine { line: row.line, message: "a save needs an app and a path" }
     }

@@ -2,8 +2,8 @@
 import unicode
 import ./activity { Window }
 import ./deliverables
+import ./documents
 import ./endings
-import ./names
 import ./paths
 import ./report
 import ./sheet { Day, Settings, Sheet }
@@ -87,7 +87,7 @@ fn may_see(client: Text, window: Window, saved: OwnSaves, settings: Settings) ->
 // The only file that a title may name is the window's own document, if she saved it for the client.
 fn names_only_files_of(client: Text, window: Window, saved: OwnSaves, settings: Settings) -> Bool {
   var rest = copy window.title
-  for document in reverse names.documents(window.title, window.app) {
+  for document in reverse documents.shown_in(window.title, window.app) {
     found = saved.paths_shown_as(document.name, window.app)
     if found.is_empty() { continue }
     if not found.any(path => deliverables.may_see(client, path, settings)) { return false }

@@ -1,7 +1,7 @@
 // Leaves her home folder out of paths and titles, since her account may have a client's name.
 import unicode
-import ./names
 import ./paths { separators }
+import ./titles
 
 // Besides a blank, these may come just before a path in a title.
 const openers = "([<\"'“‘«*•–—|=,;:"
@@ -57,6 +57,6 @@ fn from_account(text: Str) -> Str? {
 fn account_size(account: Str, is_windows: Bool) -> Int {
   end = account.find_in(account_ends) else account.size
   if account.get(end) == '\\' { return end }
-  name = names.first_part(account[..end])
+  name = titles.first_part(account[..end])
   if is_windows or account.get(name.size) == '/' { name.size } else { name.find_or_end(' ') }
 }

@@ -1,8 +1,9 @@
 // Recognizes the windows that interrupt client work.
 import ./activity { Window }
+import ./documents
 import ./endings
-import ./names
 import ./phrases
+import ./titles
 
 const leisure_apps: [Str] = ["spotify", "music", "podcasts", "tv", "netflix", "steam"]
 
@@ -46,12 +47,12 @@ pub fn may_be_work_on_file(window: Window, saved_by: Str) -> Bool {
 fn shows_site(window: Window) -> Bool {
   var rest = without_unread_count(window.title)
   files =
-    names.documents(rest, window.app).filter(each => endings.stops_with_known_format(each.name))
+    documents.shown_in(rest, window.app).filter(each => endings.stops_with_known_format(each.name))
   if files.first_where(each => not each.runs_on) is some(file) {
     rest = rest.cut_text(file.name).1 else panic("a document is a piece of its title")
   }
 
-  names.mentions(rest).any(part => distracting_sites.has(phrases.words(part).join(" ")))
+  titles.mentions(rest).any(part => distracting_sites.has(phrases.words(part).join(" ")))
 }
 
 // Sites put it first, as in "(20+) Facebook".

@@ -2,9 +2,9 @@
 import ./activity { Save, Window, saves_in_order }
 import ./attention { Visit }
 import ./clients { Clients }
+import ./documents
 import ./interruptions { Kind }
 import ./keywords
-import ./names
 import ./paths
 import ./saves
 import ./spans { Span }
@@ -211,7 +211,7 @@ pub fn Files.learn(edit self, sitting: [Stretch], only_distinctive: Bool) -> Boo
 // A name without its extension could be any word, so it counts only in the app that saved the file.
 fn Files.shown_in(self, window: Window) -> List<File> {
   var found = List<File>()
-  for document in names.documents(window.title, window.app) {
+  for document in documents.shown_in(window.title, window.app) {
     name = paths.file_key(document.name)
     namesakes = @by_name.get(name) else continue
     for file in namesakes {

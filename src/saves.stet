@@ -2,11 +2,12 @@
 import unicode
 import ./activity { Save, Window, saves_in_order }
 import ./attention { Visit }
+import ./documents
 import ./endings
-import ./names { Document }
 import ./paths
 import ./phrases
 import ./spans { Span }
+import ./titles
 
 const export_dialogs: [Str] = [
   "export",
@@ -72,13 +73,13 @@ fn is_from_dialog(visit: Visit, save: Save) -> Bool {
 // picture nor a PDF, or it has the document's own format.
 spec fn is_behind(window: Window, path: Str) -> Bool {
   name = paths.file_key(path)
-  documents = names.documents(window.title, window.app)
+  shown = documents.shown_in(window.title, window.app)
   is_picture = endings.export_formats.has(paths.extension(name))
-  is_same_format = any document in documents {
+  is_same_format = any document in shown {
     paths.extension(paths.file_key(document.name)) == paths.extension(name)
   }
 
-  is_shown = any document in documents {
+  is_shown = any document in shown {
     (paths.file_key(document.name) == name or paths.file_key(document.name) == paths.stem(name))
       and paths.folders_agree(document.name, path)
   }
@@ -95,7 +96,7 @@ pub fn shows(window: Window, path: Str) -> Bool {
 
   // Some apps leave the extension out, but "logo - old.kra" doesn't show logo.kra.
   hides_extension = not unicode.name_key(window.title).contains(name[stem.size..])
-  names.documents(window.title, window.app).any(document => {
+  documents.shown_in(window.title, window.app).any(document => {
     shown = paths.file_key(document.name)
     may_be_stem =
       hides_extension and not document.runs_on and not endings.stops_with_known_format(shown)
@@ -110,24 +111,18 @@ fn is_export(window: Window, path: Str) -> Bool {
   if not endings.export_formats.has(format) { return false }
 
   // A file in the document's own format is that document, or another that's open behind it.
-  shown = names.documents(window.title, window.app)
+  shown = documents.shown_in(window.title, window.app)
   if shown.any(document => paths.extension(paths.file_key(document.name)) == format) {
     return false
   }
 
   is_export_dialog(window)
-    or phrases.begins_with(phrases.words(paths.stem(name)), phrases.words(document_stem(shown)))
+    or phrases.begins_with(
+      phrases.words(paths.stem(name)),
+      phrases.words(documents.document_stem(shown)),
+    )
 }
 
 fn is_export_dialog(window: Window) -> Bool {
   export_dialogs.has(phrases.words(window.title).join(" "))
-}
-
-// Of the names that a document may have, takes the first with an extension, or else the first.
-// Only a known format shows that a name stops in the middle of a part, unlike "St.Lucia holidays".
-fn document_stem(shown: [Document]) -> Text {
-  whole = shown.filter(each => not each.runs_on or endings.stops_with_known_format(each.name))
-  with_ending = whole.first_where(each => endings.stops_with_ending_of_letters(each.name))
-  document = with_ending else whole.first() else return ""
-  names.bare_name(document.name)
 }

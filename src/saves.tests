@@ -133,12 +133,12 @@ test "if the title has a whole path, a file of that name counts only in that fol
 }
 
 test "no title or path causes a panic" (title: Text, path: Text) {
-  _ = counts(names.without_zoom("{title}{each("", " @ ", " — ", "/", ".")}{path}"), path)
+  _ = counts(titles.without_zoom("{title}{each("", " @ ", " — ", "/", ".")}{path}"), path)
 }
 
 test "a layer that's named like a file doesn't hide the document, or its export" {
   title = "heron.{each("psd", "kra")} (photo.png, RGB/8)"
-  expect counts(title, "Acme/{names.first_part(title)}")
+  expect counts(title, "Acme/{titles.first_part(title)}")
   expect counts(title, "Acme/heron-dark.png")
   expect not counts(title, "Birch/photo.png")
 }

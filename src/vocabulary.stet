@@ -1,11 +1,12 @@
 // Learns which words and file names go with which client, to recognize related browsing.
 import ./activity { Window }
 import ./clients { Clients }
+import ./documents
 import ./homes
 import ./keywords
-import ./names
 import ./paths
 import ./stretches { Hint, Stretch }
+import ./titles
 
 pub type Vocabulary { by_term: Map<Text, Hint> }
 
@@ -39,8 +40,8 @@ pub fn Vocabulary.learn(edit self, stretch: Stretch) {
 pub fn Vocabulary.hints_in(self, window: Window) -> List<Hint> {
   pieces = homes.rest_of_title(window.subject())
   mentions = pieces.flat_map(piece => {
-    documents = names.documents(piece, window.app).map(document => document.name)
-    (names.mentions(piece) + documents).map(paths.file_key)
+    shown = documents.shown_in(piece, window.app).map(document => document.name)
+    (titles.mentions(piece) + shown).map(paths.file_key)
   })
 
   terms = Set.of(pieces.flat_map(piece => keywords.of(piece)) + mentions)
