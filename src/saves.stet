@@ -119,7 +119,7 @@ fn is_export(window: Window, path: Str) -> Bool {
   is_export_dialog(window)
     or phrases.begins_with(
       phrases.words(paths.stem(name)),
-      phrases.words(documents.document_stem(shown)),
+      phrases.words(documents.export_stem(shown)),
     )
 }
 

@@ -3,7 +3,7 @@ import unicode
 import ./endings
 
 // What apps put between the parts of a title, as in "logo.ai* @ 200% (RGB) - Illustrator".
-pub const title_marks: [Str] = [" - ", " – ", " — ", " | ", " @ ", " (", "[", "]", "*"]
+const title_marks: [Str] = [" - ", " – ", " — ", " | ", " @ ", " (", "[", "]", "*"]
 
 // A browser ends its titles with these, whatever the log calls it.
 const browser_names: [Str] = ["google chrome", "microsoft edge", "mozilla firefox"]
@@ -50,27 +50,33 @@ pub fn without_app_name(title: Str, app: Str) -> Text {
 // Microsoft Edge writes its name with an invisible space.
 fn app_key(name: Str) -> Text { unicode.name_key(name.replace("\u{200b}", "")) }
 
-// Returns where each part of a title starts and ends. The parts are what lies between its marks.
-pub fn part_bounds(title: Str) -> List<(Int, Int)> {
-  var found = List<(Int, Int)>(), start = 0
+// What lies between two of a title's marks, or between one and the title's edge. It may be empty.
+pub data Part { start: Size, text: Str }
+
+pub fn Part.end(self) -> Int { @start + @text.size }
+
+pub fn parts_of(title: Str) -> List<Part> {
+  var found = List<Part>(), start = 0
   for (at, _) in unicode.char_indices(title) {
     if at < start { continue }
     mark = title_marks.first_where(each => title[at..].starts_with(each)) else continue
-    found.push((start, at))
+    found.push(Part { start, text: title[start..at] })
     start = at + mark.size
   }
 
-  found.push((start, title.size))
+  found.push(Part { start, text: title[start..] })
   found
 }
 
-pub fn first_part(title: Str) -> Str { title[..part_bounds(title)[0].1] }
+pub fn first_part(title: Str) -> Str { parts_of(title)[0].text }
+
+pub fn starts_with_mark(text: Str) -> Bool { title_marks.any(mark => text.starts_with(mark)) }
 
 // Returns each piece of a title that may mention a file or a site. Those are its parts, and all
 // that comes before each mark, since a name may have marks of its own.
 pub fn mentions(title: Str) -> List<Str> {
   var found = List<Str>()
-  for (start, end) in part_bounds(title) { found.extend([title[..end], title[start..end]]) }
+  for part in parts_of(title) { found.extend([title[..part.end()], part.text]) }
   found.dedup()
   found.filter(mention => not mention.is_blank())
 }
