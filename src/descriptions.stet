@@ -6,49 +6,33 @@ import ./documents
 import ./endings
 import ./paths
 import ./report
+import ./saved_files { SavedFile, SavedFiles }
 import ./sheet { Day, Settings, Sheet }
 
-data OwnSave { app: Text, path: Text }
-
-// The files that she saved herself, under each name that a title could show them by.
-pub type OwnSaves { by_name: Map<Text, Set<OwnSave>> }
-
-// This takes the whole draft, so that a day is described alike in any period.
-pub fn OwnSaves.new(draft: Sheet) -> OwnSaves {
-  var found = Set<OwnSave>()
+// Returns all the files that she saved herself, for a client or not. This takes the whole draft, so
+// that a day is described alike in any period.
+pub fn own_saves(draft: Sheet) -> SavedFiles {
+  var found = Set<SavedFile>()
   for day in draft.days {
     for stretch in day.stretches {
-      for path in stretch.saved { _ = found.add(OwnSave { app: stretch.window.app, path }) }
+      for path in stretch.saved { _ = found.add(SavedFile { path, app: stretch.window.app }) }
     }
   }
 
-  var by_name = Map<Text, Set<OwnSave>>()
-  for save in found {
-    name = paths.file_key(save.path)
-    _ = by_name.get_or_insert(name, Set()).add(save)
-
-    // An export is only named after the document in front, which may be no file at all.
-    if not endings.export_formats.has(paths.extension(name)) {
-      _ = by_name.get_or_insert(paths.stem(name), Set()).add(save)
-    }
+  var files = SavedFiles()
+  for file in found {
+    // An export is only named after the document in front, which may be no file at all. So a title
+    // with the export's stem doesn't name it.
+    is_export = endings.export_formats.has(paths.extension(paths.file_key(file.path)))
+    if is_export { files.add_by_full_name(file) } else { files.add(file) }
   }
 
-  OwnSaves { by_name }
-}
-
-// A name without its extension could be any word, so it counts only in the app that saved the file.
-fn OwnSaves.paths_shown_as(self, document: Str, app: Str) -> List<Text> {
-  name = paths.file_key(document)
-  namesakes = @by_name.get(name) else return []
-  namesakes
-    .filter(save => save.app == app or paths.file_key(save.path) == name)
-    .map(save => save.path)
-    .filter(path => paths.folders_agree(document, path))
+  files
 }
 
 // Returns the window that she spent longest in under a client's entries of one day, of those that
 // the client may see. In a tie, it's the first.
-pub fn work_for(client: Text, day: Day, saved: OwnSaves, settings: Settings) -> Text? {
+pub fn work_for(client: Text, day: Day, saved: SavedFiles, settings: Settings) -> Text? {
   claim if result is some(work) { may_be_told(work, client, day, settings) }
 
   windows = day.stretches_for(client).group_by(stretch => as_written(stretch.window)).entry_list()
@@ -75,7 +59,7 @@ pub spec fn may_be_told(work: Text, client: Text, day: Day, settings: Settings) 
 fn as_written(window: Window) -> Text { report.as_shown(report.window_text(window)) }
 
 // Dropping an invisible mark can join two words, so each part is checked as it's shown too.
-fn may_see(client: Text, window: Window, saved: OwnSaves, settings: Settings) -> Bool {
+fn may_see(client: Text, window: Window, saved: SavedFiles, settings: Settings) -> Bool {
   (app, title) = (report.as_shown(window.app), report.as_shown(window.title))
   not unicode.trim(title).is_empty()
     and [window.app, window.title, app, title].all(
@@ -85,12 +69,18 @@ fn may_see(client: Text, window: Window, saved: OwnSaves, settings: Settings) ->
 }
 
 // The only file that a title may name is the window's own document, if she saved it for the client.
-fn names_only_files_of(client: Text, window: Window, saved: OwnSaves, settings: Settings) -> Bool {
+fn names_only_files_of(
+  client: Text,
+  window: Window,
+  saved: SavedFiles,
+  settings: Settings,
+) -> Bool {
   var rest = copy window.title
   for document in reverse documents.shown_in(window.title, window.app) {
-    found = saved.paths_shown_as(document.name, window.app)
+    found = saved.named_like(document.name, window.app)
+      .filter(file => paths.folders_agree(document.name, file.path))
     if found.is_empty() { continue }
-    if not found.any(path => deliverables.may_see(client, path, settings)) { return false }
+    if not found.any(file => deliverables.may_see(client, file.path, settings)) { return false }
 
     (before, after) = window.title.cut_text(paths.last_name(document.name))
     rest = "{before} {after else panic("a document is a piece of its title")}"

@@ -17,7 +17,7 @@ fn studio() -> Settings {
 fn work_on(lines: [Str], decided: Str, client: Text = "Acme", later: Str = "") -> Text? {
   rows = lines.map(line => "2027-01-05 {line}\n").join("")
   draft = samples.draft("time,event,app,detail\n{rows}{later}", decided)
-  work_for(client, draft.days[0], OwnSaves(draft), studio())
+  work_for(client, draft.days[0], own_saves(draft), studio())
 }
 
 // She spends a minute in each of these windows, and decides that all of the time is Acme's.

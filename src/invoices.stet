@@ -1,9 +1,10 @@
 // Makes one client's invoice from the draft, with nothing of her other clients or her own affairs.
 import time
 import ./deliverables
-import ./descriptions { OwnSaves }
+import ./descriptions
 import ./periods { Period }
 import ./rates { Money, Rate }
+import ./saved_files { SavedFiles }
 import ./sheet { Day, Settings, Sheet }
 
 // One day on an invoice. It has an amount if she gave a rate.
@@ -21,7 +22,7 @@ pub fn text(
   client: Text,
   rate: Rate?,
   settings: Settings,
-  describing: OwnSaves? = none,
+  describing: SavedFiles? = none,
 ) -> Text {
   var lines = lines_for(draft, client, rate, settings)
   if describing is some(saved) { lines = with_work(lines, draft, client, saved, settings) }
@@ -87,7 +88,7 @@ fn with_work(
   take lines: List<Line>,
   draft: Sheet,
   client: Text,
-  saved: OwnSaves,
+  saved: SavedFiles,
   settings: Settings,
 ) -> List<Line> {
   // No line is added, lost or moved, and nothing on one changes but its work.

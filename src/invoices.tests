@@ -96,7 +96,10 @@ test "a cell can't be run as a formula, and is quoted only for a comma or a quot
 }
 
 fn described(draft: Sheet, client: Text) -> List<List<Text>> {
-  csv.rows(text(draft, client, Rate.read("85.05"), samples.settings(), OwnSaves(draft)), ',')
+  csv.rows(
+    text(draft, client, Rate.read("85.05"), samples.settings(), descriptions.own_saves(draft)),
+    ',',
+  )
 }
 
 test "describing an invoice only adds a column" (seed: u64) {

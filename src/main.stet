@@ -6,7 +6,7 @@ import time
 import ./activity { BadLine }
 import ./clients { Clients }
 import ./decisions { Decisions }
-import ./descriptions { OwnSaves }
+import ./descriptions
 import ./invoices
 import ./periods { Period }
 import ./rates { Rate }
@@ -90,7 +90,7 @@ fn run(options: Options) {
   settings = settings_from(options, known)
   period = Period { from: options.from, to: options.to }
   whole = sheet.draft(read_with(options.log, activity.parse), settings)
-  describing = if options.describe { some(OwnSaves(whole)) } else { none }
+  describing = if options.describe { some(descriptions.own_saves(whole)) } else { none }
   draft = whole.within(period)
   shortest = if options.full { 0 } else { 60 }
   output = if invoiced is some(client) {

@@ -6,6 +6,7 @@ import ./documents
 import ./interruptions { Kind }
 import ./keywords
 import ./paths
+import ./saved_files { SavedFile, SavedFiles }
 import ./saves
 import ./spans { Span }
 import ./stretches { Evidence, Stretch, Verdict }
@@ -117,8 +118,10 @@ fn possible_files(
 
 // A heron.ai on her desktop is a copy of the client's, but a logo.ai there could be anything.
 fn may_be_her_own(window: Window, path: Str, known: Clients) -> Bool {
-  known.holding(path).is_empty() and keywords.of_file(path).is_empty() and saves.shows(window, path)
+  known.holding(path).is_empty() and not is_distinctive(path) and saves.shows(window, path)
 }
+
+fn is_distinctive(path: Str) -> Bool { not keywords.of_file(path).is_empty() }
 
 // She doesn't save each time that she looks at a file, and she checks her exports in other apps.
 fn follow_files(sitting: [Stretch], personal: [Text]) -> List<Stretch> {
@@ -137,25 +140,30 @@ fn follow_files(sitting: [Stretch], personal: [Text]) -> List<Stretch> {
   }
 
   // Each round follows what she exported from the windows that the last round found.
-  var followed: List<Stretch> = copy sitting, files = Files()
-  while files.learn(followed, only_distinctive: true) {
+  var followed: List<Stretch> = copy sitting, files = SavedFiles()
+  loop {
+    known = files.entry_count()
+    for file in saved_for_clients(followed) {
+      // The next client's file may be called logo.ai too.
+      if is_distinctive(file.path) { files.add(file) }
+    }
+
+    if files.entry_count() == known { return followed }
     for at, stretch in sitting {
       if stretch.is_unclear() {
-        owners = files.shown_in(stretch.window).map(file => file.owner)
+        owners = files_shown_in(stretch.window, files).filter_map(file => copy file.owner)
         followed[at].verdict = verdict_for(owners, :same_file)
       } else if stretch.is_interruption() {
-        owners = files.owners_at_work_in(stretch.window)
+        owners = owners_at_work_in(stretch.window, files)
         followed[at].verdict = verdict_on_interruption(stretch.window, owners, personal)
       }
     }
   }
-
-  followed
 }
 
 // A file from another sitting, or with a name like logo.ai, gives a window no owner. But it does
 // show that the window may be work, so it isn't set apart unasked. `files` is for the whole log.
-pub fn reopen(take sitting: List<Stretch>, files: Files, personal: [Text]) -> List<Stretch> {
+pub fn reopen(take sitting: List<Stretch>, files: SavedFiles, personal: [Text]) -> List<Stretch> {
   claim result.size == (old sitting).size
   claim every at, before in old sitting {
     result[at].span == before.span
@@ -169,7 +177,7 @@ pub fn reopen(take sitting: List<Stretch>, files: Files, personal: [Text]) -> Li
   for edit stretch in sitting {
     if not stretch.is_interruption() { continue }
     window = stretch.window
-    owners = by_window.get_or_insert_by(window, () => files.owners_at_work_in(window))
+    owners = by_window.get_or_insert_by(window, () => owners_at_work_in(window, files))
     if owners.is_empty() { continue }
     stretch.verdict = if interruptions.kind_of(window, personal) == :personal {
       verdict_on_interruption(window, owners, personal)
@@ -181,43 +189,13 @@ pub fn reopen(take sitting: List<Stretch>, files: Files, personal: [Text]) -> Li
   sitting
 }
 
-data File { path: Text, app: Text, owner: Text }
-
-// The files that she saved for clients, under their names with and without an extension.
-pub type Files { by_name: Map<Text, Set<File>> }
-
-pub fn Files.new() -> Files { Files { by_name: Map() } }
-
-// Returns whether anything was new. `only_distinctive` leaves out names like logo.ai, since the
-// next client's may be called that too.
-pub fn Files.learn(edit self, sitting: [Stretch], only_distinctive: Bool) -> Bool {
-  var has_grown = false
+// Returns each file that she saved from these stretches, once for each client that it may be for.
+pub fn saved_for_clients(sitting: [Stretch]) -> List<SavedFile> {
+  var found = List<SavedFile>()
   for stretch in sitting {
     for path in stretch.saved {
-      if only_distinctive and keywords.of_file(path).is_empty() { continue }
-      name = paths.file_key(path)
       for owner in stretch.possible_owners() {
-        file = File { path, app: stretch.window.app, owner }
-        for key in [name[..], paths.stem(name)] {
-          if @by_name.get_or_insert(key, Set()).add(file) { has_grown = true }
-        }
-      }
-    }
-  }
-
-  has_grown
-}
-
-// A name without its extension could be any word, so it counts only in the app that saved the file.
-fn Files.shown_in(self, window: Window) -> List<File> {
-  var found = List<File>()
-  for document in documents.shown_in(window.title, window.app) {
-    name = paths.file_key(document.name)
-    namesakes = @by_name.get(name) else continue
-    for file in namesakes {
-      if (file.app == window.app or paths.file_key(file.path) == name)
-          and saves.shows(window, file.path) {
-        found.push(file)
+        found.push(SavedFile { path, app: stretch.window.app, owner })
       }
     }
   }
@@ -225,11 +203,18 @@ fn Files.shown_in(self, window: Window) -> List<File> {
   found
 }
 
+fn files_shown_in(window: Window, files: SavedFiles) -> List<read SavedFile> {
+  documents.shown_in(window.title, window.app)
+    .flat_map(document => files.named_like(document.name, window.app))
+    .filter(file => saves.shows(window, file.path))
+}
+
 // Returns the clients whose files she may be working on, in a window that looks like an
 // interruption.
-fn Files.owners_at_work_in(self, window: Window) -> List<Text> {
-  files = @shown_in(window).filter(file => interruptions.may_be_work_on_file(window, file.app))
-  Set.of(files.map(file => file.owner)).keys()
+fn owners_at_work_in(window: Window, files: SavedFiles) -> List<Text> {
+  shown = files_shown_in(window, files)
+  at_work = shown.filter(file => interruptions.may_be_work_on_file(window, file.app))
+  Set.of(at_work.filter_map(file => copy file.owner)).keys()
 }
 
 fn verdict_on_interruption(window: Window, owners: [Text], personal: [Text]) -> Verdict {

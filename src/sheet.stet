@@ -5,10 +5,11 @@ import ./attention { LongSilence, Visit, presence, times_visited, visits_in_orde
 import ./clients { Clients }
 import ./decisions { Decisions }
 import ./ledger { Ledger, takes_minute }
-import ./owners { Files }
+import ./owners
 import ./periods { Period }
 import ./placement { Edges }
 import ./rounding { Share, Step, is_fair, rounds_up_in_turn, rounds_up_when_it_can }
+import ./saved_files { SavedFiles }
 import ./saves
 import ./spans { Second, Span }
 import ./stretches { Stretch, in_order, times_listed }
@@ -164,14 +165,14 @@ fn classify(visits: [Visit], all_saves: [Save], settings: Settings) -> List<Stre
   claim every stretch in result { settings.decisions.agree_with(stretch) }
 
   sittings = attention.sittings(visits)
-  var judged = List<List<Stretch>>(), terms = Vocabulary(settings.clients), files = Files()
+  var judged = List<List<Stretch>>(), terms = Vocabulary(settings.clients), files = SavedFiles()
   for at, sitting in sittings {
     invariant judged.size == at
       and every done, found in judged { owners.are_judgments_of(sittings[done], found) }
 
     found = owners.judge(sitting, all_saves, settings.clients, settings.personal)
     for stretch in found { terms.learn(stretch) }
-    _ = files.learn(found, only_distinctive: false)
+    for file in owners.saved_for_clients(found) { files.add(file) }
     judged.push(found)
   }
 
