@@ -1,4 +1,5 @@
-// Recognizes the windows that interrupt client work.
+// Recognizes the windows that look like interruptions. `verdict_on_lookalike`, in owners.stet, says
+// what becomes of them.
 import ./activity { Window }
 import ./documents
 import ./endings
@@ -19,9 +20,9 @@ const browsers: [Str] = [
 const distracting_sites: [Str] = ["gmail", "facebook", "reddit", "youtube", "netflix", "whatsapp"]
 
 pub type Kind =
-  | leisure      // It's never work, even if a song has a client's name.
-  | personal     // She has said that it isn't work, so if it points to a client, she's asked.
-  | distraction  // It's work if it points to a client, as an email from one does.
+  | leisure      // It's in a music, video or games app, where even a song may have a client's name.
+  | personal     // It has one of her personal words.
+  | distraction  // It's mail, chat or a site such as YouTube.
 
 // `personal` has her own words and phrases, which may be in an app's name or in a title.
 pub fn kind_of(window: Window, personal: [Text]) -> Kind? {

@@ -14,7 +14,8 @@ import ./stretches { Evidence, Stretch, Verdict }
 // The paths that were saved in one sitting, by app and file name.
 type Namesakes = Map<(Text, Text), Set<Text>>
 
-// Returns a stretch for each visit. One that shows no owner is left as `:doubtful(:no_clue)`.
+// Returns a stretch for each visit. One that shows no owner is left as `:doubtful(:no_clue)`, even
+// if it looks like an interruption, until `set_interruptions_apart` has seen the whole log's files.
 pub fn judge(
   sitting: [Visit],
   all_saves: [Save],
@@ -36,11 +37,12 @@ pub fn judge(
   var found = List<Stretch>()
   for visit in sitting {
     saved = Set.of(saves.in_front(visit, all_saves).map(save => save.path)).keys()
-    verdict = verdict_on(visit, saved, namesakes, known, personal)
-    found.push(Stretch { span: visit.span, window: visit.window, verdict, saved })
+    looks_like = interruptions.kind_of(visit.window, personal)
+    verdict = in_light_of(looks_like, verdict_on(visit, saved, namesakes, known))
+    found.push(Stretch { span: visit.span, window: visit.window, verdict, saved, looks_like })
   }
 
-  follow_files(found, personal)
+  follow_files(found)
 }
 
 pub spec fn are_judgments_of(sitting: [Visit], found: [Stretch]) -> Bool {
@@ -51,13 +53,7 @@ pub spec fn are_judgments_of(sitting: [Visit], found: [Stretch]) -> Bool {
   }
 }
 
-fn verdict_on(
-  visit: Visit,
-  saved: [Text],
-  namesakes: Namesakes,
-  known: Clients,
-  personal: [Text],
-) -> Verdict {
+fn verdict_on(visit: Visit, saved: [Text], namesakes: Namesakes, known: Clients) -> Verdict {
   claim (result is :doubtful(:silent)) == visit.is_silent
   claim result is not (:assigned(_, :decided) | :apart(:decided))
 
@@ -66,24 +62,47 @@ fn verdict_on(
   named = known.named_in(visit.window.subject())
   files = possible_files(visit.window, saved, namesakes, known)
   holders = files.flat_map(path => known.holding(path))
-  var verdict = verdict_for(named + holders, if holders.is_empty() { :named } else { :saved })
+  verdict = verdict_for(named + holders, if holders.is_empty() { :named } else { :saved })
   if verdict is :assigned(client, _)
       and named.is_empty()
       and files.any(path => may_be_her_own(visit.window, path, known)) {
-    verdict = :doubtful(:maybe_her_own(client))
+    return :doubtful(:maybe_her_own(client))
   }
 
-  kind = interruptions.kind_of(visit.window, personal) else return verdict
-  unless_interruption(kind, verdict)
+  verdict
 }
 
-// Takes the verdict that a window would have if it didn't look like an interruption.
-fn unless_interruption(kind: Kind, verdict: Verdict) -> Verdict {
-  match (kind, verdict) {
-    (:leisure, _) | (_, :doubtful(:no_clue)) => :apart(:interruption)
-    (:personal, :assigned(client, _)) => :doubtful(:maybe_personal(client))
-    else => verdict
+// What ties a window to a client, with the verdict that this would give any other window.
+type Tie =
+  | clear(Verdict)  // Its title, her saves from it, or a file that's followed through the sitting.
+  | loose(Verdict)  // It shows a client's file from another sitting, or with a name like logo.ai.
+  | untied
+
+// This alone says what becomes of a window that looks like an interruption. The ties are looked for
+// in order, and the first that's found is the one that counts.
+fn verdict_on_lookalike(kind: Kind, tie: Tie) -> Verdict {
+  match (kind, tie) {
+    (:leisure, _) | (_, :untied) => :apart(:interruption)
+
+    // She has said that it isn't work, so she's asked.
+    (:personal, :clear(verdict) | :loose(verdict)) => {
+      if verdict is :assigned(client, _) { :doubtful(:maybe_personal(client)) } else { verdict }
+    }
+
+    // It's work, as an email from a client is.
+    (:distraction, :clear(verdict)) => verdict
+
+    // It may be work, so it's placed like any window with no clear owner.
+    (:distraction, :loose(_)) => :doubtful(:no_clue)
   }
+}
+
+// Takes the verdict from a search for a clear tie. One that found none is left for the next search,
+// and a silence is doubtful whatever its window.
+fn in_light_of(looks_like: Kind?, take verdict: Verdict) -> Verdict {
+  kind = looks_like else return verdict
+  if verdict is :doubtful(:no_clue | :silent) { return verdict }
+  verdict_on_lookalike(kind, :clear(verdict))
 }
 
 fn verdict_for(candidates: [Text], evidence: Evidence) -> Verdict {
@@ -124,18 +143,18 @@ fn may_be_her_own(window: Window, path: Str, known: Clients) -> Bool {
 fn is_distinctive(path: Str) -> Bool { not keywords.of_file(path).is_empty() }
 
 // She doesn't save each time that she looks at a file, and she checks her exports in other apps.
-fn follow_files(sitting: [Stretch], personal: [Text]) -> List<Stretch> {
+fn follow_files(sitting: [Stretch]) -> List<Stretch> {
   claim result.size == sitting.size
   claim every at, before in sitting {
     result[at].span == before.span
-      and if before.is_unclear() {
-        result[at].verdict is :assigned(_, :same_file) | :doubtful(:contested(_) | :no_clue)
-      } else if before.is_interruption() {
-        result[at].verdict is :assigned(_, :same_file)
-          | :doubtful(:contested(_) | :maybe_personal(_))
-          | :apart(:interruption)
-      } else {
+      and if not before.is_unclear() {
         result[at].verdict == before.verdict
+      } else if before.looks_like is none {
+        result[at].verdict is :assigned(_, :same_file) | :doubtful(:contested(_) | :no_clue)
+      } else {
+        result[at].verdict is :assigned(_, :same_file)
+          | :doubtful(:contested(_) | :maybe_personal(_) | :no_clue)
+          | :apart(:interruption)
       }
   }
 
@@ -150,40 +169,34 @@ fn follow_files(sitting: [Stretch], personal: [Text]) -> List<Stretch> {
 
     if files.entry_count() == known { return followed }
     for at, stretch in sitting {
-      if stretch.is_unclear() {
-        owners = files_shown_in(stretch.window, files).filter_map(file => copy file.owner)
-        followed[at].verdict = verdict_for(owners, :same_file)
-      } else if stretch.is_interruption() {
-        owners = owners_at_work_in(stretch.window, files)
-        followed[at].verdict = verdict_on_interruption(stretch.window, owners, personal)
-      }
+      if not stretch.is_unclear() { continue }
+      verdict = verdict_for(owners_shown_in(stretch, files), :same_file)
+      followed[at].verdict = in_light_of(stretch.looks_like, verdict)
     }
   }
 }
 
-// A file from another sitting, or with a name like logo.ai, gives a window no owner. But it does
-// show that the window may be work, so it isn't set apart unasked. `files` is for the whole log.
-pub fn reopen(take sitting: List<Stretch>, files: SavedFiles, personal: [Text]) -> List<Stretch> {
+// Settles each window that looks like an interruption and has no clear tie to a client. `files` is
+// for the whole log.
+pub fn set_interruptions_apart(take sitting: List<Stretch>, files: SavedFiles) -> List<Stretch> {
   claim result.size == (old sitting).size
   claim every at, before in old sitting {
     result[at].span == before.span
       and (result[at].verdict == before.verdict
-        or (before.is_interruption()
-          and result[at].verdict is :doubtful(:no_clue | :contested(_) | :maybe_personal(_))))
+        or (before.is_unclear()
+          and before.looks_like is not none
+          and result[at].verdict is :apart(:interruption)
+            | :doubtful(:contested(_) | :maybe_personal(_))))
   }
 
   // A long log has many files of one name, so each window is looked up only once.
   var by_window = Map<Window, List<Text>>()
   for edit stretch in sitting {
-    if not stretch.is_interruption() { continue }
-    window = stretch.window
-    owners = by_window.get_or_insert_by(window, () => owners_at_work_in(window, files))
-    if owners.is_empty() { continue }
-    stretch.verdict = if interruptions.kind_of(window, personal) == :personal {
-      verdict_on_interruption(window, owners, personal)
-    } else {
-      :doubtful(:no_clue)
-    }
+    if not stretch.is_unclear() { continue }
+    kind = stretch.looks_like else continue
+    owners = by_window.get_or_insert_by(stretch.window, () => owners_shown_in(stretch, files))
+    tie: Tie = if owners.is_empty() { :untied } else { :loose(verdict_for(owners, :same_file)) }
+    stretch.verdict = verdict_on_lookalike(kind, tie)
   }
 
   sitting
@@ -203,22 +216,15 @@ pub fn saved_for_clients(sitting: [Stretch]) -> List<SavedFile> {
   found
 }
 
-fn files_shown_in(window: Window, files: SavedFiles) -> List<read SavedFile> {
-  documents.shown_in(window.title, window.app)
+// Returns the clients whose files she may be working on in a stretch's window.
+fn owners_shown_in(stretch: Stretch, files: SavedFiles) -> List<Text> {
+  window = stretch.window
+  shown = documents.shown_in(window.title, window.app)
     .flat_map(document => files.named_like(document.name, window.app))
-    .filter(file => saves.shows(window, file.path))
-}
+    .filter(file => {
+      saves.shows(window, file.path)
+        and (stretch.looks_like is none or interruptions.may_be_work_on_file(window, file.app))
+    })
 
-// Returns the clients whose files she may be working on, in a window that looks like an
-// interruption.
-fn owners_at_work_in(window: Window, files: SavedFiles) -> List<Text> {
-  shown = files_shown_in(window, files)
-  at_work = shown.filter(file => interruptions.may_be_work_on_file(window, file.app))
-  Set.of(at_work.filter_map(file => copy file.owner)).keys()
-}
-
-fn verdict_on_interruption(window: Window, owners: [Text], personal: [Text]) -> Verdict {
-  if owners.is_empty() { return :apart(:interruption) }
-  kind = interruptions.kind_of(window, personal) else panic("the window is an interruption")
-  unless_interruption(kind, verdict_for(owners, :same_file))
+  Set.of(shown.filter_map(file => copy file.owner)).keys()
 }

@@ -190,7 +190,7 @@ fn classify(visits: [Visit], all_saves: [Save], settings: Settings) -> List<Stre
     proof flat_map_join(sittings[..at + 1], sittings[at + 1..], each => each)
     prove visits[..done] + sitting == visits[..done + sitting.size]
     prove visits_in_order(sitting)
-    hinted = with_hints(owners.reopen(found, files, settings.personal), terms)
+    hinted = with_hints(owners.set_interruptions_apart(found, files), terms)
     prove owners.are_judgments_of(sitting, hinted)
     prove every second: Int {
       times_listed(hinted, second) == times_visited(sitting, second)

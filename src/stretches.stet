@@ -1,12 +1,14 @@
 // A stretch is some time in one window, with a verdict on whose time it is and why.
 import ./activity { Window }
+import ./interruptions { Kind }
 import ./spans { Second, Span }
 
 pub data Stretch {
   span: Span,
   window: Window,
   verdict: Verdict,
-  saved: List<Text> = [],  // The paths that she saved or exported from this window.
+  saved: List<Text> = [],    // The paths that she saved or exported from this window.
+  looks_like: Kind? = none,  // The kind of interruption that its window may be.
   hints: List<Hint> = [],
 }
 
@@ -40,8 +42,6 @@ pub fn Stretch.piece(self, start: Second, end: Second) -> Stretch {
 }
 
 pub fn Stretch.is_unclear(self) -> Bool { @verdict is :doubtful(:no_clue) }
-
-pub fn Stretch.is_interruption(self) -> Bool { @verdict is :apart(:interruption) }
 
 pub fn Stretch.possible_owners(self) -> List<Text> {
   match @verdict {
