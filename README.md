@@ -138,7 +138,7 @@ The proofs start after your log, decisions and options have been read, and stop 
 
 They take your log at its word, so a sleep that it doesn't show counts as time at the computer. They also don't show that a window goes to the right client: **recognizing clients and files in titles and paths is only tested**, and each rule below that speaks of them relies on it.
 
-Proved of the draft (`draft` and `Day` in src/sheet.stet):
+Proved of the draft (`sheet.draft` and `days.Day`):
 - Each second at the computer is in the draft exactly once, under its own date. No idle second is, and no save adds any time. Time before the first or after the last `window`, `idle` or `active` line is left out. So is a silence of over 24 hours, from its first midnight on.
 - A silence is billed only where you decide so, whatever was saved in it.
 - No minute is billed to two clients.
@@ -161,7 +161,7 @@ The next rules are each proved of one step, and only tests check that the steps 
   - A guess is for the client whose clear or decided work is nearest, on each side that has any. On a side that has none, it doesn't border on a silence that points to another client. Working out whom a silence points to is only tested.
   - No guess reaches past a window that's in doubt because it points to two clients, looks personal or may be your own file.
   - Only your decision moves clear work to another client, or takes away a stretch of it that lasts 30 seconds or more.
-- After that, the only change is to set apart the rest of a minute that another client is billed for (`Ledger.of`, `sheet.days_in`).
+- After that, the only change is to set apart the rest of a minute that another client is billed for (`Ledger.of`, `days.from_ledger`).
 - A save counts as yours only if it came while you were in that window, in the app that made it, and not idle. The file has to be the window's document, or else a picture or a PDF in another format (`saves.in_front`). Working out where you were, telling an export from any other picture, and that none of your own saves is missed, are only tested.
 
 Also only tested:

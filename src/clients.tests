@@ -1,6 +1,7 @@
 import ./activity
 import ./decisions { Decisions }
-import ./sheet { Settings }
+import ./settings { Settings }
+import ./sheet
 import ./stretches { Verdict }
 
 fn studio() -> Clients {
@@ -70,6 +71,7 @@ fn verdicts_with(title: Str, path: Str) -> List<Verdict> {
     2027-01-05 09:30,idle,,
     """)
   settings = Settings { clients: namesakes(), personal: [], decisions: Decisions(), step: 900 }
+
   sheet.draft(log, settings).days[0].stretches.map(stretch => stretch.verdict)
 }
 

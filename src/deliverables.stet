@@ -1,8 +1,9 @@
 // Chooses the files that a client may see on their invoice.
+import ./days { Day }
 import ./paths
 import ./phrases
 import ./report
-import ./sheet { Day, Settings }
+import ./settings { Settings }
 
 // Returns the names of the files that she saved for a client in their entries of one day. Each is
 // given once, whatever its case, by its first save.

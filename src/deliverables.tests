@@ -2,6 +2,7 @@ import ./clients { Clients }
 import ./decisions { Decisions }
 import ./paths
 import ./samples { tuesday }
+import ./settings { Settings }
 
 fn studio() -> Settings {
   Settings {

@@ -1,13 +1,15 @@
 // Chooses the window that tells a client what a day's work was.
 import unicode
 import ./activity { Window }
+import ./days { Day }
 import ./deliverables
 import ./documents
 import ./endings
 import ./paths
 import ./report
 import ./saved_files { SavedFile, SavedFiles }
-import ./sheet { Day, Settings, Sheet }
+import ./settings { Settings }
+import ./sheet { Sheet }
 
 // Returns all the files that she saved herself, for a client or not. This takes the whole draft, so
 // that a day is described alike in any period.

@@ -3,6 +3,7 @@ import ./clients { Clients }
 import ./decisions { Decisions }
 import ./main { with_rows }
 import ./samples
+import ./settings { Settings }
 
 fn studio() -> Settings {
   Settings {

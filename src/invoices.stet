@@ -1,11 +1,13 @@
 // Makes one client's invoice from the draft, with nothing of her other clients or her own affairs.
 import time
+import ./days { Day }
 import ./deliverables
 import ./descriptions
 import ./periods { Period }
 import ./rates { Money, Rate }
 import ./saved_files { SavedFiles }
-import ./sheet { Day, Settings, Sheet }
+import ./settings { Settings }
+import ./sheet { Sheet }
 
 // One day on an invoice. It has an amount if she gave a rate.
 pub data Line {

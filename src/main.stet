@@ -11,7 +11,8 @@ import ./invoices
 import ./periods { Period }
 import ./rates { Rate }
 import ./report
-import ./sheet { Settings }
+import ./settings { Settings }
+import ./sheet
 import ./spans
 
 type StepMinutes = Int where 1 <= it <= 1440

@@ -3,9 +3,10 @@ import printf
 import unicode
 import ./activity { Window }
 import ./blocks { Block }
+import ./days { Day }
 import ./decisions
 import ./rounding { Share }
-import ./sheet { Day, Sheet }
+import ./sheet { Sheet }
 import ./spans { length_text }
 import ./stretches { Aside, Doubt, Evidence, Hint, Stretch }
 

@@ -1,8 +1,10 @@
 // Helpers for tests that draft a timesheet for the clients Acme, Birch and Cedar.
 import ./activity
 import ./clients { Clients }
+import ./days { Day }
 import ./decisions
-import ./sheet { Day, Settings, Sheet }
+import ./settings { Settings }
+import ./sheet { Sheet }
 import ./stretches { Verdict }
 
 pub fn settings(decided: Str = "") -> Settings {

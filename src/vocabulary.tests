@@ -1,6 +1,7 @@
 import ./activity
 import ./decisions { Decisions }
-import ./sheet { Settings }
+import ./settings { Settings }
+import ./sheet
 import ./stretches { Verdict }
 
 // Returns the verdict on a window in a short gap in Acme's work. `next_day` is a later title.
@@ -45,6 +46,7 @@ fn placed(window: Str, until: Str, word: Str, clients: [Text]) -> List<(Verdict,
     """)
   known = Clients(clients)
   settings = Settings { clients: known, personal: ["bank"], decisions: Decisions(), step: 900 }
+
   sheet.draft(log, settings).days[0].stretches.map(stretch => (stretch.verdict, stretch.hints))
 }
 
