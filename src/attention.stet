@@ -1,7 +1,7 @@
 // Works out when the designer was at the computer, and which window was in front. This module is
 // never given a save, so no save can add to that time.
 import ./activity { Signal, Window, signals_in_order }
-import ./spans { Second, Span, seconds_per_day }
+import ./spans { Span, seconds_per_day }
 
 // If the log says nothing for longer than this, the logger may have stopped or the laptop slept.
 const longest_silence = 2 * 3600
@@ -189,28 +189,4 @@ pub fn sittings(visits: [Visit]) -> List<[Visit]> {
 
 spec fn are_apart(first: Visit, next: Visit) -> Bool {
   first.is_silent or next.is_silent or next.span.start - first.span.end > 15 * 60
-}
-
-// A silence is cut at midnight and at a change of the clocks. Given the sitting that's one piece of
-// it, this returns all of it, on that piece's clock.
-pub fn whole_silence(sittings: [[Visit]], at: Int) -> Span {
-  var first = at, last = at
-  while first > 0 and are_one_silence(sittings[first - 1], sittings[first]) { first -= 1 }
-  while last + 1 < sittings.size and are_one_silence(sittings[last], sittings[last + 1]) {
-    last += 1
-  }
-
-  Span {
-    ..sittings[at][0].span,
-    start: sittings[first][0].span.start,
-    end: sittings[last][0].span.end,
-  }
-}
-
-fn are_one_silence(sitting: [Visit], next: [Visit]) -> Bool {
-  ([one], [other]) = (sitting, next) else return false
-  one.is_silent
-    and other.is_silent
-    and one.span.end == other.span.start
-    and one.window == other.window
 }

@@ -7,7 +7,6 @@ import ./endings
 import ./paths
 import ./phrases
 import ./spans { Span }
-import ./titles
 
 const export_dialogs: [Str] = [
   "export",

@@ -3,6 +3,7 @@ import ./activity { Window }
 import ./main { doubt_warning, with_rows }
 import ./paths
 import ./phrases
+import ./titles
 
 fn counts(title: Str, path: Str, app: Str = "Illustrator", at: Int = 30) -> Bool {
   visit = Visit { span: Span { start: 0, end: 60 }, window: Window { app: "Illustrator", title } }

@@ -6,11 +6,12 @@ import ./decisions { Decisions }
 import ./ledger { Ledger, takes_minute }
 import ./owners
 import ./periods { Period }
-import ./placement { Edges }
+import ./placement
 import ./saved_files { SavedFiles }
 import ./saves
 import ./settings { Settings }
-import ./spans { Second, Span }
+import ./silences
+import ./spans
 import ./stretches { Stretch, in_order, times_listed }
 import ./vocabulary { Vocabulary }
 
@@ -154,7 +155,7 @@ fn classify(visits: [Visit], all_saves: [Save], settings: Settings) -> List<Stre
       times_listed(hinted, second) == times_visited(sitting, second)
     }
 
-    edges = edges_of(sittings, at, all_saves, settings)
+    edges = silences.edges_of(sittings, at, all_saves, settings)
     pieces = placement.settle(hinted, settings.decisions, edges)
     prove accounts_for(pieces, sitting)
     proof accounts_join(settled, visits[..done], pieces, sitting)
@@ -163,45 +164,6 @@ fn classify(visits: [Visit], all_saves: [Save], settings: Settings) -> List<Stre
   }
 
   settled
-}
-
-fn edges_of(sittings: [[Visit]], at: Int, all_saves: [Save], settings: Settings) -> Edges {
-  proved require saves_in_order(all_saves)
-
-  var edges = Edges { before: [], after: [] }
-
-  // A silence has no guess to withdraw, and a long run of them would be searched once for each.
-  if sittings[at][0].is_silent { return edges }
-
-  if sittings.get(at - 1)?.last() is some(silence)
-      and silence.is_silent
-      and sittings[at].first() is some(first)
-      and not attention.is_break_between(silence.span, first.span) {
-    whole = Visit { ..silence, span: attention.whole_silence(sittings, at - 1) }
-    edges.before = clients_in(whole, silence.span.end - 1, all_saves, settings)
-  }
-
-  if sittings.get(at + 1)?.first() is some(silence)
-      and silence.is_silent
-      and sittings[at].last() is some(last)
-      and not attention.is_break_between(last.span, silence.span) {
-    whole = Visit { ..silence, span: attention.whole_silence(sittings, at + 1) }
-    edges.after = clients_in(whole, silence.span.start, all_saves, settings)
-  }
-
-  edges
-}
-
-// Returns the clients that a silence points to, by its title, her saves, or her decision for one
-// second of it. The first two count even if she overrules them, so that a decision settles no doubt
-// outside its own times.
-fn clients_in(silence: Visit, second: Second, all_saves: [Save], settings: Settings) -> List<Text> {
-  proved require saves_in_order(all_saves)
-
-  if_there = Visit { ..silence, is_silent: false }
-  judged = owners.judge([if_there], all_saves, settings.clients, settings.personal)
-  decided = settings.decisions.apply(judged[0].piece(second, second + 1))
-  (judged + decided).flat_map(stretch => stretch.possible_owners())
 }
 
 fn with_hints(take sitting: List<Stretch>, terms: Vocabulary) -> List<Stretch> {
