@@ -6,6 +6,11 @@ import ./titles
 
 pub data Window { app: Text, title: Text }
 
+// Writes the window as the draft and an invoice name it.
+pub fn Window.label(self) -> Text {
+  if @title.is_empty() { @app } else { "{@app}: {@title}" }
+}
+
 // Returns as much of the title as may name a client, or share a word with their work.
 pub fn Window.subject(self) -> Text { titles.without_app_name(@title, @app) }
 

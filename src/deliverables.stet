@@ -2,7 +2,7 @@
 import ./days { Day }
 import ./paths
 import ./phrases
-import ./report
+import ./printable
 import ./settings { Settings }
 
 // Returns the names of the files that she saved for a client in their entries of one day. Each is
@@ -51,4 +51,4 @@ pub fn is_discreet(name: Str, client: Text, settings: Settings) -> Bool {
     and not settings.personal.any(phrase => phrases.has_phrase(words, phrases.words(phrase)))
 }
 
-fn shown_name(path: Str) -> Text { report.as_shown(paths.last_name(path)) }
+fn shown_name(path: Str) -> Text { printable.as_shown(paths.last_name(path)) }

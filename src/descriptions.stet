@@ -6,7 +6,7 @@ import ./deliverables
 import ./documents
 import ./endings
 import ./paths
-import ./report
+import ./printable
 import ./saved_files { SavedFile, SavedFiles }
 import ./settings { Settings }
 import ./sheet { Sheet }
@@ -58,11 +58,11 @@ pub spec fn may_be_told(work: Text, client: Text, day: Day, settings: Settings) 
     }
 }
 
-fn as_written(window: Window) -> Text { report.as_shown(report.window_text(window)) }
+fn as_written(window: Window) -> Text { printable.as_shown(window.label()) }
 
 // Dropping an invisible mark can join two words, so each part is checked as it's shown too.
 fn may_see(client: Text, window: Window, saved: SavedFiles, settings: Settings) -> Bool {
-  (app, title) = (report.as_shown(window.app), report.as_shown(window.title))
+  (app, title) = (printable.as_shown(window.app), printable.as_shown(window.title))
   not unicode.trim(title).is_empty()
     and [window.app, window.title, app, title].all(
       part => deliverables.is_discreet(part, client, settings)
@@ -89,5 +89,5 @@ fn names_only_files_of(
     break
   }
 
-  not endings.has_likely_ending(report.as_shown(rest))
+  not endings.has_likely_ending(printable.as_shown(rest))
 }

@@ -1,7 +1,6 @@
 // Writes the draft timesheet for a terminal.
 import printf
 import unicode
-import ./activity { Window }
 import ./blocks { Block }
 import ./days { Day }
 import ./decisions
@@ -23,7 +22,7 @@ pub fn text(draft: Sheet, shortest: Int) -> Text {
   }
 
   sections += doubt_sections(draft, shortest)
-  sections += warnings(draft).map(warning => line("Note: {warning}"))
+  sections += notes(draft).map(note => line("Note: {note}"))
   sections.join("\n")
 }
 
@@ -114,7 +113,7 @@ fn doubts(draft: Sheet) -> List<(Doubt, Block)> {
 // added up by their reason, so that she can still see how much of an entry is a guess.
 fn windows_table(found: [Stretch], shortest: Int) -> Text {
   var rows = List<List<Text>>(), brief = Map<Text, List<Int>>()
-  windows = found.group_by(stretch => (window_text(stretch.window), reason_text(stretch)))
+  windows = found.group_by(stretch => (stretch.window.label(), reason_text(stretch)))
   for (window, reason), visits in windows {
     block = Block { stretches: visits }
     if block.seconds() < shortest and windows.size > 1 {
@@ -133,10 +132,6 @@ fn windows_table(found: [Stretch], shortest: Int) -> Text {
   }
 
   indented("    ", unicode.format_table(rows, [:left, :right]))
-}
-
-pub fn window_text(window: Window) -> Text {
-  if window.title.is_empty() { window.app } else { "{window.app}: {window.title}" }
 }
 
 fn reason_text(stretch: Stretch) -> Text {
@@ -187,7 +182,7 @@ table aside_text(aside: Aside) -> Str {
   :shared_minute => "another client has this minute"
 }
 
-fn warnings(draft: Sheet) -> List<Text> {
+fn notes(draft: Sheet) -> List<Text> {
   var found = List<Text>()
   if draft.background_saves > 0 {
     found.push(
@@ -220,10 +215,5 @@ fn warnings(draft: Sheet) -> List<Text> {
 // A web page chooses its own title, so nothing from the log may reach the terminal as a control
 // character. `format_table` does the same for its cells.
 fn line(content: Str) -> Text { "{printf.replace_control_chars(content)}\n" }
-
-// Returns text as a table shows it, with control characters replaced and direction marks dropped.
-pub fn as_shown(content: Text) -> Text {
-  unicode.format_table([[content]], [:left]).trim_suffix("\n")
-}
 
 fn indented(margin: Str, rows: Str) -> Text { rows.lines().map(row => "{margin}{row}\n").join("") }

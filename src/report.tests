@@ -112,8 +112,8 @@ test "titles and paths with any marks are drafted, and lose no time" (
 
 test "the note on a long silence comes last, and can name the first and last dates" {
   log = "time,event,app,detail\n0000-01-01 00:00:01,active,,\n9999-12-31 23:59,active,,\n"
-  notes = warnings(samples.draft(log, "2027-01-05 09:00-10:00 Acme"))
-  expect notes.size == 3 and notes[2].contains("from 0000-01-01 00:00:01 to 9999-12-31 23:59,")
+  found = notes(samples.draft(log, "2027-01-05 09:00-10:00 Acme"))
+  expect found.size == 3 and found[2].contains("from 0000-01-01 00:00:01 to 9999-12-31 23:59,")
 }
 
 test "the full draft says why a glance and a shared minute are set apart" with scenarios {
