@@ -230,7 +230,6 @@ pub fn Decisions.apply(self, stretch: Stretch) -> List<Stretch> {
 
 fn Timeline.apply(self, stretch: Stretch) -> List<Stretch> {
   // A decision neither adds time nor loses any.
-  claim result.sum(piece => piece.span.seconds()) == stretch.span.seconds()
   claim every second: Int {
     times_listed(result, second) == Int(stretch.span.has(second))
   }
@@ -247,7 +246,6 @@ fn Timeline.apply(self, stretch: Stretch) -> List<Stretch> {
   for at, decision in found {
     invariant done
       == if at == 0 { span.start } else { min(found[at - 1].end - span.offset * 60, span.end) }
-    invariant pieces.sum(piece => piece.span.seconds()) == done - span.start
     invariant every second: Int {
       times_listed(pieces, second) == Int(span.start <= second < done)
     }

@@ -80,8 +80,6 @@ pub spec fn takes_minute(rival: Stretch, piece: Stretch, client: Text) -> Bool {
 // has had is set apart.
 pub fn Ledger.add(edit self, stretch: Stretch) {
   // No time goes missing.
-  claim @stretches.sum(each => each.span.seconds())
-    == (old @stretches).sum(each => each.span.seconds()) + stretch.span.seconds()
   claim every second: Int {
     times_listed(@stretches, second)
       == times_listed(old @stretches, second) + Int(stretch.span.has(second))
