@@ -1,7 +1,4 @@
-import ./activity
-import ./decisions { Decisions }
-import ./settings { Settings }
-import ./sheet
+import ./samples
 import ./stretches { Verdict }
 
 fn studio() -> Clients {
@@ -61,18 +58,17 @@ fn namesakes() -> Clients {
 
 // Returns the verdicts on a day in which she has a window with this title, and saves this path.
 fn verdicts_with(title: Str, path: Str) -> List<Verdict> {
-  log = activity.parse("""
-    time,event,app,detail
+  rows = """
     2027-01-05 09:00,window,Illustrator,heron.ai
     2027-01-05 09:05,save,Illustrator,Acme/heron.ai
     2027-01-05 09:10,window,Illustrator,{title}
     2027-01-05 09:15,save,Illustrator,{path}
     2027-01-05 09:25,window,Figma,Acme
     2027-01-05 09:30,idle,,
-    """)
-  settings = Settings { clients: namesakes(), personal: [], decisions: Decisions(), step: 900 }
+    """
+  settings = samples.settings_for(namesakes())
 
-  sheet.draft(log, settings).days[0].stretches.map(stretch => stretch.verdict)
+  samples.first_day(rows, settings).stretches.map(stretch => stretch.verdict)
 }
 
 test "a home folder names no more clients than ~, and her account's name changes no verdict" {

@@ -1,17 +1,5 @@
-import ./clients { Clients }
-import ./decisions { Decisions }
 import ./paths
-import ./samples { tuesday }
-import ./settings { Settings }
-
-fn studio() -> Settings {
-  Settings {
-    clients: Clients(["Acme", "Acme Labs", "Birch", "Cedar"], [("Jo Park", "Birch")]),
-    personal: ["my bank", "?"],
-    decisions: Decisions(),
-    step: 900,
-  }
-}
+import ./samples { studio, tuesday }
 
 // She opens and saves each of these in turn, and decides that all of the time is Acme's.
 fn named_after_saving(saved: [Str]) -> List<Text> {

@@ -1,23 +1,10 @@
 import server/scenarios { CommandResult, run_command }
-import ./clients { Clients }
-import ./decisions { Decisions }
 import ./main { with_rows }
-import ./samples
-import ./settings { Settings }
-
-fn studio() -> Settings {
-  Settings {
-    clients: Clients(["Acme", "Acme Labs", "Birch", "Cedar"], [("Jo Park", "Birch")]),
-    personal: ["my bank", "?"],
-    decisions: Decisions(),
-    step: 900,
-  }
-}
+import ./samples { studio }
 
 // Describes Tuesday for a client. `later` has more rows of the log, with their dates.
 fn work_on(lines: [Str], decided: Str, client: Text = "Acme", later: Str = "") -> Text? {
-  rows = lines.map(line => "2027-01-05 {line}\n").join("")
-  draft = samples.draft("time,event,app,detail\n{rows}{later}", decided)
+  draft = samples.draft(samples.log_of("{samples.on_tuesday(lines)}\n{later}".trim()), decided)
   work_for(client, draft.days[0], own_saves(draft), studio())
 }
 

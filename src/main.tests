@@ -1,15 +1,14 @@
 // These tests run the real main on a simulated machine.
 import server/scenarios { CommandResult, run_command, write_file }
+import ./samples
 
 // Runs a scene with the file `log`, which has these lines of one Tuesday.
-pub fn with_log(lines: [Str], scene: fn()) {
-  with_rows(lines.map(line => "2027-01-05 {line}").join("\n"), scene)
-}
+pub fn with_log(lines: [Str], scene: fn()) { with_rows(samples.on_tuesday(lines), scene) }
 
 // Runs a scene with the file `log`, which has these rows below its header.
 pub fn with_rows(rows: Str, scene: fn()) {
   scenarios.run(main, autostart: false, () => {
-    write_file("log", "time,event,app,detail\n{rows}\n")
+    write_file("log", samples.log_of(rows))
     scene()
   })
 }

@@ -1,13 +1,9 @@
-import ./activity
-import ./decisions { Decisions }
-import ./settings { Settings }
-import ./sheet
+import ./samples
 import ./stretches { Verdict }
 
 // Returns the verdict on a window in a short gap in Acme's work. `next_day` is a later title.
 fn amid_acme(title: Str, next_day: Str = "Untitled") -> Verdict {
-  log = activity.parse("""
-    time,event,app,detail
+  rows = """
     2027-01-05 09:00,window,Figma,Acme Bakery
     2027-01-05 09:10,window,Figma,{title}
     2027-01-05 09:25,window,Figma,Acme Bakery
@@ -15,10 +11,10 @@ fn amid_acme(title: Str, next_day: Str = "Untitled") -> Verdict {
     2027-01-06 09:00,active,,
     2027-01-06 09:00,window,Figma,{next_day}
     2027-01-06 10:00,idle,,
-    """)
+    """
   known = Clients(["Acme Bakery", "Birch Bakery", "Cedar Books"])
-  settings = Settings { clients: known, personal: [], decisions: Decisions(), step: 900 }
-  sheet.draft(log, settings).days[0].stretches[1].verdict
+  settings = samples.settings_for(known)
+  samples.first_day(rows, settings).stretches[1].verdict
 }
 
 test "a word from another client's name stops a guess, though the log has no work of theirs" {
@@ -34,8 +30,7 @@ test "each word of a name points to the clients who have it, whoever else she wo
 
 // Returns how each window is placed, amid work for Acme, who have a file that's named after `word`.
 fn placed(window: Str, until: Str, word: Str, clients: [Text]) -> List<(Verdict, List<Hint>)> {
-  log = activity.parse("""
-    time,event,app,detail
+  rows = """
     2027-01-05 09:00,window,Illustrator,heron {word}.ai
     2027-01-05 09:05,save,Illustrator,Acme/heron {word}.ai
     2027-01-05 09:08,window,Figma,Acme
@@ -43,11 +38,10 @@ fn placed(window: Str, until: Str, word: Str, clients: [Text]) -> List<(Verdict,
     2027-01-05 09:15,window,{window}
     2027-01-05 {until},window,Figma,Acme
     2027-01-05 13:00,idle,,
-    """)
-  known = Clients(clients)
-  settings = Settings { clients: known, personal: ["bank"], decisions: Decisions(), step: 900 }
+    """
+  settings = samples.settings_for(Clients(clients), ["bank"])
 
-  sheet.draft(log, settings).days[0].stretches.map(stretch => (stretch.verdict, stretch.hints))
+  samples.first_day(rows, settings).stretches.map(stretch => (stretch.verdict, stretch.hints))
 }
 
 // The window lasts for a short gap, a long one or a silence.
