@@ -1,5 +1,6 @@
 import server/scenarios { CommandResult, run_command }
 import ./main { with_rows }
+import ./random_titles { revealing_pieces, text_of }
 import ./samples { studio }
 
 // Describes Tuesday for a client. `later` has more rows of the log, with their dates.
@@ -159,29 +160,11 @@ test "a title with no ending isn't the name of its export, or of another app's f
   expect work_after(["Figma,Acme mark"], saved) == "Figma: Acme mark"
 }
 
-const fragments: [Str] = [
-  "heron",
-  "é",
-  "Sketch",
-  " Birch ",
-  ".ai",
-  ".kra",
-  ".",
-  "/",
-  "\\",
-  " ",
-  " - ",
-  " @ ",
-  "[",
-  "*",
-  "\u{200e}",
-]
-
 test "a title with any marks gives away no other client, and no file saved elsewhere" (
   picks: List<u8>,
   is_for_client: Bool,
 ) {
-  title = picks.map(pick => fragments[Int(pick) % fragments.size]).join("")
+  title = text_of(picks, revealing_pieces)
   folder = if is_for_client { "Acme" } else { "Desktop" }
   work = work_after(["Sketch,{title}"], saving("Sketch", title, "{folder}/{title}")) else return
   expect not work.contains("Birch")

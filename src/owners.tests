@@ -1,5 +1,6 @@
 import server/scenarios { CommandResult, run_command }
 import ./main { doubt_warning, with_rows }
+import ./random_titles { name_pieces, text_of }
 import ./samples { verdicts }
 
 test "a save or an export into a client's folder gives the window to that client" {
@@ -250,16 +251,8 @@ test "a percentage hides nothing that the rest of a title says" {
     == verdicts(["09:00,window,Safari,{start}{rest}", "09:30,idle,,"])
 }
 
-const name_pieces: [Str] = [
-  "[", "]", "*", " - ", " – ", " — ", " | ", " @ ", " (", ")", " ", ". ", "-", "v2", "é", "[WIP]",
-]
-
 // Two of these can fill the 255 bytes that a disk allows for a name.
 type Picks = List<u8> where it.size <= 25
-
-fn pieces_of(picks: Picks) -> Text {
-  picks.map(pick => name_pieces[Int(pick) % name_pieces.size]).join("")
-}
 
 const document_titles: [Str] = [
   "FILE",
@@ -297,7 +290,7 @@ test "a title that starts with a file's name shows it, whatever marks the name h
   before: Picks,
   after: Picks,
 ) {
-  stem = "{pieces_of(before)} heron {pieces_of(after)}".trim()
+  stem = "{text_of(before, name_pieces)} heron {text_of(after, name_pieces)}".trim()
   name = "{stem}.{each("ai", "kra")}"
   expect_shown(each(all_titles).replace("FILE", name), name)
 }

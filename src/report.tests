@@ -2,6 +2,7 @@
 import server/scenarios { CommandResult, run_command }
 import ./long_logs { Story, busy_story }
 import ./main { with_rows }
+import ./random_titles { text_of, title_pieces }
 import ./samples
 
 fn bill_row(label: Str, shares: [Share]) -> Text {
@@ -90,17 +91,12 @@ test "an answer about one pass through a repeated hour leaves the other alone" {
   ]
 }
 
-const fragments: [Str] = [
-  "heron", "é", "Acme", "Sketch", "YouTube", "Export", "3", ".ai", ".png", ".", "/", "~", " ",
-  " - ", " — ", " @ ", "%", " (", "(", ")", "[", "]", "*",
-]
-
 test "titles and paths with any marks are drafted, and lose no time" (
   rows: List<(Bool, List<u8>)>,
 ) {
   var log = "time,event,app,detail\n2027-01-05 09:00,active,,\n2027-01-05 10:00,idle,,\n"
   for at, (is_save, picks) in rows {
-    detail = picks.map(pick => fragments[Int(pick) % fragments.size]).join("")
+    detail = text_of(picks, title_pieces)
     cells = if is_save { "save,Sketch,Birch/{detail}" } else { "window,Sketch,{detail}" }
     log += "2027-01-05 09:{(at / 2 % 60).zero_pad(2)},{cells}\n"
   }
