@@ -63,13 +63,13 @@ test "lines are in order of date, even if the clocks turn the date back" {
     == "date,time,amount,files\n2027-01-05,0:30,,\n2027-01-06,1:00,,\nTotal,1:30,,\n"
 }
 
-// Returns each date and path that the full draft prints under a client's entries.
-fn listed_under(client: Str, draft: Sheet) -> List<(Text, Text)> {
+// Returns each row that a printed draft has in a client's entries, with its date.
+fn rows_under(client: Str, printed: Str) -> List<(Text, Text)> {
   var found = List<(Text, Text)>(), date = "", is_theirs = false
-  for row in report.text(draft, 0).lines() {
+  for row in printed.lines() {
     if row.cut(' ') is (weekday, some(rest)) and weekday.ends_with("day") { date = rest }
     if not row.starts_with("    ") { is_theirs = row.contains("  {client}  ") }
-    if is_theirs and row.trim().strip_prefix("saved ") is some(path) { found.push((date, path)) }
+    if is_theirs { found.push((date, row.trim())) }
   }
 
   found
@@ -79,9 +79,9 @@ test "an invoice has the client's own files that the full draft prints for them"
   story = busy_story(seed)
   draft = samples.draft(story.log_text(), story.decisions_text())
   for file in File.all {
-    listed = listed_under(file.owner, draft)
+    listed = rows_under(file.owner, report.text(draft, 0))
     for cells in csv.rows(invoice(draft, file.owner), ',')[1..] {
-      is_listed = listed.has((cells[0], "{file.path}"))
+      is_listed = listed.has((cells[0], "saved {file.path}"))
       expect cells[3] == if is_listed { "{file.front.name}.ai" } else { "" }
     }
   }
@@ -114,11 +114,9 @@ test "describing an invoice only adds a column" (seed: u64) {
 
 // Returns the seconds that the full draft prints for each window under a client's entries of a day.
 fn windows_under(client: Str, wanted: Str, printed: Str) -> Map<Text, Int> {
-  var found = Map<Text, Int>(), date = "", is_theirs = false
-  for row in printed.lines() {
-    if row.cut(' ') is (weekday, some(rest)) and weekday.ends_with("day") { date = rest }
-    if not row.starts_with("    ") { is_theirs = row.contains("  {client}  ") }
-    if not is_theirs or date != wanted or not row.ends_with("]") { continue }
+  var found = Map<Text, Int>()
+  for (date, row) in rows_under(client, printed) {
+    if date != wanted or not row.ends_with("]") { continue }
 
     [_, length, window] = row.split_text("  ").filter(part => not part.is_blank())
       else panic("a window's row has three cells")
