@@ -20,9 +20,10 @@ type Outcome =
   | waived
   | shared_minute
 
-data Period { start: Int, end: Int, shift: Int, front: Front, outcome: Outcome }
+// Some time in one window. It's what the program calls a visit, and later a stretch.
+data Interval { start: Int, end: Int, shift: Int, front: Front, outcome: Outcome }
 
-fn Period.date(self) -> Text { date_text(@start + @shift) }
+fn Interval.date(self) -> Text { date_text(@start + @shift) }
 
 fn Outcome.client(self) -> Text? {
   if self is :clear(client) | :guessed(client) | :decided(client) { client } else { none }
@@ -33,9 +34,9 @@ fn is_idle_after(lines: [Line]) -> Bool {
 }
 
 // Returns her visits, each of which is either unclear or silent.
-fn visits(story: Story) -> List<Period> {
+fn visits(story: Story) -> List<Interval> {
   lines = story.lines.filter(line => line.act is not :save(_))
-  var found = List<Period>()
+  var found = List<Interval>()
   for at in 1..lines.size {
     past = lines[..at].map(line => line.act)
     if is_idle_after(lines[..at]) { continue }
@@ -48,9 +49,9 @@ fn visits(story: Story) -> List<Period> {
     listed_until = if until - from > 86_400 { midnight } else { until }
     for (start, end) in [(from, min(until, midnight)), (midnight, listed_until)] {
       if start >= end { continue }
-      visit = Period { start, end, shift, front, outcome }
+      visit = Interval { start, end, shift, front, outcome }
       if edit found.last() is some(last)
-          and last == Period { ..visit, start: last.start, end: start }
+          and last == Interval { ..visit, start: last.start, end: start }
           and last.date() == visit.date() {
         last.end = end
       } else {
@@ -62,8 +63,8 @@ fn visits(story: Story) -> List<Period> {
   found
 }
 
-fn sittings(all: [Period]) -> List<List<Period>> {
-  var found = List<List<Period>>()
+fn sittings(all: [Interval]) -> List<List<Interval>> {
+  var found = List<List<Interval>>()
   for at, visit in all {
     if at == 0
         or visit.start - all[at - 1].end > 900
@@ -80,7 +81,7 @@ fn sittings(all: [Period]) -> List<List<Period>> {
 
 // Says whether she's in a file's window for a save that's logged at `second`, right after
 // `earlier`. One from the app's other window counts if the file's comes forward in that second.
-fn is_on(file: File, earlier: [Line], all: [Period], second: Int) -> Bool {
+fn is_on(file: File, earlier: [Line], all: [Interval], second: Int) -> Bool {
   past = earlier.map(line => line.act)
   some(:open(front)) = past.last_where(act => act is :open(_)) else panic("a window comes first")
   front is :heron | :wheat and not is_idle_after(earlier) and all.any(visit => {
@@ -90,7 +91,7 @@ fn is_on(file: File, earlier: [Line], all: [Period], second: Int) -> Bool {
 }
 
 // Returns the file of each save that she made herself in one of these visits.
-fn saved_in(story: Story, all: [Period]) -> List<File> {
+fn saved_in(story: Story, all: [Interval]) -> List<File> {
   var found = List<File>()
   for at, line in story.lines {
     if line.act is :save(file) and is_on(file, story.lines[..at], all, line.at) { found.push(file) }
@@ -99,7 +100,7 @@ fn saved_in(story: Story, all: [Period]) -> List<File> {
   found
 }
 
-fn by_itself(visit: Period, saved: [File]) -> Outcome {
+fn by_itself(visit: Interval, saved: [File]) -> Outcome {
   if visit.outcome == :silent { return :silent }
   if saved.first_where(file => file.front == visit.front) is some(file) {
     return :clear(file.owner)
@@ -113,8 +114,8 @@ fn by_itself(visit: Period, saved: [File]) -> Outcome {
   }
 }
 
-// Returns the one client whose work is next to a period, and whether it's a short gap in theirs.
-fn neighbor(sitting: [Period], at: Int) -> (Text, Bool)? {
+// Returns the one client whose work is next to an interval, and whether it's a short gap in theirs.
+fn neighbor(sitting: [Interval], at: Int) -> (Text, Bool)? {
   before = sitting[..at].filter(points_to_client).last()
   after = sitting[at + 1..].filter(points_to_client).first()
   client = try (before else after)?.outcome.client()
@@ -122,11 +123,11 @@ fn neighbor(sitting: [Period], at: Int) -> (Text, Bool)? {
   (client, before is some(first) and after is some(next) and next.start - first.end <= 1200)
 }
 
-fn points_to_client(period: Period) -> Bool {
-  period.outcome is :clear(_) | :decided(_) | :disputed
+fn points_to_client(interval: Interval) -> Bool {
+  interval.outcome is :clear(_) | :decided(_) | :disputed
 }
 
-fn guess(sitting: [Period], at: Int, known: [File]) -> Outcome {
+fn guess(sitting: [Interval], at: Int, known: [File]) -> Outcome {
   (client, is_short_gap) = neighbor(sitting, at) else return :unclear
   subject: Front = if sitting[at].front == :heron_page { :heron } else { sitting[at].front }
   about = known.first_where(file => file.front == subject)
@@ -134,24 +135,24 @@ fn guess(sitting: [Period], at: Int, known: [File]) -> Outcome {
   if is_theirs { :guessed(client) } else { :unclear }
 }
 
-fn is_glance(sitting: [Period], at: Int) -> Bool {
+fn is_glance(sitting: [Interval], at: Int) -> Bool {
   sitting[at].outcome is :clear(own)
     and sitting[at].end - sitting[at].start < 30
     and neighbor(sitting, at) is some((other, true))
     and other != own
 }
 
-fn with_outcomes(periods: [Period], outcome_at: fn(Int) -> Outcome) -> List<Period> {
-  List.filled_by(periods.size, at => Period { ..periods[at], outcome: outcome_at(at) })
+fn with_outcomes(intervals: [Interval], outcome_at: fn(Int) -> Outcome) -> List<Interval> {
+  List.filled_by(intervals.size, at => Interval { ..intervals[at], outcome: outcome_at(at) })
 }
 
-fn Period.cut_at(self, seconds: [Int]) -> List<Period> {
+fn Interval.cut_at(self, seconds: [Int]) -> List<Interval> {
   inside = Set.of(seconds.filter(second => @start < second < @end)).keys()
   edges = (inside + [@start, @end]).sorted()
-  List.filled_by(edges.size - 1, at => Period { ..self, start: edges[at], end: edges[at + 1] })
+  List.filled_by(edges.size - 1, at => Interval { ..self, start: edges[at], end: edges[at + 1] })
 }
 
-fn decide(story: Story, visit: Period) -> List<Period> {
+fn decide(story: Story, visit: Interval) -> List<Interval> {
   edges = story.rulings.flat_map(ruling => [ruling.start - visit.shift, ruling.end - visit.shift])
   pieces = visit.cut_at(edges)
   with_outcomes(pieces, at => {
@@ -162,7 +163,7 @@ fn decide(story: Story, visit: Period) -> List<Period> {
   })
 }
 
-fn settle(story: Story, sitting: [Period], known: [File]) -> List<Period> {
+fn settle(story: Story, sitting: [Interval], known: [File]) -> List<Interval> {
   saved = saved_in(story, sitting)
   judged = with_outcomes(sitting, at => by_itself(sitting[at], saved))
   placed = with_outcomes(judged, at => {
@@ -177,7 +178,7 @@ fn settle(story: Story, sitting: [Period], known: [File]) -> List<Period> {
 }
 
 // Returns the silent visits that follow on from one in the same window, a `step` at a time.
-fn silence_from(all: [Period], at: Int, step: Int) -> List<Period> {
+fn silence_from(all: [Interval], at: Int, step: Int) -> List<Interval> {
   if all.get(at + step) is some(next)
       and next.outcome == :silent
       and next.front == all[at].front
@@ -190,7 +191,7 @@ fn silence_from(all: [Period], at: Int, step: Int) -> List<Period> {
 
 // Walks away from a guess, a `step` at a time. Says whether it comes to a silence that points to
 // another client, before it comes to a break or to any other window that points to one.
-fn meets_rival(story: Story, all: [Period], settled: [Period], from: Int, step: Int) -> Bool {
+fn meets_rival(story: Story, all: [Interval], settled: [Interval], from: Int, step: Int) -> Bool {
   :guessed(client) = settled[from].outcome else return false
   var at = from
   loop {
@@ -210,7 +211,7 @@ fn meets_rival(story: Story, all: [Period], settled: [Period], from: Int, step: 
   }
 }
 
-fn modeled(story: Story) -> List<Period> {
+fn modeled(story: Story) -> List<Interval> {
   all = visits(story)
   known = saved_in(story, all.filter(visit => visit.outcome != :silent))
   settled = sittings(all).flat_map(sitting => settle(story, sitting, known))
@@ -222,14 +223,14 @@ fn modeled(story: Story) -> List<Period> {
     }
   })
 
-  var found = List<Period>()
-  for period in checked {
-    minute = period.start / 60 * 60
-    is_taken = period.outcome.client() is some(client) and found.any(earlier => {
+  var found = List<Interval>()
+  for interval in checked {
+    minute = interval.start / 60 * 60
+    is_taken = interval.outcome.client() is some(client) and found.any(earlier => {
       earlier.end > minute and earlier.outcome.client() is some(other) and other != client
     })
 
-    var pieces = period.cut_at(if is_taken { [minute + 60] } else { [] })
+    var pieces = interval.cut_at(if is_taken { [minute + 60] } else { [] })
     if is_taken { pieces[0].outcome = :shared_minute }
     found += pieces
   }
@@ -288,21 +289,21 @@ fn check_notes(story: Story, draft: Sheet) {
 }
 
 fn check_against_model(story: Story) {
-  expected = modeled(story).group_by(period => period.date())
+  expected = modeled(story).group_by(interval => interval.date())
   draft = drafted(story)
   days = draft.days
   expect days.map(day => "{day.date}") == expected.keys()
-  for at, periods in expected.values() {
+  for at, intervals in expected.values() {
     listed: List<(Int, Int, Outcome)> = days[at].stretches.map(stretch => {
       (stretch.span.start, stretch.span.end, outcome_of(stretch.verdict))
     })
 
-    expect listed == periods.map(period => (period.start, period.end, period.outcome))
+    expect listed == intervals.map(interval => (interval.start, interval.end, interval.outcome))
 
     var worked = Map<Text, Int>()
-    for period in periods {
-      client = period.outcome.client() else continue
-      worked.get_or_insert(client, 0) += period.end - period.start
+    for interval in intervals {
+      client = interval.outcome.client() else continue
+      worked.get_or_insert(client, 0) += interval.end - interval.start
     }
 
     expect days[at].shares.map(share => share.client) == worked.keys()
@@ -412,13 +413,13 @@ test "busy logs reach every outcome, and work through midnight and a change of t
   for seed in 0..100 {
     story = busy_story(u64(seed))
     check_against_model(story)
-    periods = modeled(story)
-    for at, period in periods {
-      _ = outcomes.add(period.outcome)
-      next = periods.get(at + 1) else continue
-      if period.outcome.client() is none or period.end < next.start { continue }
-      _ = clock_changes.add(next.shift - period.shift)
-      if next.shift == period.shift and next.date() != period.date() { passes_midnight = true }
+    intervals = modeled(story)
+    for at, interval in intervals {
+      _ = outcomes.add(interval.outcome)
+      next = intervals.get(at + 1) else continue
+      if interval.outcome.client() is none or interval.end < next.start { continue }
+      _ = clock_changes.add(next.shift - interval.shift)
+      if next.shift == interval.shift and next.date() != interval.date() { passes_midnight = true }
     }
   }
 
