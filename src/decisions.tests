@@ -1,6 +1,6 @@
 import server/scenarios { CommandResult, run_command, write_file }
 import ./activity { Window }
-import ./main { with_rows }
+import ./main { with_log, with_rows }
 
 fn read(text: Str) -> Decisions { parse(text, Clients(["Acme Labs", "Birch"])) }
 
@@ -100,6 +100,36 @@ test "decisions that disagree print no timesheet" with scenarios {
   message = "timesheet: mine, line 2: line 1 decides this time differently\n"
   with_rows(rows, () => {
     write_file("mine", "2027-01-05 09:00-09:30 Acme\n2027-01-05 09:29-10:00 Birch\n")
+    expect run_command("log Acme Birch --decisions mine")
+      == CommandResult { exit_code: 1, stderr: message }
+  })
+}
+
+test "she fills in the questions, and the draft follows her answers" with scenarios {
+  lines = [
+    "09:00,window,Figma,Acme",
+    "09:30,window,Safari,Serif fonts",
+    "09:40,window,Slack,random",
+    "09:45,window,Safari,Serif fonts",
+    "09:50,window,Figma,Birch",
+    "10:05,idle,,",
+  ]
+
+  with_log(lines, () => {
+    asked = run_command("log Acme Birch --questions").stdout
+    expect asked.ends_with("Safari: Serif fonts\n2027-01-05 09:30-09:40,09:45-09:50 ?\n")
+
+    write_file("mine", asked)
+    expect run_command("log Acme Birch --decisions mine") == run_command("log Acme Birch")
+
+    write_file("mine", "2027-01-06 09:00-10:00 Acme" + asked.replace(" ?\n", " Birch\n"))
+    printed = run_command("log Acme Birch --decisions mine").stdout
+    expect printed.contains("09:30-10:05  Birch  30m") and not printed.contains("Doubtful")
+    expect printed.contains("Set apart  5m") and printed.contains("Note: line 1 of your decisions")
+    expect run_command("log Acme Birch --decisions mine --questions") == CommandResult {}
+
+    write_file("mine", "2027-01-05 09:30-09:40 Brich")
+    message = "timesheet: mine, line 1: \"Brich\" isn't one of the clients\n"
     expect run_command("log Acme Birch --decisions mine")
       == CommandResult { exit_code: 1, stderr: message }
   })

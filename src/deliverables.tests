@@ -1,3 +1,5 @@
+import server/scenarios { CommandResult, run_command, write_file }
+import ./main { with_log }
 import ./paths
 import ./samples { studio, tuesday }
 
@@ -86,4 +88,34 @@ test "a name is shown as in the draft, and an invisible mark can't hide a client
     "Acme/Bir\u{200e}ch.ai",
     "Acme/Birch\u{200e}logo.ai",
   ]) == ["a\u{fffd}[2J\u{fffd}b.ai", "שלום.ai"]
+}
+
+test "an invoice names only the client's own files, each once" with scenarios {
+  lines = [
+    "09:00,window,Illustrator,+heron.ai",
+    "09:05,save,Illustrator,~/Clients/Acme/+heron.ai",
+    "09:10,save,Illustrator,~/Clients/Acme/pitch.ai",
+    "09:15,save,Illustrator,~/Desktop/heron-rough.png",
+    `09:20,save,Illustrator,"~/Clients/Acme/heron, dark.png"`,
+    `09:25,save,Illustrator,"~/Clients/Acme/Final/Heron, Dark.png"`,
+    "09:28,save,Illustrator,~/Clients/Acme/heron tattoo.png",
+    "09:30,window,Illustrator,like-birch.ai",
+    "09:40,save,Illustrator,~/Clients/Acme/like-birch.ai",
+    "09:45,window,Illustrator,wheat.ai",
+    "09:50,save,Illustrator,~/Clients/Birch/wheat.ai",
+    "10:00,idle,,",
+  ]
+
+  expected = """
+    date,time,amount,files
+    2027-01-05,1:00,,"'+heron.ai; heron, dark.png"
+    Total,1:00,,
+
+    """
+
+  with_log(lines, () => {
+    write_file("mine", "2027-01-05 09:30-10:00 Acme\n")
+    expect run_command("log Acme Birch --invoice Acme --personal tattoo --decisions mine")
+      == CommandResult { stdout: expected }
+  })
 }

@@ -1,5 +1,5 @@
-import server/scenarios { CommandResult, run_command }
-import ./main { with_rows }
+import server/scenarios { CommandResult, run_command, write_file }
+import ./main { doubt_warning, two_days, with_log, with_rows }
 import ./random_titles { revealing_pieces, text_of }
 import ./samples { studio }
 
@@ -207,5 +207,236 @@ test "her own document is known without its ending, but her export isn't" with s
   with_rows(rows, () => {
     expect run_command("log Acme Birch --invoice Acme --describe")
       == CommandResult { stdout: expected }
+  })
+}
+
+test "--describe says what she worked on where a line has no files" with scenarios {
+  expected = """
+    date,time,amount,files,work
+    2027-01-05,1:30,120.00,wheat.ai,
+    2027-01-06,1:30,120.00,,Figma: Birch packaging
+    Total,3:00,240.00,,
+
+    """
+
+  with_rows(two_days, () => {
+    expect run_command("log Acme Birch --invoice Birch --rate 80 --describe")
+      == CommandResult { stdout: expected }
+  })
+}
+
+test "a day is described by the window with the most time in all" with scenarios {
+  rows = """
+    2027-01-05 09:00,window,Zoom,Acme review
+    2027-01-05 09:40,window,Figma,Acme moodboard
+    2027-01-05 10:05,window,Figma,Birch packaging
+    2027-01-05 11:35,window,Spotify,Foals
+    2027-01-05 12:35,idle,,
+    2027-01-05 14:00,active,,
+    2027-01-05 14:00,window,Figma,Acme moodboard
+    2027-01-05 14:25,idle,,
+    """
+
+  expected = """
+    date,time,amount,files,work
+    2027-01-05,1:30,,,Figma: Acme moodboard
+    Total,1:30,,,
+
+    """
+
+  with_rows(rows, () => {
+    expect run_command("log Acme Birch --invoice acme --describe")
+      == CommandResult { stdout: expected }
+  })
+}
+
+test "a tie goes to the first window, and zoom levels don't split one" with scenarios {
+  rows = """
+    2027-01-05 09:00,window,Zoom,Acme review
+    2027-01-05 09:30,window,Figma,Acme moodboard
+    2027-01-05 10:00,idle,,
+    2027-01-06 09:00,active,,
+    2027-01-06 09:00,window,Zoom,Acme review
+    2027-01-06 09:30,window,Figma,Acme moodboard @ 50%
+    2027-01-06 09:50,window,Figma,Acme moodboard @ 200%
+    2027-01-06 10:05,idle,,
+    """
+
+  expected = """
+    date,time,amount,files,work
+    2027-01-05,1:00,72.50,,Zoom: Acme review
+    2027-01-06,1:00,72.50,,Figma: Acme moodboard
+    Total,2:00,145.00,,
+
+    """
+
+  with_rows(rows, () => {
+    expect run_command("log Acme Birch --invoice Acme --rate 72.50 --describe")
+      == CommandResult { stdout: expected }
+  })
+}
+
+test "a personal or untitled window describes no day" with scenarios {
+  rows = """
+    2027-01-05 09:00,window,Safari,My Bank - payments
+    2027-01-05 10:00,window,Procreate,
+    2027-01-05 10:45,window,Zoom,Acme review
+    2027-01-05 11:00,idle,,
+    2027-01-06 09:00,active,,
+    2027-01-06 09:00,window,Procreate,
+    2027-01-06 09:30,window,My Bank,Statements
+    2027-01-06 10:00,idle,,
+    """
+
+  expected = """
+    date,time,amount,files,work
+    2027-01-05,2:00,,,Zoom: Acme review
+    2027-01-06,1:00,,,
+    Total,3:00,,,
+
+    """
+
+  with_rows(rows, () => {
+    write_file("mine", "2027-01-05 09:00-10:45 Acme\n2027-01-06 09:00-10:00 Acme\n")
+    expect run_command(
+      "log Acme Birch --personal 'my bank' --decisions mine --invoice Acme --describe"
+    ) == CommandResult { stdout: expected }
+  })
+}
+
+test "a window's time adds up, whatever the reasons that it's the client's" with scenarios {
+  rows = """
+    2027-01-05 09:00,window,Zoom,Acme review
+    2027-01-05 09:25,window,Safari,Slab serifs - MyFonts
+    2027-01-05 09:40,window,Mail,Acme: round 2
+    2027-01-05 09:45,idle,,
+    2027-01-05 14:00,active,,
+    2027-01-05 14:00,window,Safari,Slab serifs - MyFonts
+    2027-01-05 15:00,idle,,
+    2027-01-06 09:00,active,,
+    2027-01-06 09:00,window,Zoom,Acme review
+    2027-01-06 09:30,idle,,
+    2027-01-06 14:00,active,,
+    2027-01-06 14:00,window,Safari,Slab serifs - MyFonts
+    2027-01-06 15:00,idle,,
+    """
+
+  expected = """
+    date,time,amount,files,work
+    2027-01-05,1:00,,,Safari: Slab serifs - MyFonts
+    2027-01-06,0:30,,,Zoom: Acme review
+    Total,1:30,,,
+
+    """
+
+  with_rows(rows, () => {
+    write_file("mine", "2027-01-05 14:00-14:15 Acme\n")
+    expect run_command("log Acme Birch --decisions mine --invoice Acme --describe")
+      == CommandResult { stdout: expected, stderr: doubt_warning("1h 45m") }
+  })
+}
+
+test "a description is quoted, and can't be run as a formula" with scenarios {
+  rows = """
+    2027-01-05 09:00,window,Mail,"Acme: the ""bold"" route, round 2"
+    2027-01-05 09:30,idle,,
+    2027-01-06 09:00,active,,
+    2027-01-06 09:00,window,+Meet,Acme review
+    2027-01-06 09:45,idle,,
+    2027-01-07 09:00,active,,
+    2027-01-07 09:00,window,@Call,"Acme, again"
+    2027-01-07 10:00,idle,,
+    """
+
+  expected = """
+    date,time,amount,files,work
+    2027-01-05,0:30,30.00,,"Mail: Acme: the ""bold"" route, round 2"
+    2027-01-06,0:45,45.00,,'+Meet: Acme review
+    2027-01-07,1:00,60.00,,"'@Call: Acme, again"
+    Total,2:15,135.00,,
+
+    """
+
+  with_rows(rows, () => {
+    expect run_command("log Acme Birch --invoice Acme --rate 60 --describe")
+      == CommandResult { stdout: expected }
+  })
+}
+
+test "a described invoice with no day to bill has its header and its total" with scenarios {
+  with_rows(two_days, () => {
+    expect run_command("log Acme Birch --from 2027-01-07 --invoice Birch --rate 80 --describe")
+      == CommandResult { stdout: "date,time,amount,files,work\nTotal,0:00,0.00,,\n" }
+  })
+}
+
+test "a description names only the client's files and no other client, in any period"
+    with scenarios {
+  rows = """
+    2027-01-05 09:00,window,Illustrator,heron.ai
+    2027-01-05 09:10,save,Illustrator,~/Clients/Acme/heron.ai
+    2027-01-05 09:30,idle,,
+    2027-01-06 09:00,active,,
+    2027-01-06 09:00,window,Numbers,Acme and Birch
+    2027-01-06 09:25,window,Illustrator,rough.ai
+    2027-01-06 09:30,save,Illustrator,~/Desktop/rough.ai
+    2027-01-06 09:45,window,Illustrator,heron.ai
+    2027-01-06 10:00,idle,,
+    """
+
+  with_rows(rows, () => {
+    write_file("mine", "2027-01-06 09:00-10:00 Acme\n")
+    for period in ["", "--from 2027-01-06"] {
+      printed = run_command("log Acme Birch --decisions mine --invoice Acme --describe {period}")
+      expect printed.stdout.lines().has("2027-01-06,1:00,,,Illustrator: heron.ai")
+    }
+  })
+}
+
+test "a description names no unsaved file whose ending starts with a digit" with scenarios {
+  rows = """
+    2027-01-05 09:00,window,Zoom,Acme review
+    2027-01-05 09:06,window,Rhino,rival-bottle.3dm
+    2027-01-05 09:24,window,Zoom,Acme review
+    2027-01-05 09:30,idle,,
+    2027-01-06 09:00,active,,
+    2027-01-06 09:00,window,Zoom,Acme review
+    2027-01-06 09:06,window,7-Zip,payslips2.7z
+    2027-01-06 09:24,window,Zoom,Acme review
+    2027-01-06 09:30,idle,,
+    2027-01-07 09:00,active,,
+    2027-01-07 09:00,window,Zoom,Acme review
+    2027-01-07 09:06,window,Figma,Acme v2.1 brand
+    2027-01-07 09:24,window,Zoom,Acme review
+    2027-01-07 09:30,idle,,
+    2027-01-08 09:00,active,,
+    2027-01-08 09:00,window,Zoom,Acme review
+    2027-01-08 09:06,window,Rhino,flask.3dm
+    2027-01-08 09:10,save,Rhino,~/Clients/Acme/flask.3dm
+    2027-01-08 09:24,window,Zoom,Acme review
+    2027-01-08 09:30,idle,,
+    """
+
+  expected = """
+    date,time,amount,files,work
+    2027-01-05,0:30,,,Zoom: Acme review
+    2027-01-06,0:30,,,Zoom: Acme review
+    2027-01-07,0:30,,,Figma: Acme v2.1 brand
+    2027-01-08,0:30,,flask.3dm,
+    Total,2:00,,,
+
+    """
+
+  with_rows(rows, () => {
+    expect run_command("log Acme Birch --invoice Acme --describe")
+      == CommandResult { stdout: expected }
+  })
+}
+
+test "an invoice passes over a window whose browser has another client's name" with scenarios {
+  with_log(["09:00,window,msedge.exe,Birch label - Microsoft Edge", "09:30,idle,,"], () => {
+    expect run_command("log Edge Birch --invoice Birch --describe") == CommandResult {
+      stdout: "date,time,amount,files,work\n2027-01-05,0:30,,,\nTotal,0:30,,,\n",
+    }
   })
 }

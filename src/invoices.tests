@@ -1,5 +1,7 @@
 import csv
+import server/scenarios { CommandResult, run_command, write_file }
 import ./long_logs { File, busy_story }
+import ./main { doubt_warning, four_days, morning, with_log, with_rows }
 import ./periods { Period }
 import ./report
 import ./samples
@@ -163,4 +165,72 @@ test "a day's work is the longest fit window that the full draft prints for the 
       expect cells[4] == expected
     }
   }
+}
+
+test "an invoice is for a client by any name, and rounds each day's amount" with scenarios {
+  rows = """
+    2027-01-04 09:00,window,Figma,Birch packaging
+    2027-01-04 09:10,idle,,
+    2027-01-05 09:00,active,,
+    2027-01-05 09:10,idle,,
+    2027-01-06 09:00,active,,
+    2027-01-06 09:04,idle,,
+    2027-01-07 09:00,active,,
+    2027-01-07 09:30,idle,,
+    """
+
+  expected = """
+    date,time,amount,files
+    2027-01-04,0:10,14.18,
+    2027-01-05,0:10,14.18,
+    2027-01-07,0:30,42.53,
+    Total,0:50,70.89,
+
+    """
+
+  with_rows(rows, () => {
+    for name in ["'jo park'", "BIRCH"] {
+      expect run_command(
+        "log Acme Birch --alias 'Jo Park=Birch' --invoice {name} --rate 85.05 --round 10"
+      ) == CommandResult { stdout: expected }
+    }
+  })
+}
+
+test "an invoice with no day to bill has its header and its total" with scenarios {
+  with_rows(four_days, () => {
+    expect run_command("log Acme Birch --to 2027-01-04 --invoice Birch --rate 72.5")
+      == CommandResult { stdout: "date,time,amount,files\nTotal,0:00,0.00,\n" }
+    expect run_command("log Acme Birch --to 2027-01-04 --invoice Birch")
+      == CommandResult { stdout: "date,time,amount,files\nTotal,0:00,,\n" }
+  })
+}
+
+test "an invoice for a period warns of that period's doubts" with scenarios {
+  expected = """
+    date,time,amount,files
+    2027-01-05,1:15,100.00,heron.ai; heron-dark.png
+    2027-01-06,0:30,40.00,
+    Total,1:45,140.00,
+
+    """
+
+  with_rows(four_days, () => {
+    expect run_command("log Acme Birch --from 2027-01-05 --to 2027-01-06 --invoice Acme --rate 80")
+      == CommandResult { stdout: expected, stderr: doubt_warning("20m") }
+    expect run_command("log Acme Birch --invoice Acme").stderr == doubt_warning("32m")
+  })
+}
+
+test "the warning counts a brief doubt only if the questions would ask about it" with scenarios {
+  command = "log Acme Birch --alias 'Jo Park=Birch' --invoice Acme --decisions mine"
+  with_log(morning, () => {
+    write_file("mine", "2027-01-05 10:20-10:29 -\n")
+    expect run_command(command).stderr == doubt_warning("1m")
+    expect run_command("{command} --full").stderr == doubt_warning("1m 05s")
+
+    write_file("mine", "2027-01-05 10:20-10:30 -\n")
+    expect run_command(command).stderr == ""
+    expect run_command("{command} --full").stderr == doubt_warning("5s")
+  })
 }

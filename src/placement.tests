@@ -1,3 +1,5 @@
+import server/scenarios { CommandResult, run_command }
+import ./main { with_log }
 import ./samples { tuesday, verdicts }
 
 // Returns the verdict on a web page that's open from 09:10 until `end`, between two documents.
@@ -157,4 +159,36 @@ test "her save in a silence neither bills it nor supports a guess" {
       "12:30,idle,,",
     ]
   ) is [:doubtful(:silent), :doubtful(:near(_)), :doubtful(:near(_)), :assigned("Acme", :named)]
+}
+
+test "a window that may be a client's file or her own ends the work before it" with scenarios {
+  lines = [
+    "09:00,window,Figma,Acme",
+    "09:30,window,Safari,Slab serifs",
+    "09:35,window,Illustrator,logo.ai",
+    "09:36,save,Illustrator,~/Clients/Birch/logo.ai",
+    "09:37,save,Illustrator,~/Desktop/logo.ai",
+    "09:40,window,Figma,Acme",
+    "10:10,idle,,",
+  ]
+
+  expected = """
+
+    # Replace each ? with a client's name, or with - to bill nobody.
+
+    # 5m, amid work for Acme and Birch
+    #    09:30-09:35  5m  Safari: Slab serifs
+    2027-01-05 09:30-09:35 ?
+
+    # 5m, it may be Birch's file, or your own of the same name
+    #    09:35-09:40  5m  Illustrator: logo.ai
+    #                       saved ~/Clients/Birch/logo.ai
+    #                       saved ~/Desktop/logo.ai
+    2027-01-05 09:35-09:40 ?
+
+    """
+
+  with_log(lines, () => {
+    expect run_command("log Acme Birch --questions") == CommandResult { stdout: expected }
+  })
 }

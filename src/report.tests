@@ -1,7 +1,7 @@
 // The proofs stop at the sheet, so these check what's printed from it, on logs of several days.
 import server/scenarios { CommandResult, run_command }
 import ./long_logs { Story, busy_story }
-import ./main { with_rows }
+import ./main { morning, with_log, with_rows }
 import ./random_titles { text_of, title_pieces }
 import ./samples
 
@@ -169,5 +169,70 @@ test "a question says which clock it means on a day when the clocks change" with
 
   with_rows(rows, () => {
     expect run_command("log Acme Birch --questions") == CommandResult { stdout: expected }
+  })
+}
+
+test "the draft has bills, entries with their evidence, and doubts" with scenarios {
+  expected = """
+    Tuesday 2027-01-05
+      Acme   1h 00m to bill     58m 30s worked
+      Birch     15m to bill         21m worked
+      Total  1h 15m to bill  1h 19m 30s worked
+
+      09:00-09:58:30  Acme  58m 30s
+        09:00-09:58:30  58m 10s  Figma: Acme logo [the title names the client]
+                            20s  1 brief window [the title names the client]
+
+      09:59-10:20  Birch  21m
+        09:59-10:20  21m  Zoom: Jo Park [the title names the client]
+
+      Set apart  30s
+        09:58:30-09:59  30s  Zoom: Jo Park [another client has this minute]
+
+    All days
+      Acme   1h 00m to bill     58m 30s worked
+      Birch     15m to bill         21m worked
+      Total  1h 15m to bill  1h 19m 30s worked
+
+    Doubtful, and not billed  10m 05s
+
+      2027-01-05 10:20-10:30  10m  it points to Acme and Birch
+        10:20-10:30  10m  Numbers: Acme and Birch
+
+      5s in 1 brief stretch, which --full lists
+
+    """
+
+  with_log(morning, () => {
+    expect run_command("log Acme Birch --alias 'Jo Park=Birch'")
+      == CommandResult { stdout: expected }
+  })
+}
+
+test "--full lists everything, and --round sets the step" with scenarios {
+  with_log(morning, () => {
+    printed = run_command("log Acme Birch --full --round 6").stdout
+    expect printed.contains("Finder: Acme") and printed.contains("2027-01-05 12:00-12:00:05")
+    expect printed.contains("Acme   54m to bill")
+  })
+}
+
+test "time that can't be counted is explained" with scenarios {
+  with_log(
+    ["09:00,idle,,", "09:05,window,Figma,Acme", "09:30,save,Figma,Acme/acme.fig", "10:00,active,,"],
+    () => {
+      expect run_command("log Acme").stdout.lines().filter(line => line != "") == [
+        "The log shows no time at the computer.",
+        "Note: 1 background save was ignored.",
+        `Note: 1 window came forward while you were idle. Only "active" ends an idle period.`,
+        `Note: the log doesn't end with "idle", so the time in its last window isn't counted.`,
+      ]
+    },
+  )
+}
+
+test "a title can't control the terminal" with scenarios {
+  with_log(["09:00,window,Safari,\"Acme\u{1b}[2J\nTotal\"", "09:10,idle,,"], () => {
+    expect run_command("log Acme").stdout.contains("Acme\u{fffd}[2J\u{fffd}Total")
   })
 }
