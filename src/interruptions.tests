@@ -1,5 +1,5 @@
 import server/scenarios { CommandResult, run_command }
-import ./main { with_rows }
+import ./main { doubt_warning, with_log, with_rows }
 import ./samples { verdicts }
 import ./stretches { Verdict }
 
@@ -168,5 +168,46 @@ test "on another day, she's asked about a client's file that looks like an inter
   with_rows(rows, () => {
     expect run_command("log Acme Birch --personal wedding --from 2027-01-06 --questions")
       == CommandResult { stdout: expected }
+  })
+}
+
+test "going back to a client's file with a site's name is work, but not in a browser"
+    with scenarios {
+  lines = [
+    "09:00,window,Sketch,heron - Facebook",
+    "09:10,save,Sketch,~/Clients/Acme/heron - Facebook.sketch",
+    "09:15,window,Zoom,Acme review",
+    "09:30,window,Sketch,heron - Facebook",
+    "11:00,window,Safari,heron - Facebook",
+    "11:30,idle,,",
+  ]
+
+  expected = """
+    date,time,amount,files
+    2027-01-05,2:00,160.00,heron - Facebook.sketch
+    Total,2:00,160.00,
+
+    """
+
+  with_log(lines, () => {
+    expect run_command("log Acme Birch --invoice Acme --rate 80")
+      == CommandResult { stdout: expected }
+  })
+}
+
+test "going back to a client's file with a personal word is doubtful" with scenarios {
+  lines = [
+    "09:00,window,Illustrator,wedding-fair.ai",
+    "09:10,save,Illustrator,~/Clients/Acme/wedding-fair.ai",
+    "09:15,window,Zoom,Acme review",
+    "09:30,window,Illustrator,wedding-fair.ai",
+    "11:00,window,Illustrator,our-wedding.ai",
+    "11:30,idle,,",
+  ]
+
+  expected = "date,time,amount,files\n2027-01-05,0:15,,\nTotal,0:15,,\n"
+  with_log(lines, () => {
+    expect run_command("log Acme Birch --personal wedding --invoice Acme")
+      == CommandResult { stdout: expected, stderr: doubt_warning("1h 45m") }
   })
 }

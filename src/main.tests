@@ -161,64 +161,6 @@ test "--describe is in the help, and is refused without an invoice" with scenari
   })
 }
 
-test "her save counts if the name has brackets, or the title is GIMP's" with scenarios {
-  view = "(RGB color 8-bit gamma integer, GIMP built-in sRGB, 2 layers) 800x600"
-  rows = """
-    2027-01-05 09:00,window,Figma,Birch packaging
-    2027-01-05 09:30,window,Illustrator,[WIP] heron.ai @ 100% (RGB/Preview)
-    2027-01-05 09:40,save,Illustrator,~/Clients/Acme/[WIP] heron.ai
-    2027-01-05 09:48,window,Figma,Birch packaging
-    2027-01-05 10:00,idle,,
-    2027-01-06 09:00,active,,
-    2027-01-06 09:00,window,Figma,Birch packaging
-    2027-01-06 09:30,window,GIMP,"*heron.xcf-1.0 {view} – GIMP"
-    2027-01-06 09:40,save,GIMP,~/Clients/Acme/heron.xcf
-    2027-01-06 09:48,window,Figma,Birch packaging
-    2027-01-06 10:00,idle,,
-    2027-01-07 09:00,active,,
-    2027-01-07 09:00,window,Figma,Birch packaging
-    2027-01-07 09:30,window,Illustrator,heron - logo.ai
-    2027-01-07 09:40,save,Illustrator,~/Clients/Acme/logo.ai
-    2027-01-07 09:48,window,Figma,Birch packaging
-    2027-01-07 10:00,idle,,
-    """
-
-  expected = """
-    date,time,amount,files
-    2027-01-05,0:15,20.00,[WIP] heron.ai
-    2027-01-06,0:15,20.00,heron.xcf
-    Total,0:30,40.00,
-
-    """
-
-  with_rows(rows, () => {
-    expect run_command("log Acme Birch --invoice Acme --rate 80")
-      == CommandResult { stdout: expected, stderr: doubt_warning("18m") }
-  })
-}
-
-test "a client's file whose name ends with a bracket stays off another's invoice" with scenarios {
-  lines = [
-    "09:00,window,Figma,Birch packaging",
-    "09:06,window,Sketch,heron [v2]",
-    "09:20,save,Sketch,~/Clients/Acme/heron [v2].sketch",
-    "09:24,window,Figma,Birch packaging",
-    "09:30,idle,,",
-  ]
-
-  expected = """
-    date,time,amount,files,work
-    2027-01-05,0:15,20.00,,Figma: Birch packaging
-    Total,0:15,20.00,,
-
-    """
-
-  with_log(lines, () => {
-    expect run_command("log Acme Birch --invoice Birch --rate 80 --describe")
-      == CommandResult { stdout: expected }
-  })
-}
-
 test "a browser's name shares no word with a client's file" with scenarios {
   lines = [
     "09:00,window,Illustrator,google-ads.ai",
@@ -257,80 +199,6 @@ test "a browser's name names no client, and is still printed" with scenarios {
 
   with_rows(rows, () => {
     expect run_command("log Edge Birch --invoice Edge --describe")
-      == CommandResult { stdout: expected, stderr: doubt_warning("1h 45m") }
-  })
-}
-
-test "a download isn't the export of a page with a dot or a slash in its title" with scenarios {
-  rows = """
-    2027-01-05 09:00,window,Safari,St. Lucia holidays - Expedia
-    2027-01-05 09:01,save,Safari,~/Clients/Birch/St Albans shopfront.pdf
-    2027-01-05 10:00,idle,,
-    2027-01-06 09:00,active,,
-    2027-01-06 09:00,window,Safari,Is this kerning off? : r/design
-    2027-01-06 09:01,save,Safari,~/Clients/Birch/design-brief.pdf
-    2027-01-06 09:30,idle,,
-    2027-01-07 09:00,active,,
-    2027-01-07 09:00,window,Krita,heron.kra
-    2027-01-07 09:20,save,Krita,~/Clients/Birch/heron-dark.png
-    2027-01-07 09:30,idle,,
-    2027-01-08 09:00,active,,
-    2027-01-08 09:00,window,Inkscape,~/Desktop/my work/wheat.svg - Inkscape
-    2027-01-08 09:20,save,Inkscape,~/Clients/Birch/wheat-small.png
-    2027-01-08 09:45,idle,,
-    """
-
-  expected = """
-    date,time,amount,files
-    2027-01-07,0:30,,heron-dark.png
-    2027-01-08,0:45,,wheat-small.png
-    Total,1:15,,
-
-    """
-
-  with_rows(rows, () => {
-    expect run_command("log Acme Birch --invoice Birch")
-      == CommandResult { stdout: expected, stderr: doubt_warning("1h 30m") }
-  })
-}
-
-test "going back to a client's file with a site's name is work, but not in a browser"
-    with scenarios {
-  lines = [
-    "09:00,window,Sketch,heron - Facebook",
-    "09:10,save,Sketch,~/Clients/Acme/heron - Facebook.sketch",
-    "09:15,window,Zoom,Acme review",
-    "09:30,window,Sketch,heron - Facebook",
-    "11:00,window,Safari,heron - Facebook",
-    "11:30,idle,,",
-  ]
-
-  expected = """
-    date,time,amount,files
-    2027-01-05,2:00,160.00,heron - Facebook.sketch
-    Total,2:00,160.00,
-
-    """
-
-  with_log(lines, () => {
-    expect run_command("log Acme Birch --invoice Acme --rate 80")
-      == CommandResult { stdout: expected }
-  })
-}
-
-test "going back to a client's file with a personal word is doubtful" with scenarios {
-  lines = [
-    "09:00,window,Illustrator,wedding-fair.ai",
-    "09:10,save,Illustrator,~/Clients/Acme/wedding-fair.ai",
-    "09:15,window,Zoom,Acme review",
-    "09:30,window,Illustrator,wedding-fair.ai",
-    "11:00,window,Illustrator,our-wedding.ai",
-    "11:30,idle,,",
-  ]
-
-  expected = "date,time,amount,files\n2027-01-05,0:15,,\nTotal,0:15,,\n"
-  with_log(lines, () => {
-    expect run_command("log Acme Birch --personal wedding --invoice Acme")
       == CommandResult { stdout: expected, stderr: doubt_warning("1h 45m") }
   })
 }

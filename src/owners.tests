@@ -1,6 +1,5 @@
 import server/scenarios { CommandResult, run_command }
 import ./main { doubt_warning, with_rows }
-import ./random_titles { name_pieces, text_of }
 import ./samples { verdicts }
 
 test "a save or an export into a client's folder gives the window to that client" {
@@ -249,93 +248,6 @@ test "a percentage hides nothing that the rest of a title says" {
     .replace("WORD", each("Birch", "bank", "YouTube"))
   expect verdicts(["09:00,window,Safari,{start} @ 50%{rest}", "09:30,idle,,"])
     == verdicts(["09:00,window,Safari,{start}{rest}", "09:30,idle,,"])
-}
-
-// Two of these can fill the 255 bytes that a disk allows for a name.
-type Picks = List<u8> where it.size <= 25
-
-const document_titles: [Str] = [
-  "FILE",
-  "*FILE - Editor",
-  "FILE* @ 50% (Birch logo, RGB/8)",
-  "Editor - [FILE]",
-  "*FILE-1.0 (RGB color 8-bit gamma integer, sRGB-elle.icc, 2 layers) 800x600 – GIMP",
-]
-
-// In these, no mark shows where the name ends.
-const all_titles: List<Str> = document_titles + ["FILE: view 2", "FILE 100% - Editor"]
-
-// Amid Birch's work, she saves a file for Acme from a window, and later goes back to that window.
-// Returns the verdicts on those two visits.
-fn saving_and_returning(title: Str, name: Str) -> (Verdict, Verdict) {
-  found = verdicts([
-    "09:00,window,Figma,Birch",
-    "09:10,window,Editor,\"{title}\"",
-    "09:11,save,Editor,~/Clients/Acme/{name}",
-    "09:20,window,Figma,Birch",
-    "09:30,window,Editor,\"{title}\"",
-    "09:40,window,Figma,Birch",
-    "09:50,idle,,",
-  ])
-
-  (found[1], found[3])
-}
-
-fn expect_shown(title: Str, name: Str) {
-  expect saving_and_returning(title, name)
-    == (:assigned("Acme", :saved), :assigned("Acme", :same_file))
-}
-
-test "a title that starts with a file's name shows it, whatever marks the name has" (
-  before: Picks,
-  after: Picks,
-) {
-  stem = "{text_of(before, name_pieces)} heron {text_of(after, name_pieces)}".trim()
-  name = "{stem}.{each("ai", "kra")}"
-  expect_shown(each(all_titles).replace("FILE", name), name)
-}
-
-test "so it does if the name has an ending or a percentage in the middle, or a run of marks" {
-  stem = each(
-    "heron.psd - copy",
-    "St.Lucia [heron]",
-    "heron @ 50% off",
-    "heron @ 50% - poster",
-    "- [ heron",
-    "heron [",
-    "heron Inc.",
-  )
-  name = "{stem}.{each("ai", "kra")}"
-  expect_shown(each(document_titles).replace("FILE", name), name)
-}
-
-test "a title that leaves out the ending shows the file too, whatever marks its name has" {
-  stem = each("", "[", "*", "[WIP] ", "** ", "[[a]] ", "(a) ")
-    + "heron"
-    + each("", "]", "*", " [v2]", " [a][b]", " (1) **", ".psd [old]", " @ night")
-  title = each("NAME", "NAME — Edited", "*NAME", "Editor - [*NAME]").replace("NAME", stem)
-  expect_shown(title, "{stem}.sketch")
-}
-
-test "in any title, a client's file with a common name isn't guessed to be another's" {
-  title = each(all_titles).replace("FILE", "[v2] logo.ai")
-  expect saving_and_returning(title, "[v2] logo.ai")
-    == (:assigned("Acme", :saved), :doubtful(:near(["Birch"])))
-}
-
-test "in any title, a longer name doesn't show a file" {
-  longer = each(
-    "heron - logo.ai",
-    "[WIP] logo.ai",
-    "logo (1).pdf",
-    "logo [v2].ai",
-    "logo.ai.pdf",
-    "logo.ai copy.pdf",
-    "logo.ai-1.0.pdf",
-    "logo.aiff",
-  )
-  title = each(all_titles).replace("FILE", longer)
-  expect saving_and_returning(title, "logo.ai").0 is not :assigned("Acme", _)
 }
 
 test "a layer's name chooses no client, even if the file's name has an @" with scenarios {

@@ -242,3 +242,36 @@ test "an export is named after the document, whatever follows its name in the ti
       == CommandResult { stdout: expected, stderr: doubt_warning("45m") }
   })
 }
+
+test "a download isn't the export of a page with a dot or a slash in its title" with scenarios {
+  rows = """
+    2027-01-05 09:00,window,Safari,St. Lucia holidays - Expedia
+    2027-01-05 09:01,save,Safari,~/Clients/Birch/St Albans shopfront.pdf
+    2027-01-05 10:00,idle,,
+    2027-01-06 09:00,active,,
+    2027-01-06 09:00,window,Safari,Is this kerning off? : r/design
+    2027-01-06 09:01,save,Safari,~/Clients/Birch/design-brief.pdf
+    2027-01-06 09:30,idle,,
+    2027-01-07 09:00,active,,
+    2027-01-07 09:00,window,Krita,heron.kra
+    2027-01-07 09:20,save,Krita,~/Clients/Birch/heron-dark.png
+    2027-01-07 09:30,idle,,
+    2027-01-08 09:00,active,,
+    2027-01-08 09:00,window,Inkscape,~/Desktop/my work/wheat.svg - Inkscape
+    2027-01-08 09:20,save,Inkscape,~/Clients/Birch/wheat-small.png
+    2027-01-08 09:45,idle,,
+    """
+
+  expected = """
+    date,time,amount,files
+    2027-01-07,0:30,,heron-dark.png
+    2027-01-08,0:45,,wheat-small.png
+    Total,1:15,,
+
+    """
+
+  with_rows(rows, () => {
+    expect run_command("log Acme Birch --invoice Birch")
+      == CommandResult { stdout: expected, stderr: doubt_warning("1h 30m") }
+  })
+}
