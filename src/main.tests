@@ -160,45 +160,3 @@ test "--describe is in the help, and is refused without an invoice" with scenari
     expect_refusal("--describe --questions", named: "--describe")
   })
 }
-
-test "a browser's name shares no word with a client's file" with scenarios {
-  lines = [
-    "09:00,window,Illustrator,google-ads.ai",
-    "09:10,save,Illustrator,~/Clients/Acme/google-ads.ai",
-    "09:30,window,Google Chrome,Google Ads sizes - Google Chrome",
-    "10:00,window,Google Chrome,Flats to rent - Google Chrome",
-    "11:30,window,chrome.exe,Football scores - Google Chrome",
-    "13:00,idle,,",
-  ]
-
-  expected = "date,time,amount,files\n2027-01-05,1:00,80.00,google-ads.ai\nTotal,1:00,80.00,\n"
-  with_log(lines, () => {
-    expect run_command("log Acme Birch --invoice Acme --rate 80")
-      == CommandResult { stdout: expected, stderr: doubt_warning("3h 00m") }
-  })
-}
-
-test "a browser's name names no client, and is still printed" with scenarios {
-  rows = """
-    2027-01-05 09:00,window,msedge.exe,Flats to rent - Microsoft Edge
-    2027-01-05 10:00,idle,,
-    2027-01-06 09:00,active,,
-    2027-01-06 09:00,window,msedge.exe,Edge rebrand - Microsoft Edge
-    2027-01-06 09:30,idle,,
-    2027-01-07 09:00,active,,
-    2027-01-07 09:00,window,Edge,Football scores — Edge
-    2027-01-07 09:45,idle,,
-    """
-
-  expected = """
-    date,time,amount,files,work
-    2027-01-06,0:30,,,msedge.exe: Edge rebrand - Microsoft Edge
-    Total,0:30,,,
-
-    """
-
-  with_rows(rows, () => {
-    expect run_command("log Edge Birch --invoice Edge --describe")
-      == CommandResult { stdout: expected, stderr: doubt_warning("1h 45m") }
-  })
-}

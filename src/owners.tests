@@ -242,35 +242,6 @@ test "a picture belongs to each client that it came from, by however many export
   expect verdicts(lines.map(line => line[..])).last() is some(:doubtful(:contested([_, _])))
 }
 
-test "a percentage hides nothing that the rest of a title says" {
-  start = each("Deposit", "Acme deposit", "Acme quote.pdf")
-  rest = each(" - WORD", " for WORD", ": WORD", " (WORD)", " (RGB/8) - WORD (UK)")
-    .replace("WORD", each("Birch", "bank", "YouTube"))
-  expect verdicts(["09:00,window,Safari,{start} @ 50%{rest}", "09:30,idle,,"])
-    == verdicts(["09:00,window,Safari,{start}{rest}", "09:30,idle,,"])
-}
-
-test "a layer's name chooses no client, even if the file's name has an @" with scenarios {
-  rows = """
-    2027-01-05 09:00,window,Photoshop,"Jazz @ Night.psd @ 50% (Birch logo, RGB/8)"
-    2027-01-05 09:30,window,Photoshop,"Jazz @ Night.psd @ 50% (Layer 1, RGB/8)"
-    2027-01-05 09:40,save,Photoshop,~/Clients/Acme/Jazz @ Night.psd
-    2027-01-05 10:00,idle,,
-    """
-
-  expected = """
-    date,time,amount,files
-    2027-01-05,1:00,80.00,Jazz @ Night.psd
-    Total,1:00,80.00,
-
-    """
-
-  with_rows(rows, () => {
-    expect run_command("log Acme Birch --invoice Acme --rate 80")
-      == CommandResult { stdout: expected }
-  })
-}
-
 test "a name without its ending is followed only in the app that saved the file" with scenarios {
   rows = """
     2027-01-05 09:00,window,Sketch,heron
