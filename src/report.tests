@@ -1,4 +1,4 @@
-// The proofs stop at the sheet, so these check what's printed from it, on logs of several days.
+// The proofs stop at the sheet, so these check what's printed from it.
 import server/scenarios { CommandResult, run_command }
 import ./long_logs { Story, busy_story }
 import ./main { morning, with_log, with_rows }
