@@ -14,46 +14,51 @@
 11. `work` tells only of a window that's under that client's entries on that day.
 12. The app's name never makes a window a client's if it's the title's last part, after a dash. Anywhere else in a title, it counts.
 
+README.md's known limits say where the program falls short of these, as it does of rule 3 for an autosave that fits the title in front.
+
 ## Other rules
-- The log is a CSV of our own, which README.md describes.
-- Only `active` ends an idle period, since windows come forward by themselves. The draft says how many it passed over.
-- Related browsing between two different clients is doubtful, and its shared word is shown as a hint. A client whose work is on the far side of a break isn't one of the two.
+These are the ones that neither SPEC.md nor README.md gives.
+
+### Time
+- Work past midnight goes on the next day. A change of the clocks takes effect at the first `window`, `idle` or `active` line that has the new offset, and starts a new entry or question.
 - A minute is one on the clock. If she changes clients in it, the first keeps its seconds, and the second starts at the next full minute.
-- The time worked, which rounding can't exceed, is only what's assigned to clients that day, without doubtful stretches or interruptions.
-- A save that the log can't tell from an autosave counts as hers. That's the limit of rule 3, and README.md describes it.
-- More than 15 minutes away ends a sitting. So does a silence. Work in another sitting is never "next to" a stretch, except that a guess is withdrawn if it borders on a silence whose title, her saves in it, or her decision for its nearest second, points to another client.
-- A silence is more than 2 hours with no `window`, `idle` or `active` line, or more than 15 minutes if the next is an `active` that ends no idle period. All of it is doubtful, whatever was saved. If it's over 24 hours, only the part before the first midnight is listed, can be decided or can withdraw a guess. The draft then ends with a note for each such silence, in order of time, that gives its start and end by each line's own clock. The questions get no note.
-- Silences in a row in one window point to a client together, so a save in the last can withdraw a guess before the first. The limit of 24 hours applies to each by itself.
-- Her own saves in a silence's listed time are shown under its window, and point the whole silence to their client, across midnight too. They support no guess, and their files and words aren't followed.
-- The window that a log ends in gets no time. Work past midnight goes on the next day. A change of the clocks takes effect at the first `window`, `idle` or `active` line that has the new offset, and starts a new entry or question.
-- A zoom level and view, as in " @ 200% (RGB/Preview)", are left out of a title. The rest of it counts. A percentage stays if a file's ending comes only after it, as in "Sale @ 50% off.ai".
-- The app's name at the end of a title is left out only of naming clients and sharing words. A `--personal` phrase still matches it, and it's still printed.
-- A save is hers if the title in front shows its file, or if it's a picture or a PDF that's named after that document or made from an export dialog. An autosave of the document in front therefore shows its owner, but never adds time.
-- A save that has the same time as a change of window belongs to the window whose line is before it. If that's an export dialog, or another window of the same app that can't have made it, such as "Save As", it can count for the window that follows.
-- A title shows a file in the forms that README.md lists. If a name has an ending of its own in an earlier part, as "St.Lucia - map.ai" does, only a mark, GIMP's numbers or the title's end can follow it. If the title has folders, they have to be the file's, and ~ stands only for a folder in Users or home.
-- A file in the format of the one in front is never an export, so a save of "brief 2.pdf" behind "brief.pdf" is in the background.
-- If two clients' files of the same name are saved in one sitting and the title doesn't tell them apart, the window is doubtful. So it is if one of the two is in no client's folder, unless the name has a distinctive word or the title names the client. If only one is saved, it's taken to be the one in front, since the log can't show otherwise.
-- Names match in whole words, ignoring case and punctuation. A folder has to match as a whole, ignoring case. A window that points to two clients is doubtful.
-- A client's folder is known by its last name, on any disk, and an alias matches a folder too. So two client arguments with the same last name are refused if the folders before it differ, ignoring case, the kind of slash and a closing slash. They're compared as typed, so Clients/Acme, /Clients/Acme and ~/Clients/Acme all differ. A bare name agrees with any path.
-- If a path starts with /Users/NAME, /home/NAME or a drive's \Users\NAME, in any case, that start names no client and shares no word with one. In a title, a path starts after a blank, an opening quote or bracket, or a mark such as a colon. NAME ends at the next slash, or at a mark such as " - " if the path stops there. With no slash after it, only a Windows name can have a blank. Further along a path it's a folder like any other, so with `--alias Jo=Birch`, /Volumes/Backup/Users/jo and /mnt/c/Users/jo are Birch's.
-- A distinctive word has four or more bytes, has no digit, and isn't a common one such as "logo" or "final". A file is only followed into other windows if its name has one.
-- A window is related to a client if it shares a distinctive word with their name or the files that she saved for them, or shows such a file's name, and no other client has that too. One that shares such a term only with other clients is doubtful. The terms of a window that's in doubt, because it points to two clients or may be personal, can rule a guess out but never support one.
-- A short gap is at most 20 minutes from one piece of a client's clear work to the next, including pauses and interruptions, which aren't billed.
-- Under 30 seconds in one client's window, within a short gap in another's work, is an interruption. That holds even if the work around it is only glances too, so flipping between two clients every 20 seconds is set apart with no question.
-- Music and video apps are never work. A site such as YouTube is treated like mail or chat if its name is a whole part of the title, apart from a count of unread messages, and isn't in a file's name. A `--personal` window that points to a client is doubtful, and a phrase with no letter or digit matches nothing. The built-in lists of apps, browsers, sites, dialogs and common words are in English.
-- A window that looks like a site or looks personal is no interruption if it shows a file that she saved for a client, on any day of the log. A personal one is doubtful, and the other is placed like any window. One that looks like a site has to be in the app that saved the file, and not in Safari, Chrome, Chromium, Firefox, Edge, Arc, Brave, Opera or Vivaldi. None of this applies in a mail, chat, music or video app.
-- When clients compete to be rounded up, the one nearest to the next step wins, and in a tie, the one who came first that day.
-- A decision never bills idle time or a minute that another client has. Decisions that disagree are refused. In an hour that the clocks repeat, a decision with no offset covers both passes.
-- A decision can change or withdraw a guess next to it, but never settles a doubt outside its own times.
-- The draft names each line of her decisions that covers no time at the computer, whatever the other lines say.
-- A period only chooses what's shown. A silence's note stays if the period has either of the dates that it gives, or one between them. The other notes cover the whole log. A period with no time says so in place of the days.
-- An invoice has a line for each day with time to bill, in order of date even if a change of the clocks put the draft's days in another order. Each day's amount is rounded to the nearest cent, a half going up, and the total adds up the lines.
-- An invoice's files are those that the full draft lists under the client's entries that day, so a window that a decision splits gives its files to each part. A file is left out unless it's in that client's folder and no other's, or if its name names another client or has a `--personal` phrase. As in a title, "Acme Labs" doesn't also name Acme if both are clients.
-- A file is also in another client's folder only if its own path runs through both, as Acme/references/Birch/logo.ai does. So Acme/logo.ai stays on Acme's invoice even if she also saved a Birch/logo.ai.
-- Names match in whole words on an invoice too, so BirchLogo.ai and birch2.ai can appear on Acme's. `--alias BirchLogo=Birch` keeps the first off.
-- Each name comes once a day, ignoring case, with the spelling and in the order of its first save under those entries. Saves from two windows in the same second are in the order of the windows.
-- A name is shown as in the draft, which replaces control characters and drops invisible direction marks. It mustn't name another client or be personal either before or after that.
-- The warning beside an invoice totals what `--questions` would ask for the period, whichever clients it's near. So it counts doubts of under a minute only with `--full`.
-- `work` is filled only where a day's `files` is empty. It's the window with the most time under the client's entries that day, whatever the reasons, and in a tie the first. Windows that the draft writes alike are one, and it's passed over if any of them would be.
-- `work` passes over a window whose title is empty or shows as blank, that has a `--personal` phrase in its app or title, or that names another client in its app, its title or the two together. As for a file's name, that's checked both before and after invisible marks are dropped.
-- `work` passes over a title that names a file, unless that's the window's own document, and she saved it herself into that client's folder and no other's, on any day of the log. A title names a file if it has an ending such as .pdf, .kra or .3dm: two or more letters and digits, with at least one letter, that aren't a common site's such as .com. It also does if it shows, without the extension, a file that she saved from that app, other than a picture or a PDF. So "Node.js", "10.30am" and a site with a rare ending are passed over too, and a document that shows no extension and that she never saved, as Figma's are, is let through.
+
+### Silences
+- A silence of over 24 hours is listed, can be decided and can withdraw a guess only up to its first midnight. The draft, but not the questions, ends with a note for each, in order of time, that gives its start and end by each line's own clock.
+- A guess that borders on a silence is withdrawn if the silence's title, her saves in its listed time, or her decision for its nearest second, points to another client. Silences in a row in one window point to a client together, across midnight too, though the limit of 24 hours applies to each by itself.
+- Her saves in a silence are shown under its window. They support no guess, and their files and words aren't followed.
+
+### Clients and folders
+- Names and `--personal` phrases match in whole words, ignoring case and punctuation. A phrase with no letter or digit matches nothing. "Acme Labs" doesn't also name Acme if both are clients.
+- A folder matches a client's name or alias as a whole, ignoring case, on any disk. A file is in two clients' folders only if its own path runs through both, as Acme/references/Birch/logo.ai does.
+- Two client arguments with the same last name are refused if the folders before it differ, ignoring case, the kind of slash and a closing slash. They're compared as typed, so Clients/Acme, /Clients/Acme and ~/Clients/Acme all differ. A bare name agrees with any path.
+- A home folder is /Users/NAME, /home/NAME or a drive's \Users\NAME, in any case, and it shares no word with a client either. In a title, a path starts after a blank, an opening quote or bracket, or a mark such as a colon. NAME ends at the next slash, or at a mark such as " - " if the path stops there. With no slash after it, only a Windows name can have a blank. Further along a path it's an ordinary folder, so with `--alias Jo=Birch`, /mnt/c/Users/jo is Birch's.
+
+### Titles and saves
+- A percentage is no zoom level if a file's ending comes only after it, as in "Sale @ 50% off.ai". The app's name at a title's end is still printed, and still matches a `--personal` phrase.
+- If a file's name has an ending of its own in an earlier part, as "St.Lucia - map.ai" does, only a mark, GIMP's numbers or the title's end can follow it. If the title has folders, they have to be the file's, and ~ stands only for a folder in Users or home.
+- A save that has the same time as a change of window belongs to the window whose line is before it. If that's an export dialog, or another window of the same app that can't have made it, such as "Save As", it can count for the window that follows. Export dialogs are known by their English titles.
+- If two clients' files of the same name are saved in one sitting and the title doesn't tell them apart, the window is doubtful. So it is if one of the two is in no client's folder, unless the name has a distinctive word or the title names the client. If only one is saved, it's taken to be the one in front.
+- A title's name with no ending is followed to a file only in the app that saved that file.
+
+### Guesses
+- A distinctive word has four or more bytes, has no digit, and isn't a common English one such as "logo" or "final". A file's name is distinctive if it has one.
+- A window is related to a client if it shares a distinctive word with their name or the files that she saved for them, or shows such a file's name, and no other client has that too. One that shares such a term only with other clients, or lies between two clients, is doubtful, and the term is shown as a hint. The terms of a window that's in doubt can rule a guess out, but never support one.
+- Work in another sitting is never next to a window. A short gap runs from one piece of a client's clear work to the next, and includes pauses and interruptions, which aren't billed.
+
+### Interruptions
+- Under 30 seconds in one client's window, within a short gap in another's work, is set apart as a glance, even if the work around it is only glances too.
+- A site is recognized if its name is a whole part of the title, apart from a count of unread messages, and isn't in a file's name.
+- Outside the listed mail, chat and leisure apps, a window that looks like a site or looks personal isn't set apart if it shows a file that she saved for a client, on any day of the log. A personal one is doubtful, and the other is placed like any window. One that looks like a site has to be in the app that saved the file, and not in Safari, Chrome, Chromium, Firefox, Edge, Arc, Brave, Opera or Vivaldi.
+
+### Decisions and periods
+- A decision can change or withdraw a guess next to it, but never settles a doubt outside its own times. In an hour that the clocks repeat, one with no offset covers both passes.
+- The draft notes each line of her decisions that covers no time at the computer, whatever the other lines say, and how many windows came forward while she was idle.
+- A period keeps a silence's note if it has either of the dates that the note gives, or one between them. The other notes cover the whole log. A period with no time says so in place of the days.
+
+### Invoices
+- The warning counts the period's doubts whichever clients they're near.
+- `files` draws on what the full draft lists under the client's entries, so a window that a decision splits gives its files to each part. Each name comes once a day, ignoring case, with the spelling and in the order of its first save there. Saves from two windows in the same second are in the order of the windows.
+- A file's name and `work` are shown as in the draft, which replaces control characters and drops invisible direction marks. They mustn't name another client or be personal either before or after that. For `work`, a phrase counts in the app or the title, and a client also in the two together. A title that shows as blank is no title.
+- `work` adds up a window's time whatever the reasons for it. Windows that the draft writes alike are one, which is passed over if any of them would be.
+- `work` may name a file only if that's the window's own document, and she saved it herself into that client's folder and no other's, on any day of the log. A title names a file if it has an ending of two or more letters and digits, with at least one letter, that isn't a common site's such as .com. It also does if it shows, without the ending, a file that she saved from that app, other than a picture or a PDF.
