@@ -203,12 +203,12 @@ pub fn set_interruptions_apart(take sitting: List<Stretch>, files: SavedFiles) -
 }
 
 // Returns each file that she saved from these stretches, once for each client that it may be for.
-pub fn saved_for_clients(sitting: [Stretch]) -> List<SavedFile> {
-  var found = List<SavedFile>()
+pub fn saved_for_clients(sitting: [Stretch]) -> Set<SavedFile> {
+  var found = Set<SavedFile>()
   for stretch in sitting {
     for path in stretch.saved {
       for owner in stretch.possible_owners() {
-        found.push(SavedFile { path, app: stretch.window.app, owner })
+        _ = found.add(SavedFile { path, app: stretch.window.app, owner })
       }
     }
   }
