@@ -75,14 +75,14 @@ fn from_last_known_format(title: Str, take ends: List<Int>) -> List<Int> {
 // end of a part, or after a mark that a name can end with, as "heron [v2]" does.
 fn possible_ends(title: Str, parts: [Part]) -> List<Int> {
   var found = List<Int>(), is_after_file = false
-  for part in parts {
+  for at, part in parts {
+    is_after_file = is_after_file or (at > 0 and endings.has_likely_ending(parts[at - 1].text))
     for size in endings.after_possible_endings(part.text) {
       if may_end_after_ending(part.text[size..], is_after_file) { found.push(part.start + size) }
     }
 
     if not part.text.is_blank() { found.push(part.end()) }
     if title.get(part.end()) is some(']' | '*') { found.push(part.end() + 1) }
-    is_after_file = is_after_file or endings.has_likely_ending(part.text)
   }
 
   found.dedup()

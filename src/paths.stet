@@ -3,15 +3,18 @@ import unicode
 
 pub const separators = ascii_set("/\\")
 
-fn parts(path: Str) -> List<Str> {
-  path.split_in(separators).filter(part => not part.is_empty())
+// Returns the name of the file or folder that a path ends with.
+pub fn last_name(path: Str) -> Text {
+  var last: Str = ""
+  for part in path.split_in(separators) {
+    if not part.is_empty() { last = part }
+  }
+
+  last
 }
 
-// Returns the name of the file or folder that a path ends with.
-pub fn last_name(path: Str) -> Text { parts(path).last() else "" }
-
 pub fn folders(path: Str) -> List<Str> {
-  var found = parts(path)
+  var found = path.split_in(separators).filter(part => not part.is_empty())
   _ = found.pop()
   found
 }
