@@ -15,6 +15,11 @@ pub fn names_for(client: Text, day: Day, settings: Settings) -> List<Text> {
     invariant every name in found { may_be_named(name, client, day, settings) }
 
     if may_see(client, path, settings) and seen.add(paths.file_key(path)) {
+      prove any stretch in day.stretches {
+        stretch.verdict is :assigned(owner, _) and owner == client and stretch.saved.has(path)
+      }
+
+      prove may_be_named(shown_name(path), client, day, settings)
       found.push(shown_name(path))
     }
   }
